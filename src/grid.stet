@@ -1,0 +1,97 @@
+// Cells, rectangles of cells, and a grid that holds a value for each cell.
+
+// x counts columns from the left, and y counts rows from the top. Both start at 0.
+pub data Cell { x: Int, y: Int }
+
+// A rectangle. It includes its left column and top row, but not `right` or `bottom`.
+pub data Area { left: Int, top: Int, right: Int, bottom: Int }
+
+pub type Grid<T> { pub readonly width: Size, pub readonly height: Size, values: List<T> }
+
+// The square of this width that has the cell as its top left corner.
+pub fn Cell.square(self, width: Int) -> Area {
+  Area { left: @x, top: @y, right: @x + width, bottom: @y + width }
+}
+
+// The cells that are at most `distance` steps away, where a step may be diagonal.
+pub fn Cell.around(self, distance: Int) -> Area { @square(1).grown(distance) }
+
+pub fn Area.width(self) -> Int { @right - @left }
+pub fn Area.height(self) -> Int { @bottom - @top }
+
+pub fn Area.has(self, cell: Cell) -> Bool { @left <= cell.x < @right and @top <= cell.y < @bottom }
+
+pub fn Area.grown(self, margin: Int) -> Area {
+  Area {
+    left: @left - margin,
+    top: @top - margin,
+    right: @right + margin,
+    bottom: @bottom + margin,
+  }
+}
+
+pub fn Area.overlap(self, other: Area) -> Area {
+  Area {
+    left: max(@left, other.left),
+    top: max(@top, other.top),
+    right: min(@right, other.right),
+    bottom: min(@bottom, other.bottom),
+  }
+}
+
+// The cells in reading order.
+pub fn Area.cells(self) -> Cells {
+  Cells { area: self, x: @left, y: if @left < @right { @top } else { @bottom } }
+}
+
+pub type Cells { area: Area, x: Int, y: Int }
+
+pub Cells is Iterator {
+  fn next(edit self) -> Cell? {
+    if @y >= @area.bottom { return none }
+    cell = Cell { x: @x, y: @y }
+    @x += 1
+    if @x == @area.right {
+      @x = @area.left
+      @y += 1
+    }
+
+    cell
+  }
+}
+
+// `values` holds the rows, one after another.
+pub fn Grid.new<T>(width: Size, height: Size, take values: List<T>) -> Grid<T> {
+  require values.size == width * height
+
+  Grid { width, height, values }
+}
+
+pub fn Grid.area(self) -> Area { Area { left: 0, top: 0, right: @width, bottom: @height } }
+pub fn Grid.cells(self) -> Cells { @area().cells() }
+
+// The cells of the grid that are at most `distance` steps from this one.
+pub fn Grid.near(self, cell: Cell, distance: Int) -> Cells {
+  cell.around(distance).overlap(@area()).cells()
+}
+
+pub fn Grid.at(self, cell: Cell) -> edit T {
+  require 0 <= cell.x < @width and 0 <= cell.y < @height
+
+  @values[cell.y * @width + cell.x]
+}
+
+pub fn Grid.map<T, U>(self, f: fn(T) -> U) -> Grid<U> {
+  Grid { width: @width, height: @height, values: @values.map(f) }
+}
+
+// One line for each row, with a space between the cells.
+pub fn Grid.to_text<T>(self, word: fn(T) -> Text) -> Text {
+  var text = ""
+  for cell in @cells() {
+    text.add(word(@at(cell)))
+    text.push(if cell.x == @width - 1 { '\n' } else { ' ' })
+  }
+
+  text
+}
