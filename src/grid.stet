@@ -95,3 +95,28 @@ pub fn Grid.to_text<T>(self, word: fn(T) -> Text) -> Text {
 
   text
 }
+
+// Splits the grid into connected pieces of equal values. Cells that meet at a corner are connected,
+// so a diagonal line is one piece. Each piece begins with its first cell in reading order.
+pub fn Grid.pieces<T: Equal>(self) -> List<List<Cell>> {
+  var pieces = List<List<Cell>>(), is_seen = @map(_ => false)
+  for first in @cells() {
+    if is_seen.at(first) { continue }
+    is_seen.at(first) = true
+    var piece: List<Cell> = [first], done = 0
+    while done < piece.size {
+      for cell in @near(piece[done], 1) {
+        if not is_seen.at(cell) and @at(cell) == @at(first) {
+          is_seen.at(cell) = true
+          piece.push(cell)
+        }
+      }
+
+      done += 1
+    }
+
+    pieces.push(piece)
+  }
+
+  pieces
+}

@@ -17,3 +17,8 @@ test "a grid prints a line for each row" {
   grid = Grid.new(3, 2, [1, 2, 3, 4, 5, 6]).map(n => n * 2)
   expect grid.to_text(n => "{n}") == "2 4 6\n8 10 12\n"
 }
+
+test "pieces join at corners, but not across the grid's edge" {
+  grid = Grid.new(4, 2, [1, 0, 0, 1, 0, 1, 0, 1])
+  expect grid.pieces().map(piece => (grid.at(piece[0]), piece.size)) == [(1, 2), (0, 4), (1, 2)]
+}
