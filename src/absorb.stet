@@ -1,0 +1,54 @@
+// Merges each piece that's too small to feel into a neighbor.
+import ./color
+import ./embosser { Length }
+import ./fingertip
+import ./grid { Cell, Grid }
+import ./picture { Region, RegionId }
+
+// Afterward, every piece that isn't essential has a wide cell, unless it fills the grid.
+//
+// The slightest pieces go first, so stars merge into their sky and not the reverse, and a patch of
+// tiny leaves can grow together until it's large enough to stay.
+pub fn absorb_tiny_pieces(edit grid: Grid<RegionId>, regions: [Region], min_width: Length) {
+  loop {
+    is_wide = fingertip.wide_cells(grid, min_width)
+    var tiny = grid.pieces()
+    tiny.retain(piece => {
+      not regions[grid.at(piece[0])].essential and not piece.any(cell => is_wide.at(cell))
+    })
+
+    tiny.sort_by_int(piece => piece.size * regions[grid.at(piece[0])].importance)
+
+    // A piece that has grown waits for the next round, when it may no longer be tiny.
+    var has_grown = grid.map(_ => false), has_merged = false
+    for piece in tiny {
+      if piece.any(cell => has_grown.at(cell)) { continue }
+      host = closest_neighbor(grid, regions, piece) else continue
+      for cell in piece { grid.at(cell) = host }
+      for cell in piece {
+        for other in grid.near(cell, 1) {
+          if grid.at(other) == host { has_grown.at(other) = true }
+        }
+      }
+
+      has_merged = true
+    }
+
+    if not has_merged { return }
+  }
+}
+
+// The touching region with the closest color, and among those the one with the longest border.
+fn closest_neighbor(grid: Grid<RegionId>, regions: [Region], piece: [Cell]) -> RegionId? {
+  own = grid.at(piece[0])
+  var borders = Map<RegionId, Int>()
+  for cell in piece {
+    for other in grid.near(cell, 1) {
+      if grid.at(other) != own { borders.increment(grid.at(other)) }
+    }
+  }
+
+  borders.keys().min_by(id => {
+    (color.difference(regions[own].color, regions[id].color), -borders[id], id)
+  })
+}
