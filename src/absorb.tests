@@ -4,7 +4,7 @@ fn absorbed(rows: Str, important: Str = "") -> Text {
   picture = sketch(rows, important)
   var grid = copy picture.drawing
   absorb_tiny_pieces(edit grid, picture.regions, 2)
-  show(picture, grid)
+  show(picture, grid.map(id => some(id)))
 }
 
 test "a speck is absorbed, and a piece of the minimum width stays" {

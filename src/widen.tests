@@ -1,0 +1,40 @@
+import ./sketches { press, show, sketch }
+
+fn widened(rows: Str, min_width: embosser.Length = 3, important: Str = "") -> Text {
+  picture = sketch(rows, important)
+  show(picture, hold_essentials(picture, press(min_width)))
+}
+
+test "a region that's wide enough is held as it was drawn" {
+  expect widened("bRRRb bRRRR bRRRR bbRRR") == ".RRR. .RRRR .RRRR ..RRR"
+}
+
+test "a thin line is widened on both sides" {
+  expect widened("bbRbb bbRbb bbRbb bbRbb") == ".RRR. .RRR. .RRR. .RRR."
+}
+
+test "widening spares the more important neighbor" {
+  expect widened("bbRgg bbRgg bbRgg", important: "b") == "..RRR ..RRR ..RRR"
+  expect widened("bbRgg bbRgg bbRgg", important: "g") == "RRR.. RRR.. RRR.."
+}
+
+test "every piece of a region is widened, even in a corner" {
+  expect widened("Rbbbbbb bbbbbbb bbbbbbR") == "RRR.RRR RRR.RRR RRR.RRR"
+}
+
+test "essential lines side by side push each other apart" {
+  expect widened("bbRGYbb bbRGYbb", 2) == ".RRGGYY .RRGGYY"
+}
+
+test "an essential face gives way to its essential eye" {
+  expect widened("YYYYYYY YYYYYYY YYYYYYY YYYBYYY YYYYYYY YYYYYYY", 2)
+    == "YYYYYYY YYYYYYY YYBBYYY YYBBYYY YYYYYYY YYYYYYY"
+}
+
+test "a region that's crowded out goes first in the next attempt" {
+  expect widened("bbRbbG bbbbbb bbbbbb") == "RRRGGG RRRGGG RRRGGG"
+}
+
+test "it fails if there's no room for both" {
+  expect widened("RbbbG bbbbb bbbbb") fails NoRoom { .. }
+}
