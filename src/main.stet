@@ -5,7 +5,8 @@ import file_trees
 import io
 import system
 import ./embosser
-import ./picture { BadInput }
+import ./layout
+import ./picture { BadInput, smooth_mark }
 
 // Turns a picture's color regions into textures that a fingertip can tell apart.
 data Options {
@@ -18,7 +19,7 @@ Options is cli.Cli {
   picture as "PICTURE", embosser as "-e --embosser FILE", out as "-o --out FOLDER"
 }
 
-type Failure = bad_input(Text) | write_failed(Text)
+type Failure = refused(Text) | bad_input(Text) | write_failed(Text)
 
 fn load<T: Owned>(file: cli.File, parse: fn([u8]) -> T fails BadInput) -> T {
   source = io.read(file.path()) catch e { fail Failure.bad_input(e.unquoted()) }
@@ -46,8 +47,14 @@ fn save(folder: cli.File, files: [(Str, Text)]) {
 
 fn run(options: Options) {
   drawn = load(options.picture, picture.parse)
-  _ = load(options.embosser, embosser.parse)
-  save(options.out, [("regions.txt", drawn.drawing.to_text(id => drawn.regions[id].label))])
+  press = load(options.embosser, embosser.parse)
+  raised = layout.lay_out(drawn, press) catch no_room {
+    fail Failure.refused("no room for {drawn.regions[no_room.region].title()}")
+  }
+
+  regions =
+    raised.to_text(owner => if owner is some(id) { drawn.regions[id].label } else { smooth_mark })
+  save(options.out, [("regions.txt", regions)])
 }
 
 fn report(exit_code: u8, message: Str) -> u8 {
@@ -58,6 +65,7 @@ fn main() -> u8 {
   options = cli.read<Options>("tactile") catch e { return cli.report(e) }
   run(options) catch failure {
     return match failure {
+      :refused(message) => report(1, message)
       :bad_input(message) => report(2, message)
       :write_failed(message) => report(3, message)
     }

@@ -1,0 +1,18 @@
+import ./sketches { press, show, sketch }
+
+fn laid_out(rows: Str, min_width: embosser.Length = 2) -> Text {
+  picture = sketch(rows)
+  show(picture, lay_out(picture, press(min_width)))
+}
+
+test "a picture with nothing thin is unchanged" {
+  expect laid_out("bbggg bbggg RRRgg RRRgg") == "bbggg bbggg RRRgg RRRgg"
+}
+
+test "a thin tail goes to the region around it" {
+  expect laid_out("bbbbbb bbbbbb ggggbb ggbbbb ggbbbb") == "bbbbbb bbbbbb ggbbbb ggbbbb ggbbbb"
+}
+
+test "what widening leaves too thin is absorbed" {
+  expect laid_out("bbRgggg bbRgggg bbRgggg", 3) == "RRRRggg RRRRggg RRRRggg"
+}
