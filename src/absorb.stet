@@ -1,5 +1,5 @@
 // Merges each piece that's too small to feel into a neighbor.
-import ./color
+import ./color { Palette }
 import ./embosser { Length }
 import ./fingertip
 import ./grid { Cell, Grid }
@@ -10,6 +10,7 @@ import ./picture { Region, RegionId }
 // The slightest pieces go first, so stars merge into their sky and not the reverse, and a patch of
 // tiny leaves can grow together until it's large enough to stay.
 pub fn absorb_tiny_pieces(edit grid: Grid<RegionId>, regions: [Region], min_width: Length) {
+  palette = Palette(regions)
   loop {
     is_wide = fingertip.wide_cells(grid, min_width)
     var tiny = grid.pieces()
@@ -23,7 +24,7 @@ pub fn absorb_tiny_pieces(edit grid: Grid<RegionId>, regions: [Region], min_widt
     var has_grown = grid.map(_ => false), has_merged = false
     for piece in tiny {
       if piece.any(cell => has_grown.at(cell)) { continue }
-      host = closest_neighbor(grid, regions, piece) else continue
+      host = best_host(grid, palette, piece) else continue
       for cell in piece { grid.at(cell) = host }
       for cell in piece {
         for other in grid.near(cell, 1) {
@@ -38,8 +39,8 @@ pub fn absorb_tiny_pieces(edit grid: Grid<RegionId>, regions: [Region], min_widt
   }
 }
 
-// The touching region with the closest color, and among those the one with the longest border.
-fn closest_neighbor(grid: Grid<RegionId>, regions: [Region], piece: [Cell]) -> RegionId? {
+// The touching region that would hide the piece best: one with a long border and a close color.
+fn best_host(grid: Grid<RegionId>, palette: Palette, piece: [Cell]) -> RegionId? {
   own = grid.at(piece[0])
   var borders = Map<RegionId, Int>()
   for cell in piece {
@@ -48,7 +49,5 @@ fn closest_neighbor(grid: Grid<RegionId>, regions: [Region], piece: [Cell]) -> R
     }
   }
 
-  borders.keys().min_by(id => {
-    (color.difference(regions[own].color, regions[id].color), -borders[id], id)
-  })
+  borders.keys().max_by(id => F64(borders[id]) / F64(palette.difference(own, id) + 1))
 }

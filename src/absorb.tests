@@ -20,6 +20,10 @@ test "a piece goes to the neighbor whose color is closest" {
   expect absorbed("yynbb yynbb") == "yybbb yybbb"
 }
 
+test "a neighbor that barely touches a piece doesn't get it for a slightly closer color" {
+  expect absorbed("yyggggg yyggggg yylllll yyggggg yyggggg") == "yyggggg ".repeat(5).trim()
+}
+
 test "tiny pieces merge with each other into the more important one" {
   expect absorbed("bbglg bblgl", important: "g") == "bbggg bbggg"
   expect absorbed("bbglg bblgl", important: "l") == "bblll bblll"

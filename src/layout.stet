@@ -1,5 +1,6 @@
 // Decides which region each cell of the raised picture belongs to.
 import ./absorb
+import ./color { Palette }
 import ./embosser { Embosser }
 import ./fingertip
 import ./grid { Area, Cell, Grid }
@@ -35,23 +36,43 @@ fn Draft.trim(edit self) {
   }
 }
 
-// Grows the regions over the smooth cells, a whole square at a time so that they stay wide. The
-// queue makes the regions around a hole take turns.
+// A smooth cell that a region beside it could grow over. `turn` counts up as they're found.
+data Opening { cell: Cell, region: RegionId, color_change: Int, turn: Int }
+
+fn comes_first(a: Opening, b: Opening) -> Bool {
+  (a.color_change, a.turn) < (b.color_change, b.turn)
+}
+
+// Grows the regions over the smooth cells, a whole square at a time so that they stay wide. Cells
+// go first to regions of nearly their own color, which keeps the outline of a speckled shape.
 fn Draft.fill(edit self) {
-  var queue = Deque<Cell>()
-  for cell in @layout.cells() {
-    if @layout.at(cell) is none and not @regions_beside(cell).is_empty() { queue.push_back(cell) }
+  palette = Palette(@picture.regions)
+  var openings = Heap<Opening>(), turn = 0, changed = @layout.area()
+  loop {
+    for cell in changed.cells() {
+      if @layout.at(cell) is not none { continue }
+      for region in @regions_beside(cell) {
+        color_change = palette.difference(@picture.drawing.at(cell), region)
+        openings.push(Opening { cell, region, color_change, turn }, comes_first)
+        turn += 1
+      }
+    }
+
+    square = @grow_once(edit openings) else return
+    changed = square.grown(1).overlap(@layout.area())
+  }
+}
+
+// Lays a square on the first opening that has room for one, and returns it.
+fn Draft.grow_once(edit self, edit openings: Heap<Opening>) -> Area? {
+  while openings.pop(comes_first) is some(opening) {
+    if @layout.at(opening.cell) is not none { continue }
+    offer = @offer(opening.region, opening.cell) else continue
+    for cell in offer.square.cells() { @layout.at(cell) = opening.region }
+    return offer.square
   }
 
-  while queue.pop_front() is some(cell) {
-    if @layout.at(cell) is not none { continue }
-    offers = @regions_beside(cell).filter_map(region => (region, try @offer(region, cell)))
-    (region, offer) = offers.min_by(((_, each)) => each.cost) else continue
-    for covered in offer.square.cells() { @layout.at(covered) = region }
-    for next in offer.square.grown(1).overlap(@layout.area()).cells() {
-      if @layout.at(next) is none { queue.push_back(next) }
-    }
-  }
+  none
 }
 
 fn Draft.regions_beside(self, cell: Cell) -> List<RegionId> {

@@ -16,3 +16,7 @@ test "a thin tail goes to the region around it" {
 test "what widening leaves too thin is absorbed" {
   expect laid_out("bbRgggg bbRgggg bbRgggg", 3) == "RRRRggg RRRRggg RRRRggg"
 }
+
+test "a speckled shape keeps its outline" {
+  expect laid_out("bbglglgg bblglggg bbglglgl bblglglg") == "bbgggggg bbgggggg bbgggggg bbgggggg"
+}

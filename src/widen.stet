@@ -17,15 +17,16 @@ pub type Held = Grid<RegionId?>
 // How many orders of the regions are tried before a picture is refused.
 const attempts = 12
 
-// Covering an essential region's cell makes it move, and a thin part has the least room to give.
-const cost_of_wide_essential = 1_000
-const cost_of_thin_essential = 100_000
+// Covering an essential region's cell makes it move, and a region that's mostly thin has the least
+// room to give. An ordinary cell costs just its importance.
+const cost_of_essential = 1_000
+const extra_cost_if_all_thin = 100_000
 
 data Part { region: RegionId, cells: List<Cell> }
 
 pub fn hold_essentials(picture: Picture, embosser: Embosser) -> Held {
-  costs = costs_of_covering(picture, embosser)
   var parts = essential_parts(picture), attempt = 1
+  costs = costs_of_covering(picture, embosser, parts)
   loop {
     return hold_in_order(picture, embosser, costs, parts) catch no_room {
       if attempt == attempts { fail no_room }
@@ -50,23 +51,19 @@ fn essential_parts(picture: Picture) -> List<Part> {
   parts
 }
 
-fn costs_of_covering(picture: Picture, embosser: Embosser) -> Grid<Int> {
+// What it costs to cover one cell of each region.
+fn costs_of_covering(picture: Picture, embosser: Embosser, parts: [Part]) -> List<Int> {
   is_wide = fingertip.wide_cells(picture.drawing, embosser.min_width)
-  var costs = picture.drawing.map(id => Int(picture.regions[id].importance))
-  for cell in costs.cells() {
-    if picture.region_at(cell).essential {
-      costs.at(cell) += if is_wide.at(cell) {
-        cost_of_wide_essential
-      } else {
-        cost_of_thin_essential
-      }
-    }
+  var costs = picture.regions.map(region => Int(region.importance))
+  for part in parts {
+    thin = part.cells.count(cell => not is_wide.at(cell))
+    costs[part.region] += cost_of_essential + extra_cost_if_all_thin * thin / part.cells.size
   }
 
   costs
 }
 
-fn hold_in_order(picture: Picture, embosser: Embosser, costs: Grid<Int>, parts: [Part]) -> Held {
+fn hold_in_order(picture: Picture, embosser: Embosser, costs: [Int], parts: [Part]) -> Held {
   var held: Held = picture.drawing.map(_ => none)
   for part in parts {
     region = part.region
@@ -88,7 +85,7 @@ fn hold_in_order(picture: Picture, embosser: Embosser, costs: Grid<Int>, parts: 
 fn best_square(
   picture: Picture,
   embosser: Embosser,
-  costs: Grid<Int>,
+  costs: [Int],
   held: Held,
   target: Cell,
   distance: Int,
@@ -97,6 +94,6 @@ fn best_square(
   window = target.around(distance + embosser.min_width - 1).overlap(held.area())
   squares.cheapest(window, embosser.min_width, target, cell => match held.at(cell) {
     some(holder) => if holder == region { 0 } else { none }
-    none => if picture.drawing.at(cell) == region { 0 } else { costs.at(cell) }
+    none => if picture.drawing.at(cell) == region { 0 } else { costs[picture.drawing.at(cell)] }
   })
 }

@@ -31,6 +31,11 @@ test "an essential face gives way to its essential eye" {
     == "YYYYYYY YYYYYYY YYBBYYY YYBBYYY YYYYYYY YYYYYYY"
 }
 
+test "a mouth doesn't swerve around the one thin cell of a face" {
+  expect widened("YYYYYYY YYYYYYY YYYYYYY YYRYRYY YYYRYYY YYYYYYY YYYYYYY YYYYYYY", 2)
+    == "YYYYYYY YYYYYYY YYYYYYY YYRRRYY YYRRRYY YYYYYYY YYYYYYY YYYYYYY"
+}
+
 test "a region that's crowded out goes first in the next attempt" {
   expect widened("bbRbbG bbbbbb bbbbbb") == "RRRGGG RRRGGG RRRGGG"
 }
