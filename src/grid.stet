@@ -81,6 +81,11 @@ pub fn Grid.at(self, cell: Cell) -> edit T {
   @values[cell.y * @width + cell.x]
 }
 
+// Whether the cell touches one with another value.
+pub fn Grid.is_on_edge<T: Equal>(self, cell: Cell) -> Bool {
+  @near(cell, 1).any(other => @at(other) != @at(cell))
+}
+
 pub fn Grid.map<T, U>(self, f: fn(T) -> U) -> Grid<U> {
   Grid { width: @width, height: @height, values: @values.map(f) }
 }

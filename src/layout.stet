@@ -4,12 +4,23 @@ import ./color { Palette }
 import ./embosser { Embosser }
 import ./fingertip
 import ./grid { Area, Cell, Grid }
+import ./neighbors
 import ./picture { Picture, RegionId }
 import ./squares
 import ./widen
 
 // The region of each cell, or none where the surface is smooth.
 pub type Layout = Grid<RegionId?>
+
+// How many cells each region has.
+pub fn cell_counts(layout: Layout, region_count: Size) -> List<Int> {
+  var counts = List.filled(region_count, 0)
+  for cell in layout.cells() {
+    if layout.at(cell) is some(region) { counts[region] += 1 }
+  }
+
+  counts
+}
 
 type Draft { picture: read Picture, embosser: read Embosser, layout: Layout }
 
@@ -51,7 +62,7 @@ fn Draft.fill(edit self) {
   loop {
     for cell in changed.cells() {
       if @layout.at(cell) is not none { continue }
-      for region in @regions_beside(cell) {
+      for region in neighbors.regions_near(@layout, cell, 1) {
         color_change = palette.difference(@picture.drawing.at(cell), region)
         openings.push(Opening { cell, region, color_change, turn }, comes_first)
         turn += 1
@@ -73,15 +84,6 @@ fn Draft.grow_once(edit self, edit openings: Heap<Opening>) -> Area? {
   }
 
   none
-}
-
-fn Draft.regions_beside(self, cell: Cell) -> List<RegionId> {
-  var regions = List<RegionId>()
-  for other in @layout.near(cell, 1) {
-    if @layout.at(other) is some(region) { _ = regions.push_unique(region) }
-  }
-
-  regions
 }
 
 // The square on `target` that the region could cover with the least change.

@@ -21,7 +21,12 @@ pub data Region is Json {
 // A position in a picture's list of regions.
 pub type RegionId = Size
 
-pub type Picture { pub readonly regions: List<Region>, pub readonly drawing: Grid<RegionId> }
+pub type Picture {
+  pub readonly regions: List<Region>,
+  pub readonly drawing: Grid<RegionId>,
+  // How many cells each region was drawn with.
+  pub readonly sizes: List<Int>,
+}
 
 // What's wrong with an input file, in words for whoever wrote it.
 pub data BadInput { message: Text }
@@ -57,7 +62,7 @@ pub fn Picture.new(take regions: List<Region>, rows: [Text]) -> Picture {
   width = first_row.words().count()
   if width == 0 { fail BadInput { message: "row 1 of the grid is empty" } }
 
-  var cells = List<RegionId>()
+  var cells = List<RegionId>(), sizes = List.filled(regions.size, 0)
   for y, row in rows {
     for label in row.words() {
       id = ids.get(label) else fail BadInput {
@@ -65,6 +70,7 @@ pub fn Picture.new(take regions: List<Region>, rows: [Text]) -> Picture {
       }
 
       cells.push(id)
+      sizes[id] += 1
     }
 
     size = cells.size - y * width
@@ -75,10 +81,22 @@ pub fn Picture.new(take regions: List<Region>, rows: [Text]) -> Picture {
     }
   }
 
-  Picture { regions, drawing: Grid.new(width, rows.size, cells) }
+  Picture { regions, drawing: Grid.new(width, rows.size, cells), sizes }
 }
 
 pub fn Picture.region_at(self, cell: Cell) -> read Region { @regions[@drawing.at(cell)] }
+
+// Sorts the regions that matter most first: essential ones, then by importance, then by size.
+pub fn Picture.rank(self, id: RegionId) -> (Bool, Int, Int, Int) {
+  (not @regions[id].essential, -@regions[id].importance, -@sizes[id], id)
+}
+
+// Whether a gap between two regions is cut from the first. It comes out of an ordinary region
+// before an essential one, and then out of the one that's larger for its importance.
+pub fn Picture.gives_way(self, a: RegionId, b: RegionId) -> Bool {
+  (not @regions[a].essential, @sizes[a] * @regions[b].importance, a)
+    > (not @regions[b].essential, @sizes[b] * @regions[a].importance, b)
+}
 
 // How the key and the messages name a region, as in "white sail (S)".
 pub fn Region.title(self) -> Text {

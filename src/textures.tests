@@ -1,0 +1,59 @@
+import ./embosser { EmbosserFile }
+import ./sketches { press, sketch }
+
+fn assigned(rows: Str, embosser: Embosser, important: Str = "") -> List<TextureId> {
+  picture = sketch(rows, important)
+  assign(picture, embosser, picture.drawing.map(id => some(id)))
+}
+
+test "each region has a texture of its own while there are enough" {
+  expect assigned("bgry", press(1, textures: 4)).sorted() == [0, 1, 2, 3]
+}
+
+test "when they run out, close colors share" {
+  [blue, yellow, red, navy] = assigned("bbyyrrn", press(1, textures: 3)) else panic("four regions")
+  expect navy == blue and blue != yellow and blue != red and yellow != red
+}
+
+test "neighbors avoid textures that are confused" {
+  embosser = Embosser.new(EmbosserFile {
+    min_width: 1,
+    textures: ["dots", "fine dots", "lines"],
+    confused: [["dots", "fine dots"]],
+  })
+
+  expect assigned("bg", embosser).has(2)
+}
+
+test "a clash that can't be avoided spares the essential regions" {
+  [red, green, _] = assigned("RG bb", press(1, textures: 2)) else panic("three regions")
+  expect red != green
+}
+
+fn has_clash(picture: Picture, embosser: Embosser, textures: [TextureId]) -> Bool {
+  drawing = picture.drawing
+  drawing.cells().any(a => drawing.near(a, 1).any(b => {
+    drawing.at(a) != drawing.at(b)
+      and embosser.feel_alike(textures[drawing.at(a)], textures[drawing.at(b)])
+  }))
+}
+
+test "a small picture has no clash if any choice of textures avoids one" (seed: u32) {
+  var rng = random.new(seed)
+  letters = ["a", "b", "C", "d", "E", "f"]
+  rows =
+    List.filled_by(rng.between(1, 2), _ => List.filled_by(5, _ => letters[rng.below(6)]).join(""))
+  picture = sketch(rows.join(" "))
+  embosser = Embosser.new(EmbosserFile {
+    min_width: 1,
+    textures: ["p", "q", "r", "s"],
+    confused: if rng.chance(0.5) { [["p", "q"], ["q", "r"]] } else { [] },
+  })
+
+  count = picture.regions.size
+  choices =
+    List.filled_by(4.pow(count), n => List.filled_by(count, id => TextureId(n / 4.pow(id) % 4)))
+  can_avoid = choices.any(choice => not has_clash(picture, embosser, choice))
+  textures = assign(picture, embosser, picture.drawing.map(id => some(id)))
+  expect has_clash(picture, embosser, textures) == not can_avoid
+}
