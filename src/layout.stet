@@ -1,13 +1,13 @@
 // Decides which region each cell of the raised picture belongs to.
 import ./absorb
 import ./color { Palette }
-import ./embosser { Embosser }
 import ./fingertip
 import ./grid { Area, Cell, Grid }
+import ./job { Job }
 import ./neighbors
-import ./picture { Picture, RegionId }
+import ./picture { RegionId }
 import ./squares
-import ./widen
+import ./widen { Held }
 
 // The region of each cell, or none where the surface is smooth.
 pub type Layout = Grid<RegionId?>
@@ -22,18 +22,20 @@ pub fn cell_counts(layout: Layout, region_count: Size) -> List<Int> {
   counts
 }
 
-type Draft { picture: read Picture, embosser: read Embosser, layout: Layout }
+type Draft { job: read Job, layout: Layout }
 
-pub fn lay_out(picture: Picture, embosser: Embosser) -> Layout {
-  held = widen.hold_essentials(picture, embosser)
-  var merged = copy picture.drawing
+pub fn lay_out(job: Job) -> Layout {
+  held = widen.hold_essentials(job)
+  var merged = copy job.picture.drawing
   for cell in held.cells() {
     if held.at(cell) is some(holder) { merged.at(cell) = holder }
   }
 
-  absorb.absorb_tiny_pieces(edit merged, picture.regions, embosser.min_width)
+  absorb.absorb_tiny_pieces(edit merged, job.picture.regions, job.embosser.min_width)
 
-  var draft = Draft { picture, embosser, layout: merged.map(id => some(id)) }
+  var draft = Draft { job, layout: merged.map(id => some(id)) }
+  draft.trim()
+  draft.cut_gaps(held)
   draft.trim()
   draft.fill()
   take draft.layout
@@ -41,9 +43,29 @@ pub fn lay_out(picture: Picture, embosser: Embosser) -> Layout {
 
 // Makes every thin cell smooth. That leaves no new thin cell, since a square's cells are all wide.
 fn Draft.trim(edit self) {
-  is_wide = fingertip.wide_cells(@layout, @embosser.min_width)
+  is_wide = fingertip.wide_cells(@layout, @job.embosser.min_width)
   for cell in is_wide.cells() {
     if not is_wide.at(cell) { @layout.at(cell) = none }
+  }
+}
+
+// Wherever regions that clash are too close, makes one side smooth. Held cells are never cut, and
+// needn't be, since they already keep their distance from each other.
+fn Draft.cut_gaps(edit self, held: Held) {
+  if @job.textures is none { return }
+  uncut = copy @layout
+  for cell in uncut.cells() {
+    region = uncut.at(cell) else continue
+
+    // Whatever is near a cell inside a region is at least as near to one on its edge.
+    if not uncut.is_on_edge(cell) and not held.is_on_edge(cell) { continue }
+    for near in uncut.near(cell, @job.embosser.gap) {
+      other = uncut.at(near) else continue
+      if not @job.clash(region, other) or held.at(near) is not none { continue }
+      if held.at(cell) is not none or @job.picture.gives_way(other, region) {
+        @layout.at(near) = none
+      }
+    }
   }
 }
 
@@ -57,13 +79,13 @@ fn comes_first(a: Opening, b: Opening) -> Bool {
 // Grows the regions over the smooth cells, a whole square at a time so that they stay wide. Cells
 // go first to regions of nearly their own color, which keeps the outline of a speckled shape.
 fn Draft.fill(edit self) {
-  palette = Palette(@picture.regions)
+  palette = Palette(@job.picture.regions)
   var openings = Heap<Opening>(), turn = 0, changed = @layout.area()
   loop {
     for cell in changed.cells() {
       if @layout.at(cell) is not none { continue }
       for region in neighbors.regions_near(@layout, cell, 1) {
-        color_change = palette.difference(@picture.drawing.at(cell), region)
+        color_change = palette.difference(@job.picture.drawing.at(cell), region)
         openings.push(Opening { cell, region, color_change, turn }, comes_first)
         turn += 1
       }
@@ -88,8 +110,7 @@ fn Draft.grow_once(edit self, edit openings: Heap<Opening>) -> Area? {
 
 // The square on `target` that the region could cover with the least change.
 fn Draft.offer(self, region: RegionId, target: Cell) -> squares.Offer? {
-  window = target.around(@embosser.min_width - 1).overlap(@layout.area())
-  squares.cheapest(window, @embosser.min_width, target, cell => {
+  @job.best_square(@layout, region, target, 0, cell => {
     if @layout.at(cell) == region { return 0 }
     if @layout.at(cell) is none and @may_cover(region, cell) { 1 } else { none }
   })
@@ -97,5 +118,5 @@ fn Draft.offer(self, region: RegionId, target: Cell) -> squares.Offer? {
 
 // An ordinary region never takes a cell that an essential one was drawn on.
 fn Draft.may_cover(self, region: RegionId, cell: Cell) -> Bool {
-  @picture.regions[region].essential or not @picture.region_at(cell).essential
+  @job.picture.regions[region].essential or not @job.picture.region_at(cell).essential
 }

@@ -1,8 +1,16 @@
+import ./embosser { Length }
 import ./sketches { press, show, sketch }
 
-fn laid_out(rows: Str, min_width: embosser.Length = 2) -> Text {
+fn laid_out(rows: Str, min_width: Length = 2) -> Text {
   picture = sketch(rows)
-  show(picture, lay_out(picture, press(min_width)))
+  embosser = press(min_width)
+  show(picture, lay_out(Job { picture, embosser }))
+}
+
+// Lays out a picture whose regions all have the same texture.
+fn with_gaps(rows: Str, gap: Length = 1, important: Str = "") -> Text {
+  (picture, embosser) = (sketch(rows, important), press(2, gap))
+  show(picture, lay_out(Job { picture, embosser, textures: List.filled(picture.regions.size, 0) }))
 }
 
 test "a picture with nothing thin is unchanged" {
@@ -19,4 +27,27 @@ test "what widening leaves too thin is absorbed" {
 
 test "a speckled shape keeps its outline" {
   expect laid_out("bbglglgg bblglggg bbglglgl bblglglg") == "bbgggggg bbgggggg bbgggggg bbgggggg"
+}
+
+test "a gap is cut from the larger region, unless that's more important" {
+  expect with_gaps("bbbbggg bbbbggg") == "bbb.ggg bbb.ggg"
+  expect with_gaps("bbbbggg bbbbggg", important: "b") == "bbbb.gg bbbb.gg"
+  expect with_gaps("bbbbggg bbbbggg", gap: 2) == "bb..ggg bb..ggg"
+}
+
+test "a gap goes around corners" {
+  expect with_gaps("ggbbb ggbbb bbbbb bbbbb bbbbb") == "gg.bb gg.bb ...bb bbbbb bbbbb"
+}
+
+test "a gap is cut from an ordinary region before an essential one" {
+  expect with_gaps("RRRRggg RRRRggg", important: "g") == "RRRR.gg RRRR.gg"
+}
+
+test "where a gap leaves too little of a region, its neighbor closes the hole" {
+  expect with_gaps("RRRRgg RRRRgg") == "RRRRRR RRRRRR"
+}
+
+test "essential regions move apart for a gap, if they have room" {
+  expect with_gaps("bRGbb bRGbb") == "RR.GG RR.GG"
+  expect with_gaps("RRGG RRGG") fails widen.NoRoom { .. }
 }

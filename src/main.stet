@@ -5,6 +5,7 @@ import file_trees
 import io
 import system
 import ./embosser
+import ./job { Job }
 import ./layout
 import ./picture { BadInput, smooth_mark }
 
@@ -48,7 +49,7 @@ fn save(folder: cli.File, files: [(Str, Text)]) {
 fn run(options: Options) {
   drawn = load(options.picture, picture.parse)
   press = load(options.embosser, embosser.parse)
-  raised = layout.lay_out(drawn, press) catch no_room {
+  raised = layout.lay_out(Job { picture: drawn, embosser: press }) catch no_room {
     fail Failure.refused("no room for {drawn.regions[no_room.region].title()}")
   }
 

@@ -2,11 +2,11 @@
 //
 // They go one at a time, and each covers its own cells with squares of the minimum width. A cell
 // under such a square is *held*, and no later step changes it.
-import ./embosser { Embosser }
 import ./fingertip
 import ./grid { Cell, Grid }
+import ./job { Job }
 import ./picture { Picture, RegionId }
-import ./squares
+import ./squares { Offer }
 
 // No square of this essential region fits on the cell or near it.
 pub data NoRoom { region: RegionId, cell: Cell }
@@ -24,11 +24,11 @@ const extra_cost_if_all_thin = 100_000
 
 data Part { region: RegionId, cells: List<Cell> }
 
-pub fn hold_essentials(picture: Picture, embosser: Embosser) -> Held {
-  var parts = essential_parts(picture), attempt = 1
-  costs = costs_of_covering(picture, embosser, parts)
+pub fn hold_essentials(job: Job) -> Held {
+  var parts = essential_parts(job.picture), attempt = 1
+  costs = costs_of_covering(job, parts)
   loop {
-    return hold_in_order(picture, embosser, costs, parts) catch no_room {
+    return hold_in_order(job, costs, parts) catch no_room {
       if attempt == attempts { fail no_room }
       attempt += 1
 
@@ -52,9 +52,9 @@ fn essential_parts(picture: Picture) -> List<Part> {
 }
 
 // What it costs to cover one cell of each region.
-fn costs_of_covering(picture: Picture, embosser: Embosser, parts: [Part]) -> List<Int> {
-  is_wide = fingertip.wide_cells(picture.drawing, embosser.min_width)
-  var costs = picture.regions.map(region => Int(region.importance))
+fn costs_of_covering(job: Job, parts: [Part]) -> List<Int> {
+  is_wide = fingertip.wide_cells(job.picture.drawing, job.embosser.min_width)
+  var costs = job.picture.regions.map(region => Int(region.importance))
   for part in parts {
     thin = part.cells.count(cell => not is_wide.at(cell))
     costs[part.region] += cost_of_essential + extra_cost_if_all_thin * thin / part.cells.size
@@ -63,16 +63,17 @@ fn costs_of_covering(picture: Picture, embosser: Embosser, parts: [Part]) -> Lis
   costs
 }
 
-fn hold_in_order(picture: Picture, embosser: Embosser, costs: [Int], parts: [Part]) -> Held {
-  var held: Held = picture.drawing.map(_ => none)
+fn hold_in_order(job: Job, costs: [Int], parts: [Part]) -> Held {
+  var held: Held = job.picture.drawing.map(_ => none)
   for part in parts {
     region = part.region
     for cell in part.cells {
       if held.at(cell) == region { continue }
 
-      // If earlier regions leave no square on the cell itself, one within a fingertip will do.
-      offer = best_square(picture, embosser, costs, held, cell, 0)
-        else best_square(picture, embosser, costs, held, cell, embosser.min_width)
+      // If earlier regions leave no square on the cell itself, one nearby will do.
+      offer = square_for(job, costs, held, cell, 0)
+        else square_for(job, costs, held, cell, job.embosser.min_width)
+        else square_for(job, costs, held, cell, job.embosser.min_width + job.embosser.gap)
         else fail NoRoom { region, cell }
       for covered in offer.square.cells() { held.at(covered) = region }
     }
@@ -82,18 +83,14 @@ fn hold_in_order(picture: Picture, embosser: Embosser, costs: [Int], parts: [Par
 }
 
 // The cheapest square for the region that's drawn at `target`, at most `distance` steps from it.
-fn best_square(
-  picture: Picture,
-  embosser: Embosser,
-  costs: [Int],
-  held: Held,
-  target: Cell,
-  distance: Int,
-) -> squares.Offer? {
-  region = picture.drawing.at(target)
-  window = target.around(distance + embosser.min_width - 1).overlap(held.area())
-  squares.cheapest(window, embosser.min_width, target, cell => match held.at(cell) {
-    some(holder) => if holder == region { 0 } else { none }
-    none => if picture.drawing.at(cell) == region { 0 } else { costs[picture.drawing.at(cell)] }
+fn square_for(job: Job, costs: [Int], held: Held, target: Cell, distance: Int) -> Offer? {
+  region = job.picture.drawing.at(target)
+  job.best_square(held, region, target, distance, cell => {
+    if held.at(cell) is some(holder) {
+      return if holder == region { 0 } else { none }
+    }
+
+    drawn = job.picture.drawing.at(cell)
+    if drawn == region { 0 } else { costs[drawn] }
   })
 }

@@ -1,8 +1,10 @@
+import ./embosser { Length }
 import ./sketches { press, show, sketch }
 
-fn widened(rows: Str, min_width: embosser.Length = 3, important: Str = "") -> Text {
+fn widened(rows: Str, min_width: Length = 3, important: Str = "") -> Text {
   picture = sketch(rows, important)
-  show(picture, hold_essentials(picture, press(min_width)))
+  embosser = press(min_width)
+  show(picture, hold_essentials(Job { picture, embosser }))
 }
 
 test "a region that's wide enough is held as it was drawn" {

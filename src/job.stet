@@ -1,0 +1,41 @@
+// What the steps of one layout all need to know.
+import ./embosser { Embosser, TextureId }
+import ./grid { Cell }
+import ./layout { Layout }
+import ./picture { Picture, RegionId }
+import ./squares { Offer, Tally }
+
+pub data Job {
+  picture: read Picture,
+  embosser: read Embosser,
+  // Each region's texture. The first layout is made before these are chosen, and has no gaps.
+  textures: List<TextureId>? = none,
+}
+
+// Whether two regions need a gap between them.
+pub fn Job.clash(self, a: RegionId, b: RegionId) -> Bool {
+  a != b and @textures is some(textures) and @embosser.feel_alike(textures[a], textures[b])
+}
+
+// The cheapest square for the region that comes within `distance` steps of `target`, and leaves a
+// gap to all that the region clashes with in `layout`. A cell whose cost is none can't be covered.
+pub fn Job.best_square(
+  self,
+  layout: Layout,
+  region: RegionId,
+  target: Cell,
+  distance: Int,
+  cost: fn(Cell) -> Int?,
+) -> Offer? {
+  (width, gap) = (@embosser.min_width, @embosser.gap)
+  window = target.around(distance + width - 1).overlap(layout.area())
+  if @textures is none { return squares.cheapest(window, width, target, cost) }
+
+  clashes = Tally(window.grown(gap).overlap(layout.area()), cell => {
+    if layout.at(cell) is some(other) and @clash(region, other) { 1 } else { 0 }
+  })
+
+  squares.cheapest(window, width, target, cell => {
+    if clashes.total(cell.around(gap)) == 0 { cost(cell) } else { none }
+  })
+}
