@@ -7,6 +7,7 @@ pub data Cell { x: Int, y: Int }
 pub data Area { left: Int, top: Int, right: Int, bottom: Int }
 
 pub type Grid<T> { pub readonly width: Size, pub readonly height: Size, values: List<T> }
+  claim @values.size == @width * @height
 
 // The square of this width that has the cell as its top left corner.
 pub fn Cell.square(self, width: Int) -> Area {

@@ -5,9 +5,8 @@ import file_trees
 import io
 import system
 import ./embosser
-import ./job { Job }
-import ./layout
-import ./picture { BadInput, smooth_mark }
+import ./picture { BadInput }
+import ./relief
 
 // Turns a picture's color regions into textures that a fingertip can tell apart.
 data Options {
@@ -49,13 +48,11 @@ fn save(folder: cli.File, files: [(Str, Text)]) {
 fn run(options: Options) {
   drawn = load(options.picture, picture.parse)
   press = load(options.embosser, embosser.parse)
-  raised = layout.lay_out(Job { picture: drawn, embosser: press }) catch no_room {
-    fail Failure.refused("no room for {drawn.regions[no_room.region].title()}")
-  }
-
-  regions =
-    raised.to_text(owner => if owner is some(id) { drawn.regions[id].label } else { smooth_mark })
-  save(options.out, [("regions.txt", regions)])
+  raised = relief.convert(drawn, press) catch e { fail Failure.refused(e.explain(drawn, press)) }
+  save(options.out, [
+    ("regions.txt", raised.region_grid()),
+    ("textures.txt", raised.texture_grid()),
+  ])
 }
 
 fn report(exit_code: u8, message: Str) -> u8 {
@@ -66,7 +63,7 @@ fn main() -> u8 {
   options = cli.read<Options>("tactile") catch e { return cli.report(e) }
   run(options) catch failure {
     return match failure {
-      :refused(message) => report(1, message)
+      :refused(message) => report(1, "refused: {message}")
       :bad_input(message) => report(2, message)
       :write_failed(message) => report(3, message)
     }

@@ -33,6 +33,31 @@ test "writes the output folder" with scenarios {
   with_tool(() => {
     expect run_command(convert_shore) == CommandResult {}
     expect read_file("out/regions.txt") == "s s s s\ns s s s\nw w w w\nw w w w\n"
+    expect read_file("out/textures.txt") == "1 1 1 1\n1 1 1 1\n2 2 2 2\n2 2 2 2\n"
+  })
+}
+
+test "a refusal says why, and writes nothing" with scenarios {
+  with_tool(() => {
+    write_file("shore.json", shore.replace(`"importance"`, `"essential": true, "importance"`))
+    write_file("press.json", `{"min_width": 3, "textures": ["dots", "lines"]}`)
+    expect run_command(convert_shore) == failure(
+      1,
+      "refused: found no room to keep sky (s) near row 1, column 1 at the minimum width. "
+        + "Draw the picture larger, or mark fewer regions as essential",
+    )
+
+    write_file("press.json", `{"min_width": 2, "textures": ["dots"]}`)
+    expect run_command(convert_shore) == failure(
+      1,
+      "refused: found no room to keep sky (s) near row 1, column 1 apart from an essential "
+        + "neighbor that feels alike. Draw the picture larger, or add a texture",
+    )
+
+    write_file("press.json", `{"min_width": 5, "textures": ["dots"]}`)
+    expect run_command(convert_shore)
+      == failure(1, "refused: the grid has 4 by 4 cells, and the minimum width is 5")
+    expect read_file("out/regions.txt") is none
   })
 }
 

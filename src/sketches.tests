@@ -1,8 +1,9 @@
 // Helpers for tests, which write a grid as one letter for each cell, with spaces between the rows.
 import colors
+import random
 import ./embosser { Embosser, EmbosserFile, Length }
-import ./grid { Grid }
-import ./picture { Picture, Region, RegionId }
+import ./grid { Area, Grid }
+import ./picture { Name, Picture, Region, RegionId }
 
 // A capital letter is an essential region. The letter also chooses the color.
 table color_of(letter: Char) -> Str {
@@ -36,4 +37,34 @@ pub fn press(min_width: Length, gap: Length = 1, textures: Size = 4) -> Embosser
 pub fn show(picture: Picture, layout: Grid<RegionId?>) -> Text {
   text = layout.to_text(owner => if owner is some(id) { picture.regions[id].label } else { "." })
   text.replace(" ", "").trim().replace("\n", " ")
+}
+
+// Blocks, lines and specks of these letters, on a grid of 4 to 16 cells each way.
+pub fn random_sketch(seed: u32, letters: Str) -> Picture {
+  var rng = random.stream(seed, 0)
+  (width, height) = (rng.between(4, 16), rng.between(4, 16))
+  var grid = Grid.new(width, height, List.filled(width * height, 0))
+  for _ in 0..rng.between(1, 14) {
+    (left, top, letter) = (rng.below(width), rng.below(height), rng.below(letters.size))
+    (right, bottom) = (left + (1 << rng.below(4)), top + (1 << rng.below(4)))
+    density = if rng.chance(0.25) { 0.5 } else { 1.0 }
+    for cell in Area { left, top, right, bottom }.overlap(grid.area()).cells() {
+      if rng.chance(density) { grid.at(cell) = letter }
+    }
+  }
+
+  rows = grid.to_text(letter => letters[letter..letter + 1]).replace(" ", "")
+  sketch(rows, important: letters[rng.below(letters.size)..])
+}
+
+pub fn random_embosser(seed: u32) -> Embosser {
+  var rng = random.stream(seed, 1)
+  textures = List.filled_by(rng.between(1, 4), id => Name("t{id}"))
+  confused = List.filled_by(rng.below(textures.size), _ => rng.sample(textures, 2))
+  Embosser.new(EmbosserFile {
+    min_width: rng.between(1, 4),
+    gap: rng.between(1, 3),
+    textures,
+    confused,
+  })
 }

@@ -25,11 +25,14 @@ const extra_cost_if_all_thin = 100_000
 data Part { region: RegionId, cells: List<Cell> }
 
 pub fn hold_essentials(job: Job) -> Held {
-  var parts = essential_parts(job.picture), attempt = 1
+  var parts = essential_parts(job.picture), attempt = 1, first_failure: NoRoom? = none
   costs = costs_of_covering(job, parts)
   loop {
     return hold_in_order(job, costs, parts) catch no_room {
-      if attempt == attempts { fail no_room }
+      // The first failure is the one to report, since later orders are less natural.
+      reported = first_failure else no_room
+      if attempt == attempts { fail reported }
+      first_failure = reported
       attempt += 1
 
       // The region that was crowded out gets the first choice next time.

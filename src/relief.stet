@@ -1,0 +1,85 @@
+// Converts a picture into its raised version, or refuses it.
+import ./embosser { Embosser, TextureId }
+import ./job { Job }
+import ./layout { Layout }
+import ./neighbors
+import ./picture { Picture, RegionId, smooth_mark }
+import ./rules
+import ./textures
+import ./widen { NoRoom }
+
+// A picture's raised version. Every output is written from one of these.
+pub type Relief {
+  pub readonly picture: Picture,
+  pub readonly embosser: Embosser,
+  pub readonly layout: Layout,
+  pub readonly textures: List<TextureId>,
+}
+  claim rules.alike_are_apart(@layout, @embosser, @textures)
+  claim rules.essentials_are_kept(@picture, @layout, @embosser)
+  claim rules.nothing_is_thin(@layout, @embosser)
+
+pub type Refusal =
+  | smaller_than_fingertip
+  | not_drawn(RegionId)
+  | no_room(NoRoom)
+  | no_room_for_gap(NoRoom)
+
+pub fn convert(picture: Picture, embosser: Embosser) -> Relief {
+  if min(picture.drawing.width, picture.drawing.height) < embosser.min_width {
+    fail Refusal.smaller_than_fingertip
+  }
+
+  for id, region in picture.regions {
+    if region.essential and picture.sizes[id] == 0 { fail Refusal.not_drawn(id) }
+  }
+
+  // Textures depend on who the neighbors are, and gaps depend on the textures. So a layout with no
+  // gaps comes first, and is made again if the textures call for any.
+  var raised = layout.lay_out(Job { picture, embosser }) catch e { fail Refusal.no_room(e) }
+  chosen = textures.assign(picture, embosser, raised)
+  job = Job { picture, embosser, textures: chosen }
+  if needs_gaps(job, raised) {
+    raised = layout.lay_out(job) catch e { fail Refusal.no_room_for_gap(e) }
+  }
+
+  if not rules.check_gaps(raised, embosser, chosen) { panic("a gap is missing") }
+  if not rules.check_essentials(picture, raised, embosser) { panic("an essential region was lost") }
+  if not rules.nothing_is_thin(raised, embosser) { panic("a thin part was left") }
+  Relief { picture, embosser, layout: raised, textures: chosen }
+}
+
+fn needs_gaps(job: Job, raised: Layout) -> Bool {
+  for region, borders in neighbors.borders(raised, job.picture.regions.size, job.embosser.gap) {
+    if borders.any((other, _) => job.clash(region, other)) { return true }
+  }
+
+  false
+}
+
+pub fn Refusal.explain(self, picture: Picture, embosser: Embosser) -> Text {
+  match self {
+    :smaller_than_fingertip =>
+      "the grid has {picture.drawing.width} by {picture.drawing.height} cells, "
+        + "and the minimum width is {embosser.min_width}"
+    :not_drawn(id) => "{picture.regions[id].title()} is essential, but has no cell in the grid"
+    :no_room(at) => "found no room to keep {place_of(at, picture)} at the minimum width. "
+      + "Draw the picture larger, or mark fewer regions as essential"
+    :no_room_for_gap(at) => "found no room to keep {place_of(at, picture)} apart from an essential "
+      + "neighbor that feels alike. Draw the picture larger, or add a texture"
+  }
+}
+
+fn place_of(at: NoRoom, picture: Picture) -> Text {
+  "{picture.regions[at.region].title()} near row {at.cell.y + 1}, column {at.cell.x + 1}"
+}
+
+// The grid of labels, with rows as in the picture's file.
+pub fn Relief.region_grid(self) -> Text {
+  @layout.to_text(owner => if owner is some(id) { @picture.regions[id].label } else { smooth_mark })
+}
+
+// The grid of textures, which are numbered from 1 in the order of the embosser's file.
+pub fn Relief.texture_grid(self) -> Text {
+  @layout.to_text(owner => if owner is some(id) { "{@textures[id] + 1}" } else { smooth_mark })
+}

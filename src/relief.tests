@@ -1,0 +1,40 @@
+import ./sketches { press, random_embosser, random_sketch, show, sketch }
+
+test "neighbors get different textures, and a gap only if there are too few" {
+  picture = sketch("bbbggg bbbggg")
+  expect convert(picture, press(2, textures: 2)).texture_grid() == "2 2 2 1 1 1\n".repeat(2)
+  expect convert(picture, press(2, textures: 1)).texture_grid() == "1 1 1 . 1 1\n".repeat(2)
+  expect convert(picture, press(2, textures: 1)).region_grid() == "b b b . g g\n".repeat(2)
+}
+
+test "a picture that can't keep an essential region is refused" {
+  expect convert(sketch("RG RG"), press(2)) fails :no_room(_)
+  expect convert(sketch("RRGG RRGG"), press(2, textures: 1)) fails :no_room_for_gap(_)
+  expect convert(sketch("RRRR"), press(2)) fails :smaller_than_fingertip
+  expect convert(Picture.new(sketch("bR").regions, ["b"]), press(1)) fails :not_drawn(1)
+}
+
+test "the largest lengths don't overflow" {
+  expect convert(sketch("bR"), press(1_000_000_000)) fails :smaller_than_fingertip
+  expect convert(sketch("bR"), press(1, 1_000_000_000, textures: 1)).region_grid() == "R R\n"
+}
+
+// `convert` panics if its answer breaks a rule, so this also tests that none does.
+test "a picture with at most one essential region is never refused" (seed: u32) {
+  picture = random_sketch(seed, each("bngly", "bnglR"))
+  relief = convert(picture, random_embosser(seed))
+  expect relief.layout.cells().any(cell => relief.layout.at(cell) is not none)
+}
+
+test "a crowded picture is converted within the rules, or refused for want of room" (seed: u32) {
+  _ = convert(random_sketch(seed, "bnGLRY"), random_embosser(seed)) catch e {
+    expect e is :no_room(_) | :no_room_for_gap(_)
+  }
+}
+
+test "converting the result again changes nothing" (seed: u32) {
+  (picture, embosser) = (random_sketch(seed, "bnglR"), press(2, textures: 5))
+  once = show(picture, convert(picture, embosser).layout)
+  if once.contains(".") { return }  // A drawing can't have smooth cells.
+  expect show(sketch(once), convert(sketch(once), embosser).layout) == once
+}

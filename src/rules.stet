@@ -1,0 +1,137 @@
+// The rules that a raised picture has to meet, and a check of each. A check looks only near each
+// cell, and is proved to agree with its rule, which speaks of the whole picture. Nothing here calls
+// the code that makes a layout.
+import ./embosser { Embosser, TextureId }
+import ./grid { Cell }
+import ./layout { Layout }
+import ./picture { Picture, RegionId }
+
+// The region that's raised at a place, or none if it's smooth or outside the picture.
+fn raised(layout: Layout, x: Int, y: Int) -> RegionId? {
+  if 0 <= x < layout.width and 0 <= y < layout.height { layout.at(Cell { x, y }) } else { none }
+}
+
+spec fn is_within(distance: Int, dx: Int, dy: Int) -> Bool {
+  -distance <= dx <= distance and -distance <= dy <= distance
+}
+
+// Whether these are two different regions that a finger could take for one.
+fn are_confusable(embosser: Embosser, textures: [TextureId], a: RegionId?, b: RegionId?) -> Bool {
+  (some(first), some(second)) = (a, b) else return false
+  (some(p), some(q)) = (textures.get(first), textures.get(second)) else return true
+  first != second and (p == q or embosser.confused.has((p, q)) or embosser.confused.has((q, p)))
+}
+
+// No two regions that feel alike come within the gap's width of each other, even diagonally.
+pub spec fn alike_are_apart(layout: Layout, embosser: Embosser, textures: [TextureId]) -> Bool {
+  every y in 0..layout.height, x in 0..layout.width { has_gap(layout, embosser, textures, x, y) }
+}
+
+spec fn has_gap(layout: Layout, embosser: Embosser, textures: [TextureId], x: Int, y: Int) -> Bool {
+  every v in 0..layout.height, u in 0..layout.width {
+    if is_within(embosser.gap, u - x, v - y) {
+      not are_confusable(embosser, textures, raised(layout, x, y), raised(layout, u, v))
+    }
+  }
+}
+
+pub fn check_gaps(layout: Layout, embosser: Embosser, textures: [TextureId]) -> Bool {
+  claim result == alike_are_apart(layout, embosser, textures)
+
+  for y in 0..layout.height {
+    for x in 0..layout.width {
+      if not check_gap_at(layout, embosser, textures, x, y) { return false }
+    }
+  }
+
+  true
+}
+
+fn check_gap_at(
+  layout: Layout,
+  embosser: Embosser,
+  textures: [TextureId],
+  x: Size,
+  y: Size,
+) -> Bool {
+  claim result == has_gap(layout, embosser, textures, x, y)
+
+  here = raised(layout, x, y)
+  for v in max(y - embosser.gap, 0)..min(y + embosser.gap + 1, layout.height) {
+    for u in max(x - embosser.gap, 0)..min(x + embosser.gap + 1, layout.width) {
+      if are_confusable(embosser, textures, here, raised(layout, u, v)) { return false }
+    }
+  }
+
+  true
+}
+
+// Every raised cell lies in a square of the minimum width that's all one region. This rule is
+// already local, so it's its own check.
+pub fn nothing_is_thin(layout: Layout, embosser: Embosser) -> Bool {
+  width = embosser.min_width
+  every y in 0..layout.height, x in 0..layout.width {
+    raised(layout, x, y) is none or any top in y - width + 1..y + 1, left in x - width + 1..x + 1 {
+      every v in top..top + width, u in left..left + width {
+        raised(layout, u, v) == raised(layout, x, y)
+      }
+    }
+  }
+}
+
+fn is_essential(picture: Picture, region: RegionId?) -> Bool {
+  region is some(id) and picture.regions.get(id)?.essential == true
+}
+
+// Wherever an essential region was drawn, no ordinary region is raised, and the essential one is
+// raised there or at most a minimum width and a gap away.
+pub spec fn essentials_are_kept(picture: Picture, layout: Layout, embosser: Embosser) -> Bool {
+  every y in 0..picture.drawing.height, x in 0..picture.drawing.width {
+    is_kept(picture, layout, embosser, x, y)
+  }
+}
+
+spec fn is_kept(picture: Picture, layout: Layout, embosser: Embosser, x: Int, y: Int) -> Bool {
+  drawn = picture.drawing.at(Cell { x, y })
+  here = raised(layout, x, y)
+  if is_essential(picture, drawn) {
+    (here is none or is_essential(picture, here))
+      and is_raised_near(layout, drawn, x, y, embosser.min_width + embosser.gap)
+  }
+}
+
+spec fn is_raised_near(layout: Layout, region: RegionId, x: Int, y: Int, distance: Int) -> Bool {
+  any v in 0..layout.height, u in 0..layout.width {
+    is_within(distance, u - x, v - y) and raised(layout, u, v) == region
+  }
+}
+
+pub fn check_essentials(picture: Picture, layout: Layout, embosser: Embosser) -> Bool {
+  claim result == essentials_are_kept(picture, layout, embosser)
+
+  for y in 0..picture.drawing.height {
+    for x in 0..picture.drawing.width {
+      if not check_kept_at(picture, layout, embosser, x, y) { return false }
+    }
+  }
+
+  true
+}
+
+fn check_kept_at(picture: Picture, layout: Layout, embosser: Embosser, x: Size, y: Size) -> Bool {
+  claim result == is_kept(picture, layout, embosser, x, y)
+
+  drawn = picture.drawing.at(Cell { x, y })
+  here = raised(layout, x, y)
+  if not is_essential(picture, drawn) or here == drawn { return true }
+  if here is not none and not is_essential(picture, here) { return false }
+
+  reach = embosser.min_width + embosser.gap
+  for v in max(y - reach, 0)..min(y + reach + 1, layout.height) {
+    for u in max(x - reach, 0)..min(x + reach + 1, layout.width) {
+      if raised(layout, u, v) == drawn { return true }
+    }
+  }
+
+  false
+}
