@@ -17,6 +17,9 @@ pub fn Cell.square(self, width: Int) -> Area {
 // The cells that are at most `distance` steps away, where a step may be diagonal.
 pub fn Cell.around(self, distance: Int) -> Area { @square(1).grown(distance) }
 
+// The length of a walk along rows and columns.
+pub fn Cell.walk_to(self, other: Cell) -> Int { (@x - other.x).abs() + (@y - other.y).abs() }
+
 pub fn Area.width(self) -> Int { @right - @left }
 pub fn Area.height(self) -> Int { @bottom - @top }
 

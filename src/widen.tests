@@ -42,6 +42,10 @@ test "a region that's crowded out goes first in the next attempt" {
   expect widened("bbRbbG bbbbbb bbbbbb") == "RRRGGG RRRGGG RRRGGG"
 }
 
+test "regions that can't both be centered are packed side by side" {
+  expect widened("bbRbbb bbbbbb bbbbbb bbbbbb bbbGbb") == "RRR... RRR... RRRGGG ...GGG ...GGG"
+}
+
 test "it fails if there's no room for both" {
   expect widened("RbbbG bbbbb bbbbb") fails NoRoom { .. }
 }
