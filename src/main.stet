@@ -5,6 +5,8 @@ import file_trees
 import io
 import system
 import ./embosser
+import ./inventory { Inventory }
+import ./key
 import ./picture { BadInput }
 import ./relief
 
@@ -49,9 +51,11 @@ fn run(options: Options) {
   drawn = load(options.picture, picture.parse)
   press = load(options.embosser, embosser.parse)
   raised = relief.convert(drawn, press) catch e { fail Failure.refused(e.explain(drawn, press)) }
+  inventory = Inventory.of(raised)
   save(options.out, [
     ("regions.txt", raised.region_grid()),
     ("textures.txt", raised.texture_grid()),
+    ("key.txt", key.write(raised, inventory)),
   ])
 }
 

@@ -1,0 +1,80 @@
+// The key, which leads a visitor through the raised regions.
+import ./fingertip
+import ./grid { Cell }
+import ./inventory { Inventory }
+import ./picture { RegionId }
+import ./relief { Relief }
+import ./words
+
+// A region's pieces, and where to put a finger in the largest.
+data Place { pieces: Int, largest: Size, start: Cell }
+
+pub fn write(relief: Relief, inventory: Inventory) -> Text {
+  places = find_places(relief)
+  widened = find_widened(relief)
+  var text = "Key, in exploration order. Rows and columns count from 1 at the top left.\n"
+  var numbers = Map<RegionId, Int>()
+  for index, id in inventory.kept {
+    (region, texture, place) = (relief.picture.regions[id], relief.textures[id], places[id])
+    text.add("\n{index + 1}. {region.title()}\n")
+    text.add("   Texture {texture + 1}, {relief.embosser.textures[texture]}.")
+    text.add(" Its color is {words.color_name(region.color)}.")
+    if region.essential { text.add(" Essential.") }
+    if widened.has(id) { text.add(" Thin parts are wider than in the original.") }
+    if place.pieces > 1 { text.add(" It has {place.pieces} separate pieces.") }
+
+    // Directions start from the neighbor that the hand was on most recently.
+    from = inventory.nearby[id].filter(other => numbers.has(other)).max_by(other => numbers[other])
+    way = if from is some(other) {
+      "From number {numbers[other]}, go {direction(places[other].start, place.start)} to"
+    } else {
+      "Start at"
+    }
+
+    text.add("\n   {way} the {words.place_name(place.start, relief.layout.area())}:")
+    text.add(" row {place.start.y + 1}, column {place.start.x + 1}.\n")
+    numbers[id] = index + 1
+  }
+
+  text
+}
+
+fn find_places(relief: Relief) -> Map<RegionId, Place> {
+  var places = Map<RegionId, Place>()
+  for piece in relief.layout.pieces() {
+    id = relief.layout.at(piece[0]) else continue
+    edit place = places.get_or_insert(id, Place { pieces: 0, largest: 0, start: piece[0] })
+    place.pieces += 1
+    if piece.size > place.largest {
+      inner = piece.filter(cell => not relief.layout.is_on_edge(cell))
+      place.start = words.most_central(if inner.is_empty() { piece } else { inner })
+      place.largest = piece.size
+    }
+  }
+
+  places
+}
+
+// The essential regions that were drawn too thin to feel, in whole or in part.
+fn find_widened(relief: Relief) -> Set<RegionId> {
+  drawing = relief.picture.drawing
+  was_wide = fingertip.wide_cells(drawing, relief.embosser.min_width)
+  var widened = Set<RegionId>()
+  for cell in drawing.cells() {
+    if relief.picture.region_at(cell).essential and not was_wide.at(cell) {
+      widened.add(drawing.at(cell))
+    }
+  }
+
+  widened
+}
+
+// The nearest of eight directions, roughly.
+fn direction(from: Cell, to: Cell) -> Text {
+  (dx, dy) = (to.x - from.x, to.y - from.y)
+  vertical = if dy < 0 { "up" } else { "down" }
+  horizontal = if dx < 0 { "left" } else { "right" }
+  if dx.abs() > 2 * dy.abs() { return horizontal }
+  if dy.abs() > 2 * dx.abs() { return vertical }
+  "{vertical} and {horizontal}"
+}

@@ -1,0 +1,34 @@
+import ./sketches { press, sketch }
+
+test "each entry says what to feel for, and how to get there" {
+  raised = relief.convert(sketch("bbbRbbbb bbbRbbbb gggggggg gggggggg"), press(2))
+  expect write(raised, Inventory.of(raised)) == """
+    Key, in exploration order. Rows and columns count from 1 at the top left.
+
+    1. R
+       Texture 2, t1. Its color is red. Essential. Thin parts are wider than in the original.
+       Start at the top left: row 1, column 3.
+
+    2. g
+       Texture 3, t2. Its color is dark green.
+       From number 1, go down to the bottom center: row 4, column 4.
+
+    3. b
+       Texture 1, t0. Its color is blue. It has 2 separate pieces.
+       From number 2, go up and right to the top right: row 1, column 7.
+
+    """
+}
+
+test "a finger starts inside a ring, and not in its hole" {
+  raised =
+    relief.convert(sketch("bbbbbbb ".repeat(3) + "bbbybbb " + "bbbbbbb ".repeat(3)), press(1))
+  start = find_places(raised)[0].start
+  expect raised.layout.near(start, 1).all(cell => raised.layout.at(cell) == 0)
+}
+
+test "directions" {
+  (x, y, name) =
+    each((0, -3, "up"), (5, 1, "right"), (-2, 3, "down and left"), (1, -1, "up and right"))
+  expect direction(Cell { x: 0, y: 0 }, Cell { x, y }) == name
+}
