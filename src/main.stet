@@ -7,6 +7,7 @@ import system
 import ./embosser
 import ./inventory { Inventory }
 import ./key
+import ./losses
 import ./picture { BadInput }
 import ./relief
 
@@ -56,6 +57,7 @@ fn run(options: Options) {
     ("regions.txt", raised.region_grid()),
     ("textures.txt", raised.texture_grid()),
     ("key.txt", key.write(raised, inventory)),
+    ("losses.txt", losses.write(raised, inventory)),
   ])
 }
 

@@ -1,0 +1,83 @@
+// Describes all that the drawing has and the raised picture lacks. It's worked out by comparing the
+// two, so no step of the conversion can remove something without its being listed.
+import ./fingertip
+import ./grid { Cell, Grid }
+import ./inventory { Inventory }
+import ./picture { RegionId }
+import ./relief { Relief }
+import ./words
+
+pub fn write(relief: Relief, inventory: Inventory) -> Text {
+  details = describe_details(relief)
+  reduced = inventory.kept.filter(id => not details[id].is_empty())
+  "Losses. Rows and columns count from 1 at the top left.\n"
+    + section("Regions removed", relief, inventory.removed, details)
+    + section("Details removed from regions in the key", relief, reduced, details)
+}
+
+fn section(heading: Str, relief: Relief, ids: [RegionId], details: [List<Text>]) -> Text {
+  if ids.is_empty() { return "\n{heading}: none\n" }
+  var text = "\n{heading}:\n"
+  for id in ids.sorted_by(id => relief.picture.rank(id)) {
+    region = relief.picture.regions[id]
+    text.add(
+      "\n* {region.title()}: {words.color_name(region.color)}, importance {region.importance}\n"
+    )
+    if relief.picture.sizes[id] == 0 { text.add("  It has no cell in the drawing.\n") }
+    for detail in details[id] { text.add("  - {detail}\n") }
+  }
+
+  text
+}
+
+// For each region, a sentence on each connected patch of cells that it lost, the largest first.
+fn describe_details(relief: Relief) -> List<List<Text>> {
+  drawing = relief.picture.drawing
+  var lost = drawing.map(id => some(id))
+  for cell in drawing.cells() {
+    if relief.layout.at(cell) == drawing.at(cell) { lost.at(cell) = none }
+  }
+
+  var patches = lost.pieces()
+  patches.sort_by_int(patch => -patch.size)
+  was_wide = fingertip.wide_cells(drawing, relief.embosser.min_width)
+  var details = List.filled(relief.picture.regions.size, List<Text>())
+  for patch in patches {
+    id = lost.at(patch[0]) else continue
+    size = patch.size.with_noun("cell", "cells")
+    place = words.extent(patch, drawing.area())
+    details[id].push(
+      "{size} at the {place}. {cause(relief, patch, was_wide)}. Now {replacements(relief, patch)}."
+    )
+  }
+
+  details
+}
+
+fn cause(relief: Relief, patch: [Cell], was_wide: Grid<Bool>) -> Text {
+  drawing = relief.picture.drawing
+  id = drawing.at(patch[0])
+  touches_rest = patch.any(cell => {
+    drawing.near(cell, 1).any(other => drawing.at(other) == id and relief.layout.at(other) == id)
+  })
+
+  what = if touches_rest { "A part" } else { "A whole piece" }
+  thin = patch.count(cell => not was_wide.at(cell))
+  if relief.picture.regions[id].essential or thin == 0 {
+    "{what} that made room for an essential region or a gap"
+  } else if thin == patch.size {
+    "{what} that was too narrow to feel"
+  } else {
+    "{what} that was too narrow in places, and also made room for an essential region or a gap"
+  }
+}
+
+// What's raised in the patch's place, with the most cells first.
+fn replacements(relief: Relief, patch: [Cell]) -> Text {
+  var counts = Map<RegionId?, Int>()
+  for cell in patch { counts.increment(relief.layout.at(cell)) }
+  owners = counts.keys().sorted_by(owner => -counts[owner])
+  words.listed(owners.map(owner => {
+    if owner is some(id) { relief.picture.regions[id].title() } else { "a smooth area" }
+  }))
+}
