@@ -1,4 +1,6 @@
 // These tests run the real main on a simulated machine.
+import json
+import ./sketches { random_sketch }
 import server/scenarios {
   CommandResult, check_all_or_nothing, check_concurrent, read_file, run_command, write_file,
 }
@@ -106,5 +108,80 @@ test "damaged input is converted or refused, and never crashes" (position: u16, 
     result = run_command(convert_shore)
     expect result.exit_code <= 2
     expect (result.exit_code == 0) == (read_file("out/regions.txt") is not none)
+  })
+}
+
+fn read_grid(name: Str) -> List<List<Text>> {
+  text = read_file("out/{name}") else panic("{name} wasn't written")
+  text.lines().map(line => line.words().map(word => Text(word)))
+}
+
+// A section of losses.txt, as each label and the number of its cells that are described.
+fn cells_described(section: Str) -> Map<Text, Int> {
+  var counts = Map<Text, Int>()
+  for entry in section.split_text("\n* ").list()[1..] {
+    sizes = entry.lines().filter_map(line => (try line.strip_prefix("  - ")).cut(' ').0.to_int())
+    counts[entry.cut(':').0] = sizes.sum()
+  }
+
+  counts
+}
+
+// This reads the four files as a curator would, and takes its rules from the spec.
+test "the saved files keep every rule" (seed: u32) with scenarios {
+  drawn = random_sketch(seed, "bnglyRY")
+  before = drawn.drawing.to_text(id => drawn.regions[id].label).lines().map(line => Text(line))
+  (width, gap) = (1 + Int(seed % 3), 1 + Int(seed / 3 % 2))
+  with_tool(() => {
+    write_file(
+      "p.json",
+      "\{\"regions\":{json.encode(drawn.regions)},\"grid\":{json.encode(before)}}",
+    )
+    write_file(
+      "e.json",
+      "\{\"min_width\":{width},\"gap\":{gap}," + `"textures":["p","q","r"],"confused":[["p","q"]]}`,
+    )
+    outcome = run_command("p.json -e e.json -o out")
+    if outcome.exit_code == 1 {
+      expect drawn.regions.count(region => region.essential) > 1
+      expect read_file("out/key.txt") is none
+      return
+    }
+
+    expect outcome == CommandResult {}
+    (labels, textures) = (read_grid("regions.txt"), read_grid("textures.txt"))
+    key_text = read_file("out/key.txt") else panic("no key")
+    losses_text = read_file("out/losses.txt") else panic("no losses")
+    (removed_text, reduced_text) = losses_text.cut_text("Details removed")
+    removed = cells_described(removed_text)
+    reduced = cells_described(reduced_text else panic("no second section"))
+
+    area = drawn.drawing.area()
+    for cell in area.cells() {
+      (label, texture) = (labels[cell.y][cell.x], textures[cell.y][cell.x])
+      expect (label == ".") == (texture == ".")
+      if label == "." { continue }
+      expect key_text.contains(". {label}\n   Texture {texture},")
+      expect cell.around(width - 1).cells().any(corner => {
+        square = corner.square(width)
+        square.has(cell) and square.cells().all(at => area.has(at) and labels[at.y][at.x] == label)
+      })
+
+      for at in drawn.drawing.near(cell, gap) {
+        if labels[at.y][at.x] == label or labels[at.y][at.x] == "." { continue }
+        expect (texture == "3") != (textures[at.y][at.x] == "3")  // Only r is unlike the others.
+      }
+    }
+
+    for region in drawn.regions {
+      label = region.label
+      is_raised = labels.any(row => row.has(label))
+      expect key_text.contains(". {label}\n") == is_raised and removed.has(label) != is_raised
+      expect is_raised or not region.essential
+      lost = area.cells()
+        .filter(at => drawn.region_at(at).label == label and labels[at.y][at.x] != label)
+      expect (removed.get(label) else reduced.get(label) else 0) == lost.size
+      if region.essential { expect lost.all(at => "RY.".contains(labels[at.y][at.x])) }
+    }
   })
 }
