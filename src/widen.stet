@@ -1,6 +1,6 @@
 // Lays out the essential regions, before any other region has a say.
 //
-// They go one at a time, and each covers its own cells with squares of the minimum width. A cell
+// They go a part at a time, and each covers its own cells with squares of the minimum width. A cell
 // under such a square is *held*, and no later step changes it.
 import ./fingertip
 import ./grid { Cell, Grid }
@@ -14,7 +14,7 @@ pub data NoRoom { region: RegionId, cell: Cell }
 // The essential region that holds each cell, if any does.
 pub type Held = Grid<RegionId?>
 
-// How many orders of the regions are tried for each way of choosing squares.
+// How many orders of the parts are tried for each way of choosing squares.
 const orders_to_try = 6
 
 // Covering an essential region's cell makes it move, and a region that's mostly thin has the least
@@ -22,11 +22,12 @@ const orders_to_try = 6
 const cost_of_essential = 1_000
 const extra_cost_if_all_thin = 100_000
 
-data Part { region: RegionId, cells: List<Cell> }
+// All the thin cells of an essential region, or all its wide ones.
+data Part { region: RegionId, is_wide: Bool, cells: List<Cell> }
 
 pub fn hold_essentials(job: Job) -> Held {
-  parts = essential_parts(job.picture)
-  costs = costs_of_covering(job, parts)
+  parts = essential_parts(job)
+  costs = costs_of_covering(job.picture, parts)
   hold_in_some_order(job, parts, cell => costs[job.picture.drawing.at(cell)]) catch no_room {
     pack_into_a_corner(job, parts) else fail no_room
   }
@@ -36,10 +37,11 @@ pub fn hold_essentials(job: Job) -> Held {
 fn pack_into_a_corner(job: Job, parts: [Part]) -> Held? {
   (right, bottom) = (job.picture.drawing.width - 1, job.picture.drawing.height - 1)
   for (x, y) in [(0, 0), (right, 0), (0, bottom), (right, bottom)] {
-    nearest_first = parts.sorted_by(
-      part => part.cells.map(cell => cell.walk_to(Cell { x, y })).min()
-        else panic("a part has cells")
-    )
+    nearest_first = parts.sorted_by(part => {
+      distance = part.cells.map(cell => cell.walk_to(Cell { x, y })).min()
+      (part.is_wide, distance else panic("a part has cells"))
+    })
+
     return hold_in_some_order(job, nearest_first, cell => 1 + cell.walk_to(Cell { x, y })) catch _ {
       continue
     }
@@ -48,13 +50,13 @@ fn pack_into_a_corner(job: Job, parts: [Part]) -> Held? {
   none
 }
 
-// A region that's crowded out gets the first choice in the next order. If no order works, this
+// A part that's crowded out gets the first choice in the next order. If no order works, this
 // reports the first failure, since the later orders are less natural.
 fn hold_in_some_order(job: Job, parts: [Part], cost: fn(Cell) -> Int) -> Held {
   var order = copy parts, failures = List<NoRoom>()
   while failures.size < orders_to_try {
     return hold_in_order(job, order, cost) catch no_room {
-      order.sort_by(part => part.region != no_room.region)
+      order.sort_by(part => not part.cells.has(no_room.cell))
       failures.push(no_room)
       continue
     }
@@ -63,25 +65,32 @@ fn hold_in_some_order(job: Job, parts: [Part], cost: fn(Cell) -> Int) -> Held {
   fail failures[0]
 }
 
-// Small regions go first, since a face can give way to an eye more easily than the reverse.
-fn essential_parts(picture: Picture) -> List<Part> {
-  var parts = List.filled_by(picture.regions.size, region => Part { region, cells: [] })
+// Thin parts go first, since they need room that a wide part can give. Then small regions do, since
+// a face can give way to an eye more easily than the reverse.
+fn essential_parts(job: Job) -> List<Part> {
+  picture = job.picture
+  wide = fingertip.wide_cells(picture.drawing, job.embosser.min_width)
+  var groups = Map<(RegionId, Bool), List<Cell>>()
   for cell in picture.drawing.cells() {
-    if picture.region_at(cell).essential { parts[picture.drawing.at(cell)].cells.push(cell) }
+    if picture.region_at(cell).essential {
+      groups.get_or_insert((picture.drawing.at(cell), wide.at(cell)), []).push(cell)
+    }
   }
 
-  parts.retain(part => not part.cells.is_empty())
-  parts.sort_by(part => (part.cells.size, -picture.regions[part.region].importance))
+  var parts = groups.map(((region, is_wide), cells) => Part { region, is_wide, cells })
+  parts.sort_by(part => (part.is_wide, picture.sizes[part.region], picture.rank(part.region)))
   parts
 }
 
 // What it costs to cover one cell of each region.
-fn costs_of_covering(job: Job, parts: [Part]) -> List<Int> {
-  is_wide = fingertip.wide_cells(job.picture.drawing, job.embosser.min_width)
-  var costs = job.picture.regions.map(region => Int(region.importance))
+fn costs_of_covering(picture: Picture, parts: [Part]) -> List<Int> {
+  var costs = picture.regions.map(
+    region => region.importance + if region.essential { cost_of_essential } else { 0 }
+  )
   for part in parts {
-    thin = part.cells.count(cell => not is_wide.at(cell))
-    costs[part.region] += cost_of_essential + extra_cost_if_all_thin * thin / part.cells.size
+    if not part.is_wide {
+      costs[part.region] += extra_cost_if_all_thin * part.cells.size / picture.sizes[part.region]
+    }
   }
 
   costs

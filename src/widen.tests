@@ -38,6 +38,15 @@ test "a mouth doesn't swerve around the one thin cell of a face" {
     == "YYYYYYY YYYYYYY YYYYYYY YYRRRYY YYRRRYY YYYYYYY YYYYYYY YYYYYYY"
 }
 
+test "two regions that each reach deep into the other are both widened" {
+  rows = "RRRRRRRRRR ".repeat(2)
+    + "RRRGRRRRRR ".repeat(6)
+    + "GGGGGGGRGG ".repeat(6)
+    + "GGGGGGGGGG ".repeat(2)
+  expect widened(rows, 2).words().list()[2..14].join(" ")
+    == ("RRGGRRRRRR ".repeat(6) + "GGGGGGRRGG ".repeat(6)).trim()
+}
+
 test "a region that's crowded out goes first in the next attempt" {
   expect widened("bbRbbG bbbbbb bbbbbb") == "RRRGGG RRRGGG RRRGGG"
 }
