@@ -54,11 +54,20 @@ fn check_gap_at(
   x: Size,
   y: Size,
 ) -> Bool {
+  proved require x == 0 or has_gap(layout, embosser, textures, x - 1, y)
   claim result == has_gap(layout, embosser, textures, x, y)
 
   here = raised(layout, x, y)
+
+  // If the cell to the left is the same, it has vouched for all but the last column.
+  first = if x > 0 and raised(layout, x - 1, y) == here {
+    x + embosser.gap
+  } else {
+    max(x - embosser.gap, 0)
+  }
+
   for v in max(y - embosser.gap, 0)..min(y + embosser.gap + 1, layout.height) {
-    for u in max(x - embosser.gap, 0)..min(x + embosser.gap + 1, layout.width) {
+    for u in first..min(x + embosser.gap + 1, layout.width) {
       if are_confusable(embosser, textures, here, raised(layout, u, v)) { return false }
     }
   }
