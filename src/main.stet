@@ -44,7 +44,7 @@ fn save(folder: cli.File, files: [(Str, Text)]) {
       fail Failure.write_failed("{folder.text()} already exists, and isn't an empty folder")
     }
 
-    fail Failure.write_failed("{e}")
+    fail Failure.write_failed("can't write {folder.text()}: {e}")
   }
 }
 

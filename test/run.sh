@@ -25,8 +25,15 @@ diff -r empty new
 
 expect_exit 3 red.json -e press.json -o new
 expect_exit 3 red.json -e press.json -o missing/new
+grep -qF "can't write missing/new: no such file or folder" stderr
 expect_exit 2 missing.json -e press.json -o other
 test ! -e other
+
+# The README's example.
+examples=$(dirname "$0")/../examples
+expect_exit 0 "$examples/harbor.json" --embosser "$examples/embosser.json" --out harbor
+grep -qxF '3. mast (M)' harbor/key.txt
+grep -qxF '* gull (g): white, importance 2' harbor/losses.txt
 
 expect_exit 0 --help
 grep -q usage stdout

@@ -1,0 +1,70 @@
+#!/usr/bin/env python3
+# Runs the built program on large pictures, and checks its files against the spec's rules.
+import json
+import os
+import random
+import re
+import subprocess
+import time
+
+random.seed(1)
+
+
+def convert(name, rows, essential, min_width):
+    labels = sorted({label for row in rows for label in row})
+    regions = [
+        {
+            "label": label,
+            "color": "#%06x" % random.randrange(1 << 24),
+            "importance": random.randint(1, 5),
+            "essential": label in essential,
+        }
+        for label in labels
+    ]
+    with open("picture.json", "w") as file:
+        json.dump({"regions": regions, "grid": [" ".join(row) for row in rows]}, file)
+    with open("press.json", "w") as file:
+        textures = ["dots", "fine dots", "lines", "grid"]
+        json.dump({"min_width": min_width, "textures": textures, "confused": [textures[:2]]}, file)
+
+    start = time.time()
+    subprocess.run([os.environ["PROGRAM"], "picture.json", "-e", "press.json", "-o", name], check=True)
+    print(f"{name}: {time.time() - start:.1f} s")
+
+    def read(file_name):
+        with open(f"{name}/{file_name}") as file:
+            return file.read()
+
+    raised = [line.split() for line in read("regions.txt").splitlines()]
+    feels = [line.replace("2", "1").split() for line in read("textures.txt").splitlines()]
+    assert [len(row) for row in raised] == [len(row) for row in feels] == [len(row) for row in rows]
+
+    for dy, dx in [(0, 1), (1, 0), (1, 1), (1, -1)]:
+        for y in range(len(rows) - dy):
+            first, second = max(-dx, 0), max(dx, 0)
+            pairs = zip(raised[y][first:], raised[y + dy][second:], feels[y][first:], feels[y + dy][second:])
+            assert not any(a != b and p == q for a, b, p, q in pairs), f"row {y + 1} has a clash"
+
+    in_key = re.findall(r"^\d+\. (\S+)$", read("key.txt"), re.M)
+    removed = re.findall(r"^\* (\S+):", read("losses.txt").split("Details removed")[0], re.M)
+    assert sorted(in_key + removed) == labels
+    assert set(in_key) == {label for row in raised for label in row} - {"."}
+    assert essential <= set(in_key)
+
+
+def painting(x, y):
+    if y == 300 + x // 4:
+        return "wire"
+    if (x - 1200) ** 2 + (y - 400) ** 2 < 200**2:
+        return "moon"
+    return "speck" if random.random() < 0.02 else f"field{(x + y // 3) // 250}-{y // 300}"
+
+
+def grid(width, height, label_at):
+    return [[label_at(x, y) for x in range(width)] for y in range(height)]
+
+
+convert("painting", grid(1800, 1200, painting), {"wire", "moon"}, 8)
+convert("mosaic", grid(800, 800, lambda x, y: f"tile{x // 8}-{y // 8}"), {"tile5-5"}, 2)
+convert("noise", grid(600, 600, lambda x, y: f"dot{random.randrange(50)}"), set(), 5)
+convert("confetti", grid(300, 300, lambda x, y: f"c{x}-{y}"), {"c0-0", "c1-1"}, 3)
