@@ -19,3 +19,23 @@
 4. Every label that I gave is in either the key or the list of losses.
 5. Every detail that was removed is described.
 6. I get all of the output or none, and no file of mine is overwritten.
+
+## Other rules that a user would notice
+- Regions touch if they meet at a side or at a corner.
+- A piece too small to feel joins the neighbor with the best mix of long border and close color.
+  The smallest and least important go first, so a patch of tiny details can merge and survive as one.
+- Only essential regions are widened on purpose. A high importance alone doesn't save a thin one.
+- Widening takes from the less important side, unless the picture is so crowded that it can't.
+- An essential region can absorb small neighbors, so its outline may grow.
+- Pieces of one label may join when they're widened. Give them separate labels to keep them apart.
+- All of a label's pieces have one texture. Regions share one only when the textures run out or to
+  avoid a gap, and then close colors share where they can.
+- A gap is cut from an ordinary region before an essential one, and then from the one that's larger
+  for its importance. An ordinary region that a gap leaves too narrow is removed.
+- Cells that no neighbor can cover at the minimum width stay smooth, even where no gap is needed.
+- Exploration starts at the region that matters most: essential ones, then by importance, then by
+  size. It goes on to the one that matters most among the neighbors of those explored.
+- A label that has no cell in the grid is listed as removed. If it's essential, the picture is refused.
+- A grid that's narrower or shorter than the minimum width is refused.
+- An unknown field in an input file is an error. A color's transparency is ignored.
+- The same input always gives the same output.
