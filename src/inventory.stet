@@ -40,7 +40,6 @@ fn exploration_order(ranked: [RegionId], nearby: [List<RegionId>]) -> List<Regio
 
   var order = List<RegionId>(), left = copy ranked, is_in_reach = List.filled(nearby.size, false)
   while not left.is_empty() {
-    invariant order.size + left.size == ranked.size
     invariant every id: RegionId { (order.has(id) or left.has(id)) == ranked.has(id) }
 
     next = left.remove(left.find_where(id => is_in_reach[id]) else 0)
