@@ -131,7 +131,7 @@ fn cells_described(section: Str) -> Map<Text, Int> {
 test "the saved files keep every rule" (seed: u32) with scenarios {
   drawn = random_sketch(seed, "bnglyRY")
   before = drawn.drawing.to_text(id => drawn.regions[id].label).lines().map(line => Text(line))
-  (width, gap) = (1 + Int(seed % 3), 1 + Int(seed / 3 % 2))
+  (width, gap) = (1 + Int(seed % 4), 1 + Int(seed / 4 % 2))
   with_tool(() => {
     write_file(
       "p.json",
