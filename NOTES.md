@@ -3,7 +3,8 @@
 ## Open questions about the spec
 - **What does it take to keep an essential region?** Widening one sometimes has to push another
   aside, as a pupil does an iris, so "keeps every cell" would refuse most faces. Here it may move by
-  up to the minimum width, and only another essential region or smooth surface may take its cells.
+  up to the minimum width plus the gap, and only another essential region or smooth surface may take
+  its cells.
 - **May a picture be refused although some layout could keep it?** Yes, if essential regions are
   very crowded. The search tries a number of layouts, and not every possible one.
 - **May a label be in both the key and the losses?** Each label is in exactly one of the key and the
