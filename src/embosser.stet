@@ -14,6 +14,7 @@ pub type Embosser {
   pub readonly textures: List<Name>,
   pub readonly confused: Set<(TextureId, TextureId)>,
 }
+  claim not @textures.is_empty()
 
 pub data EmbosserFile is Json {
   min_width: Length,

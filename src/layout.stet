@@ -25,6 +25,10 @@ pub fn cell_counts(layout: Layout, region_count: Size) -> List<Int> {
 type Draft { job: read Job, layout: Layout }
 
 pub fn lay_out(job: Job) -> Layout {
+  claim if succeeds {
+    result.width == job.picture.drawing.width and result.height == job.picture.drawing.height
+  }
+
   held = widen.hold_essentials(job)
   var merged = copy job.picture.drawing
   for cell in held.cells() {

@@ -15,6 +15,10 @@ pub type Relief {
   pub readonly layout: Layout,
   pub readonly textures: List<TextureId>,
 }
+  claim @layout.width == @picture.drawing.width and @layout.height == @picture.drawing.height
+  // Each region has a texture, which is one of the embosser's.
+  claim @textures.size == @picture.regions.size
+  claim every texture in @textures { texture < @embosser.textures.size }
   claim rules.alike_are_apart(@layout, @embosser, @textures)
   claim rules.essentials_are_kept(@picture, @layout, @embosser)
   claim rules.nothing_is_thin(@layout, @embosser)
@@ -26,6 +30,10 @@ pub type Refusal =
   | no_room_for_gap(NoRoom)
 
 pub fn convert(picture: Picture, embosser: Embosser) -> Relief {
+  claim if succeeds {
+    identical(result.picture, picture) and identical(result.embosser, embosser)
+  }
+
   if min(picture.drawing.width, picture.drawing.height) < embosser.min_width {
     fail Refusal.smaller_than_fingertip
   }

@@ -10,12 +10,16 @@ import ./picture { Picture, RegionId }
 data Neighbor { region: RegionId, harm: Int }
 
 type Search { neighbors: List<List<Neighbor>>, alike: List<List<Bool>>, chosen: List<TextureId> }
+  claim every texture in @chosen { texture < @alike.size }
 
 const cooling_stages = 40
 
 // Returns a texture for each region, with no clash if the search finds such a choice, and otherwise
 // with the least harmful clashes that it found. The same input always gives the same answer.
 pub fn assign(picture: Picture, embosser: Embosser, layout: Layout) -> List<TextureId> {
+  claim result.size == picture.regions.size
+  claim every texture in result { texture < embosser.textures.size }
+
   count = embosser.textures.size
   sizes = cell_counts(layout, picture.regions.size)
   var search = Search {
