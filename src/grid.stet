@@ -6,7 +6,12 @@ pub data Cell { x: Int, y: Int }
 // A rectangle. It includes its left column and top row, but not `right` or `bottom`.
 pub data Area { left: Int, top: Int, right: Int, bottom: Int }
 
-pub type Grid<T> { pub readonly width: Size, pub readonly height: Size, values: List<T> }
+pub type Grid<T> {
+  pub readonly width: Size,
+  pub readonly height: Size,
+  // The rows, one after another.
+  pub readonly values: List<T>,
+}
   claim @values.size == @width * @height
 
 // The square of this width that has the cell as its top left corner.
@@ -64,7 +69,6 @@ pub Cells is Iterator {
   }
 }
 
-// `values` holds the rows, one after another.
 pub fn Grid.new<T>(width: Size, height: Size, take values: List<T>) -> Grid<T> {
   require values.size == width * height
 
@@ -83,6 +87,23 @@ pub fn Grid.at(self, cell: Cell) -> edit T {
   require 0 <= cell.x < @width and 0 <= cell.y < @height
 
   @values[cell.y * @width + cell.x]
+}
+
+// Whether any cell has this value.
+pub spec fn Grid.has<T: Equal>(self, value: T) -> Bool {
+  claim result == any y in 0..@height, x in 0..@width { @at(Cell { x, y }) == value }
+
+  if @values.find(value) is some(index) {
+    prove 0 <= index / @width < @height
+    proof has_cell(self, index % @width, index / @width, value)
+  }
+
+  @values.has(value)
+}
+
+proof fn has_cell<T: Equal>(grid: Grid<T>, x: Int, y: Int, value: T) {
+  require 0 <= x < grid.width, 0 <= y < grid.height, grid.at(Cell { x, y }) == value
+  claim any v in 0..grid.height, u in 0..grid.width { grid.at(Cell { x: u, y: v }) == value }
 }
 
 // Whether the cell touches one with another value.

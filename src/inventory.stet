@@ -17,11 +17,18 @@ pub fn Inventory.of(relief: Relief) -> Inventory {
   claim every id in 0..relief.picture.regions.size { result.kept.has(id) != result.removed.has(id) }
   claim result.kept.size + result.removed.size == relief.picture.regions.size
 
+  // A label is in the key exactly when it's raised, and an essential one always is.
+  claim every id in 0..relief.picture.regions.size { result.kept.has(id) == relief.layout.has(id) }
+  claim every id, region in relief.picture.regions {
+    if region.essential { result.kept.has(id) }
+  }
+
   count = relief.picture.regions.size
   sizes = layout.cell_counts(relief.layout, count)
   var present = List<RegionId>(), removed = List<RegionId>()
   for id in 0..count {
     invariant every each in 0..id { present.has(each) != removed.has(each) }
+    invariant every each in 0..id { present.has(each) == (sizes[each] > 0) }
     invariant present.all(each => each < id) and removed.all(each => each < id)
 
     if sizes[id] > 0 { present.push(id) } else { removed.push(id) }

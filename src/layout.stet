@@ -14,9 +14,14 @@ pub type Layout = Grid<RegionId?>
 
 // How many cells each region has.
 pub fn cell_counts(layout: Layout, region_count: Size) -> List<Int> {
+  claim result.size == region_count
+  claim every id in 0..region_count { result[id] == layout.values.count_of(id) }
+
   var counts = List.filled(region_count, 0)
-  for cell in layout.cells() {
-    if layout.at(cell) is some(region) { counts[region] += 1 }
+  for done, owner in layout.values {
+    invariant every id in 0..region_count { counts[id] == layout.values[..done].count_of(id) }
+
+    if owner is some(region) { counts[region] += 1 }
   }
 
   counts

@@ -27,6 +27,10 @@ pub type Picture {
   // How many cells each region was drawn with.
   pub readonly sizes: List<Int>,
 }
+  // A label names one region.
+  claim every a in 0..@regions.size, b in 0..a { @regions[a].label != @regions[b].label }
+  claim @sizes.size == @regions.size
+  claim every id, size in @sizes { size == @drawing.values.count_of(id) }
 
 // What's wrong with an input file, in words for whoever wrote it.
 pub data BadInput { message: Text }
@@ -49,6 +53,8 @@ pub fn parse(source: [u8]) -> Picture {
 
 // Each row has a label for each cell, with spaces between them.
 pub fn Picture.new(take regions: List<Region>, rows: [Text]) -> Picture {
+  claim if succeeds { identical(result.regions, old regions) }
+
   var ids = Map<Text, RegionId>()
   for id, region in regions {
     if ids.has(region.label) {
@@ -64,7 +70,11 @@ pub fn Picture.new(take regions: List<Region>, rows: [Text]) -> Picture {
 
   var cells = List<RegionId>(), sizes = List.filled(regions.size, 0)
   for y, row in rows {
+    invariant every id, size in sizes { size == cells.count_of(id) }
+
     for label in row.words() {
+      invariant every id, size in sizes { size == cells.count_of(id) }
+
       id = ids.get(label) else fail BadInput {
         message: "row {y + 1} of the grid has the label {label}, which no region has",
       }

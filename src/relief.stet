@@ -20,6 +20,10 @@ pub type Relief {
   claim @textures.size == @picture.regions.size
   claim every texture in @textures { texture < @embosser.textures.size }
   claim rules.alike_are_apart(@layout, @embosser, @textures)
+  // Every essential region is raised somewhere.
+  claim every id, region in @picture.regions {
+    if region.essential { @layout.has(id) }
+  }
   claim rules.essentials_are_kept(@picture, @layout, @embosser)
   claim rules.nothing_is_thin(@layout, @embosser)
 
@@ -54,6 +58,12 @@ pub fn convert(picture: Picture, embosser: Embosser) -> Relief {
   if not rules.check_gaps(raised, embosser, chosen) { panic("a gap is missing") }
   if not rules.check_essentials(picture, raised, embosser) { panic("an essential region was lost") }
   if not rules.nothing_is_thin(raised, embosser) { panic("a thin part was left") }
+  prove every id, region in picture.regions {
+    if region.essential { raised.has(id) }
+  } by {
+    rules.essential_is_raised(picture, raised, embosser, id)
+  }
+
   Relief { picture, embosser, layout: raised, textures: chosen }
 }
 

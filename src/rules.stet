@@ -115,6 +115,20 @@ spec fn is_raised_near(layout: Layout, region: RegionId, x: Int, y: Int, distanc
   }
 }
 
+// So an essential region that has a cell in the drawing is raised somewhere.
+pub proof fn essential_is_raised(
+  picture: Picture,
+  layout: Layout,
+  embosser: Embosser,
+  id: RegionId,
+) {
+  require essentials_are_kept(picture, layout, embosser)
+  require id < picture.regions.size, picture.regions[id].essential, picture.sizes[id] != 0
+  claim layout.has(id)
+
+  prove picture.drawing.has(id)
+}
+
 pub fn check_essentials(picture: Picture, layout: Layout, embosser: Embosser) -> Bool {
   claim result == essentials_are_kept(picture, layout, embosser)
 
