@@ -18,8 +18,9 @@
 2. An essential region is never absorbed. If it can't be kept, the picture is refused.
 3. Nothing is raised that's too narrow for a fingertip.
 4. Every label that I gave is in either the key or the list of losses.
-5. Every detail that was removed is described.
-6. I get all of the output or none, and no file of mine is overwritten.
+5. A region keeps its cells where it's wide enough, unless an essential region or a gap needs them.
+6. Every detail that was removed is described.
+7. I get all of the output or none, and no file of mine is overwritten.
 
 ## Other rules that a user would notice
 - Regions touch if they meet at a side or at a corner.
@@ -32,7 +33,8 @@
 - All of a label's pieces have one texture. Regions share one only when the textures run out or to
   avoid a gap, and then close colors share where they can.
 - A gap is cut from an ordinary region before an essential one, and then from the one that's larger
-  for its importance. An ordinary region that a gap leaves too narrow is removed.
+  for its importance. An ordinary region that a gap leaves too narrow is removed. No gap is
+  left for a neighbor that was removed itself.
 - Cells that no neighbor can cover at the minimum width stay smooth, even where no gap is needed.
 - Exploration starts at the region that matters most: essential ones, then by importance, then by
   size. It goes on to the one that matters most among the neighbors of those explored.

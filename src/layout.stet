@@ -46,6 +46,7 @@ pub fn lay_out(job: Job) -> Layout {
   draft.trim()
   draft.cut_gaps(held)
   draft.trim()
+  draft.restore()
   draft.fill()
   take draft.layout
 }
@@ -76,6 +77,41 @@ fn Draft.cut_gaps(edit self, held: Held) {
       }
     }
   }
+}
+
+// A gap may have been cut for a neighbor that was then removed itself. This gives a region back
+// each square of its drawing that nothing needs any more, before another can grow over it.
+fn Draft.restore(edit self) {
+  if @job.textures is none { return }
+  unneeded = @unneeded_cells()
+  is_wide = fingertip.wide_cells(unneeded, @job.embosser.min_width)
+  for target in unneeded.cells() {
+    region = unneeded.at(target) else continue
+    if @layout.at(target) == region or not is_wide.at(target) { continue }
+
+    // Two regions that come back may clash with each other, and then the first one stays.
+    offer = @job.best_square(@layout, region, target, 0, cell => {
+      if unneeded.at(cell) == region { 0 } else { none }
+    }) else continue
+
+    for cell in offer.square.cells() { @layout.at(cell) = region }
+  }
+}
+
+// The drawing, without the cells that another region is on or needs for a gap.
+fn Draft.unneeded_cells(self) -> Layout {
+  drawing = @job.picture.drawing
+  var unneeded = drawing.map(id => some(id))
+  for cell in drawing.cells() {
+    region = @layout.at(cell) else continue
+    if region != drawing.at(cell) { unneeded.at(cell) = none }
+    if not @layout.is_on_edge(cell) { continue }
+    for near in drawing.near(cell, @job.embosser.gap) {
+      if @job.clash(region, drawing.at(near)) { unneeded.at(near) = none }
+    }
+  }
+
+  unneeded
 }
 
 // A smooth cell that a region beside it could grow over. `turn` counts up as they're found.

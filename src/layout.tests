@@ -1,4 +1,4 @@
-import ./embosser { Length }
+import ./embosser { Embosser, EmbosserFile, Length }
 import ./sketches { press, show, sketch }
 
 fn laid_out(rows: Str, min_width: Length = 2) -> Text {
@@ -45,6 +45,23 @@ test "a gap is cut from an ordinary region before an essential one" {
 
 test "where a gap leaves too little of a region, its neighbor closes the hole" {
   expect with_gaps("RRRRgg RRRRgg") == "RRRRRR RRRRRR"
+}
+
+test "a region isn't removed for a gap toward a neighbor that's removed itself" {
+  picture = sketch("yyyyggbb yyyyggbb", important: "y")
+  embosser = Embosser.new(EmbosserFile {
+    min_width: 2,
+    gap: 1,
+    textures: ["p", "q", "r"],
+    confused: [["p", "q"], ["q", "r"]],
+  })
+
+  expect show(picture, lay_out(Job { picture, embosser, textures: [0, 1, 2] }))
+    == "yyyybbbb yyyybbbb"
+}
+
+test "of two regions that would come back too close to each other, only one does" {
+  expect with_gaps("RRRggbbll RRRggbbll") == "RRRR.bbbb RRRR.bbbb"
 }
 
 test "essential regions move apart for a gap, if they have room" {

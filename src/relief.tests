@@ -1,3 +1,5 @@
+import ./embosser { EmbosserFile }
+import ./grid { Cell }
 import ./sketches { press, random_embosser, random_sketch, show, sketch }
 
 test "neighbors get different textures, and a gap only if there are too few" {
@@ -37,4 +39,44 @@ test "converting the result again changes nothing" (seed: u32) {
   once = show(picture, convert(picture, embosser).layout)
   if once.contains(".") { return }  // A drawing can't have smooth cells.
   expect show(sketch(once), convert(sketch(once), embosser).layout) == once
+}
+
+// A square of the minimum width that's drawn as one ordinary region, and isn't raised as it,
+// although no essential region is on it and none that feels alike is within a gap of it.
+fn needless_loss(relief: Relief) -> Cell? {
+  (drawing, raised, embosser) = (relief.picture.drawing, relief.layout, relief.embosser)
+  drawing.cells().first_where(corner => {
+    (id, square) = (drawing.at(corner), corner.square(embosser.min_width))
+    not relief.picture.regions[id].essential
+      and square.cells().all(cell => drawing.area().has(cell) and drawing.at(cell) == id)
+      and square.cells().any(cell => raised.at(cell) != id)
+      and not square.grown(embosser.gap).overlap(drawing.area()).cells().any(cell => {
+        other = raised.at(cell) else return false
+        if square.has(cell) and relief.picture.regions[other].essential { return true }
+        other != id and embosser.feel_alike(relief.textures[id], relief.textures[other])
+      })
+  })
+}
+
+test "a wide region keeps the cells that nothing else needs" (seed: u32) {
+  picture = random_sketch(seed, each("bngly", "bnglyR"))
+  expect needless_loss(convert(picture, random_embosser(seed))) is none
+}
+
+// Four pictures in 12,000 once failed the test above. In this one, b's bottom left corner was cut
+// for a gap toward a part of a neighbor that was then removed, and n grew over it.
+test "a corner isn't lost to a region that's removed itself" {
+  picture = sketch(
+    "bbbbbbbb bbbbbbbb bbbyyyyb bbbyyyyb lbbbbyyb lbyyyyyb llbbbbbb "
+      + "llbbbbbb llbbggbb nnnnggbn nlnnnnbn lnbnbnbn bbnbbbnn bbbbbnnn",
+    important: "yl",
+  )
+  embosser = Embosser.new(EmbosserFile {
+    min_width: 2,
+    gap: 3,
+    textures: ["p", "q", "r"],
+    confused: [["q", "r"]],
+  })
+
+  expect needless_loss(convert(picture, embosser)) is none
 }
