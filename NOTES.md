@@ -27,6 +27,8 @@
 - A piece too small to feel joins the neighbor with the best mix of long border and close color.
   The smallest and least important go first, so a patch of tiny details can merge and survive as one.
 - Only essential regions are widened on purpose. A high importance alone doesn't save a thin one.
+- A region loses wide parts only at its outskirts: within a gap of another region in the drawing, or
+  within 2 × (minimum width + gap) of an essential one.
 - Widening takes from the less important side, unless the picture is so crowded that it can't.
 - An essential region can absorb small neighbors, so its outline may grow.
 - Pieces of one label may join when they're widened. Give them separate labels to keep them apart.
