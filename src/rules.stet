@@ -3,7 +3,7 @@
 // the code that makes a layout.
 part ordinary
 
-import ./embosser { Embosser, TextureId }
+import ./embosser { Embosser, Length, TextureId }
 import ./grid { Cell }
 import ./layout { Layout }
 import ./picture { Picture, RegionId }
@@ -77,17 +77,76 @@ fn check_gap_at(
   true
 }
 
-// Every raised cell lies in a square of the minimum width that's all one region. This rule is
-// already local, so it's its own check.
-pub fn nothing_is_thin(layout: Layout, embosser: Embosser) -> Bool {
-  width = embosser.min_width
+// Every raised cell lies in a square of the minimum width that's all one region.
+pub spec fn nothing_is_thin(layout: Layout, embosser: Embosser) -> Bool {
   every y in 0..layout.height, x in 0..layout.width {
-    raised(layout, x, y) is none or any top in y - width + 1..y + 1, left in x - width + 1..x + 1 {
-      every v in top..top + width, u in left..left + width {
-        raised(layout, u, v) == raised(layout, x, y)
+    raised(layout, x, y) is none or is_wide(layout, embosser.min_width, x, y)
+  }
+}
+
+spec fn is_wide(layout: Layout, width: Length, x: Size, y: Size) -> Bool {
+  any top in y - width + 1..y + 1, left in x - width + 1..x + 1 {
+    is_square_of(layout, width, left, top, raised(layout, x, y))
+  }
+}
+
+spec fn is_square_of(layout: Layout, width: Int, left: Int, top: Int, region: RegionId?) -> Bool {
+  every v in top..top + width, u in left..left + width { raised(layout, u, v) == region }
+}
+
+pub fn check_widths(layout: Layout, embosser: Embosser) -> Bool {
+  claim result == nothing_is_thin(layout, embosser)
+
+  for y in 0..layout.height {
+    // A square vouches for all of its cells in this row.
+    var wide_until = 0
+    for x in 0..layout.width {
+      invariant every u in x..min(wide_until, layout.width) {
+        is_wide(layout, embosser.min_width, u, y)
+      }
+
+      if x < wide_until or raised(layout, x, y) is none { continue }
+      wide_until = end_of_square(layout, embosser.min_width, x, y) else return false
+    }
+  }
+
+  true
+}
+
+// The column after the rightmost square that makes this cell wide.
+fn end_of_square(layout: Layout, width: Length, x: Size, y: Size) -> Int? {
+  claim (result is not none) == is_wide(layout, width, x, y)
+  claim if result is some(end) {
+    every u in x..min(end, layout.width) { is_wide(layout, width, u, y) }
+  }
+
+  here = raised(layout, x, y)
+  for left in reverse x - width + 1..x + 1 {
+    invariant every v in y - width + 1..y + 1, u in left..x + 1 {
+      not is_square_of(layout, width, u, v, here)
+    }
+
+    for top in y - width + 1..y + 1 {
+      invariant every v in y - width + 1..top { not is_square_of(layout, width, left, v, here) }
+
+      if check_square(layout, width, left, top, here) {
+        prove every u in x..min(left + width, layout.width) { is_wide(layout, width, u, y) } by {
+          prove raised(layout, u, y) == here
+          prove is_square_of(layout, width, left, top, raised(layout, u, y))
+        }
+
+        return left + width
       }
     }
   }
+
+  none
+}
+
+fn check_square(layout: Layout, width: Length, left: Int, top: Int, region: RegionId?) -> Bool {
+  claim result == is_square_of(layout, width, left, top, region)
+
+  every v in top..top + width, u in left..left + width { raised(layout, u, v) == region }
 }
 
 fn is_essential(picture: Picture, region: RegionId?) -> Bool {

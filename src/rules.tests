@@ -28,8 +28,8 @@ test "textures that feel alike need the whole gap, at corners too" {
 
 test "a stray cell is thin, and so is a line along the edge" {
   picture = sketch("bbbg bbbb bbbb")
-  expect nothing_is_thin(picture.layout("bbgg bbgg ..gg"), press(2))
-  expect not nothing_is_thin(picture.layout(each("bbgg bbgg .ggg", "bbbg bbbg bbbg")), press(2))
+  expect check_widths(picture.layout("bbgg bbgg ..gg"), press(2))
+  expect not check_widths(picture.layout(each("bbgg bbgg .ggg", "bbbg bbbg bbbg")), press(2))
 }
 
 test "an essential region may move a little, but not vanish or yield to an ordinary one" {
