@@ -107,6 +107,7 @@ fn Draft.unneeded_cells(self) -> Layout {
     if region != drawing.at(cell) { unneeded.at(cell) = none }
     if not @layout.is_on_edge(cell) { continue }
     for near in drawing.near(cell, @job.embosser.gap) {
+      if @layout.at(near) is not none or unneeded.at(near) is none { continue }
       if @job.clash(region, drawing.at(near)) { unneeded.at(near) = none }
     }
   }
