@@ -1,6 +1,7 @@
 import ./embosser { Embosser }
 import ./picture { Picture }
-import ./sketches { press, sketch }
+import ./readback { Readback }
+import ./sketches { press, random_embosser, random_picture, sketch }
 
 fn losses(picture: Picture, embosser: Embosser = press(2)) -> Text {
   raised = relief.convert(picture, embosser)
@@ -48,4 +49,11 @@ test "a gap is a loss too" {
 test "a label that was never drawn is still accounted for" {
   expect losses(Picture.new(sketch("by").regions, ["b b", "b b"]))
     .contains("Regions removed:\n\n* y: yellow, importance 1\n  It has no cell in the drawing.\n")
+}
+
+test "each loss has its real size, place, cause and replacement" (seed: u32) {
+  (picture, embosser) = (random_picture(seed, each("bngly", "bnglRY")), random_embosser(seed))
+  raised = relief.convert(picture, embosser) catch :no_room(_) | :no_room_for_gap(_) { return }
+  Readback(picture, embosser, raised.region_grid())
+    .check_losses(write(raised, Inventory.of(raised)))
 }

@@ -1,5 +1,6 @@
 // These tests run the real main on a simulated machine.
 import json
+import ./readback { Readback }
 import ./sketches { random_sketch }
 import server/scenarios {
   CommandResult, check_all_or_nothing, check_concurrent, read_file, run_command, write_file,
@@ -132,15 +133,14 @@ test "the saved files keep every rule" (seed: u32) with scenarios {
   drawn = random_sketch(seed, "bnglyRY")
   before = drawn.drawing.to_text(id => drawn.regions[id].label).lines().map(line => Text(line))
   (width, gap) = (1 + Int(seed % 4), 1 + Int(seed / 4 % 2))
+  limits =
+    "\{\"min_width\":{width},\"gap\":{gap}," + `"textures":["p","q","r"],"confused":[["p","q"]]}`
   with_tool(() => {
     write_file(
       "p.json",
       "\{\"regions\":{json.encode(drawn.regions)},\"grid\":{json.encode(before)}}",
     )
-    write_file(
-      "e.json",
-      "\{\"min_width\":{width},\"gap\":{gap}," + `"textures":["p","q","r"],"confused":[["p","q"]]}`,
-    )
+    write_file("e.json", limits)
     outcome = run_command("p.json -e e.json -o out")
     if outcome.exit_code == 1 {
       expect drawn.regions.count(region => region.essential) > 1
@@ -155,6 +155,10 @@ test "the saved files keep every rule" (seed: u32) with scenarios {
     (removed_text, reduced_text) = losses_text.cut_text("Details removed")
     removed = cells_described(removed_text)
     reduced = cells_described(reduced_text else panic("no second section"))
+
+    region_grid = read_file("out/regions.txt") else panic("no grid")
+    readback = Readback(drawn, embosser.parse(limits), region_grid)
+    readback.check_losses(losses_text)
 
     area = drawn.drawing.area()
     for cell in area.cells() {

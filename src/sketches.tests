@@ -57,6 +57,22 @@ pub fn random_sketch(seed: u32, letters: Str) -> Picture {
   sketch(rows, important: letters[rng.below(letters.size)..])
 }
 
+// A random sketch with more of what the key and the losses print: names, several ratings, and
+// sometimes a region that has no cell.
+pub fn random_picture(seed: u32, letters: Str) -> Picture {
+  var rng = random.stream(seed, 2)
+  plain = random_sketch(seed, letters)
+  var regions = plain.regions + if rng.chance(0.25) { sketch("z").regions } else { [] }
+  for edit region in regions {
+    region.importance = rng.between(1, 3)
+    if rng.chance(0.5) { region.name = "the {region.label}" }
+  }
+
+  rng.shuffle(edit regions)
+  rows = plain.drawing.to_text(id => plain.regions[id].label).lines().map(line => Text(line))
+  Picture.new(regions, rows)
+}
+
 pub fn random_embosser(seed: u32) -> Embosser {
   var rng = random.stream(seed, 1)
   textures = List.filled_by(rng.between(1, 4), id => Name("t{id}"))
