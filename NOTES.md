@@ -39,7 +39,9 @@
   left for a neighbor that was removed itself.
 - Cells that no neighbor can cover at the minimum width stay smooth, even where no gap is needed.
 - Exploration starts at the region that matters most: essential ones, then by importance, then by
-  size. It goes on to the one that matters most among the neighbors of those explored.
+  drawn size. It goes on to the one that matters most among the neighbors of those explored, which
+  are the regions with at most a gap's width between them.
+- The key's row and column lie in the region's largest piece, and off its edge if it has an inside.
 - A label that has no cell in the grid is listed as removed. If it's essential, the picture is refused.
 - A grid that's narrower or shorter than the minimum width is refused.
 - An unknown field in an input file is an error. A color's transparency is ignored.

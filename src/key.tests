@@ -1,4 +1,5 @@
-import ./sketches { press, sketch }
+import ./readback { Readback }
+import ./sketches { press, random_embosser, random_picture, sketch }
 
 test "each entry says what to feel for, and how to get there" {
   raised = relief.convert(sketch("bbbRbbbb bbbRbbbb gggggggg gggggggg"), press(2))
@@ -31,4 +32,11 @@ test "directions" {
   (x, y, name) =
     each((0, -3, "up"), (5, 1, "right"), (-2, 3, "down and left"), (1, -1, "up and right"))
   expect direction(Cell { x: 0, y: 0 }, Cell { x, y }) == name
+}
+
+test "the order, the pieces and the way to each region match the new grid" (seed: u32) {
+  (picture, embosser) = (random_picture(seed, each("bngly", "bnglRY")), random_embosser(seed))
+  raised = relief.convert(picture, embosser) catch :no_room(_) | :no_room_for_gap(_) { return }
+  readback = Readback(picture, embosser, raised.region_grid())
+  readback.check_key(write(raised, Inventory.of(raised)), raised.texture_grid())
 }

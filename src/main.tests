@@ -159,6 +159,7 @@ test "the saved files keep every rule" (seed: u32) with scenarios {
     region_grid = read_file("out/regions.txt") else panic("no grid")
     readback = Readback(drawn, embosser.parse(limits), region_grid)
     readback.check_losses(losses_text)
+    readback.check_key(key_text, read_file("out/textures.txt") else panic("no textures"))
 
     area = drawn.drawing.area()
     for cell in area.cells() {

@@ -1,8 +1,9 @@
 // Reads the output's text back, and compares it with what the drawing and the new grid show. It
-// works all of that out the slow way, and uses none of the code that wrote the text.
+// works all of that out the slow way, and shares only the colors' names with the real code.
 import ./embosser { Embosser }
 import ./grid { Cell }
 import ./picture { Picture, Region }
+import ./words
 
 // A conversion as a curator sees it. The grids hold labels, and "." for a smooth cell.
 pub type Readback {
@@ -98,7 +99,7 @@ fn Readback.check_section(self, section: Str, regions: [Region]) {
   expect entries.map(lines => Text(lines[0].cut(':').0)) == regions.map(region => title(region))
   for index, region in regions {
     lines = entries[index]
-    expect lines[0].ends_with(", importance {region.importance}")
+    expect lines[0].ends_with(": {words.color_name(region.color)}, importance {region.importance}")
     if cells_of(@drawn, region.label).is_empty() {
       expect lines[1..] == ["  It has no cell in the drawing."]
       continue
@@ -161,4 +162,94 @@ fn Readback.names_replacements(self, sentence: Str, patch: [Cell]) -> Bool {
   list = sentence.strip_prefix("Now ")?.strip_suffix(".") else return false
   names = list.replace(" and ", ", ").split_text(", ").map(name => Text(name))
   names.sorted() == counts.keys().sorted() and names.map(name => -counts[name]).is_sorted()
+}
+
+// The key has the raised regions in exploration order, and each entry leads a finger to its region.
+pub fn Readback.check_key(self, text: Str, texture_grid: Str) {
+  order = @exploration_order()
+  entries = text.split_text("\n\n").list()[1..].map(entry => entry.lines())
+  expect entries.map(lines => Text(lines[0]))
+    == List.filled_by(order.size, index => "{index + 1}. {title(order[index])}")
+
+  textures = texture_grid.lines().map(line => line.words().list())
+  var starts = List<Cell>()
+  for index, region in order {
+    [_, description, way] = entries[index] else panic("an entry has three lines")
+    cells = cells_of(@raised, region.label)
+    texture = textures[cells[0].y][cells[0].x]
+    expect cells.all(cell => textures[cell.y][cell.x] == texture)
+    @check_description(description, region, texture.to_int() else panic("a texture is a number"))
+
+    start = cells.first_where(cell => {
+      way.ends_with(" the {@ninth(cell)}: row {cell.y + 1}, column {cell.x + 1}.")
+    }) else panic("this isn't a cell of {region.label}: {way}")
+
+    @check_start(start, cells)
+    if order[..index].find_last_where(other => @are_neighbors(other, region)) is some(from) {
+      expect way.starts_with(
+        "   From number {from + 1}, go {direction(starts[from], start)} to the "
+      )
+    } else {
+      expect way.starts_with("   Start at the ")
+    }
+
+    starts.push(start)
+  }
+}
+
+fn Readback.are_neighbors(self, a: Region, b: Region) -> Bool {
+  come_near(cells_of(@raised, a.label), cells_of(@raised, b.label), @embosser.gap + 1)
+}
+
+fn Readback.exploration_order(self) -> List<Region> {
+  var left = @by_priority().filter(region => not cells_of(@raised, region.label).is_empty())
+  var order = List<Region>()
+  while not left.is_empty() {
+    next = left.find_where(region => order.any(explored => @are_neighbors(explored, region)))
+    order.push(left.remove(next else 0))
+  }
+
+  order
+}
+
+fn Readback.check_description(self, line: Str, region: Region, texture: Int) {
+  (before, some(after)) = line.cut_text(" Its color is ") else panic("there's no color: {line}")
+  expect before == "   Texture {texture}, {@embosser.textures[texture - 1]}."
+
+  var remarks = ""
+  if region.essential {
+    remarks.add(" Essential.")
+    if not cells_of(@drawn, region.label).all(cell => @was_wide(cell)) {
+      remarks.add(" Thin parts are wider than in the original.")
+    }
+  }
+
+  pieces = connected_groups(cells_of(@raised, region.label)).size
+  if pieces > 1 { remarks.add(" It has {pieces} separate pieces.") }
+  expect after == "{words.color_name(region.color)}.{remarks}"
+}
+
+// A finger starts in the region's largest piece, and off its edge if the piece has an inside.
+fn Readback.check_start(self, start: Cell, cells: [Cell]) {
+  pieces = connected_groups(cells)
+  piece = pieces.first_where(piece => piece.has(start)) else panic("each cell is in a piece")
+  expect pieces.all(other => other.size <= piece.size)
+
+  outside = @raised.keys().filter(cell => not cells.has(cell))
+  expect not come_near([start], outside, 1) or piece.all(cell => come_near([cell], outside, 1))
+}
+
+// An axis is named if the move along it is at least half of the move along the other.
+fn direction(from: Cell, to: Cell) -> Text {
+  (across, down) = (to.x - from.x, to.y - from.y)
+  var parts = List<Text>()
+  if 2 * down.abs() >= across.abs() {
+    parts.push(if down > 0 { "down" } else { "up" })
+  }
+
+  if 2 * across.abs() >= down.abs() {
+    parts.push(if across > 0 { "right" } else { "left" })
+  }
+
+  parts.join(" and ")
 }
