@@ -25,13 +25,13 @@ pub type Relief {
     if region.essential { @layout.has(id) }
   }
   claim rules.essentials_are_kept(@picture, @layout, @embosser)
-  // An ordinary region keeps what's wide enough, unless an essential region or a gap needs it.
+  // A region keeps what's wide enough, unless an essential region or a gap needs it.
   claim Comparison {
     picture: @picture,
     layout: @layout,
     embosser: @embosser,
     textures: @textures,
-  }.ordinary_are_kept()
+  }.wide_parts_are_kept()
   claim rules.nothing_is_thin(@layout, @embosser)
 
 pub type Refusal =
@@ -65,7 +65,7 @@ pub fn convert(picture: Picture, embosser: Embosser) -> Relief {
   if not rules.check_gaps(raised, embosser, chosen) { panic("a gap is missing") }
   if not rules.check_essentials(picture, raised, embosser) { panic("an essential region was lost") }
   comparison = Comparison { picture, layout: raised, embosser, textures: chosen }
-  if not comparison.check_ordinary() { panic("a region lost cells for no reason") }
+  if not comparison.check_wide_parts() { panic("a region lost cells for no reason") }
   if not rules.check_widths(raised, embosser) { panic("a thin part was left") }
   prove every id, region in picture.regions {
     if region.essential { raised.has(id) }

@@ -39,33 +39,41 @@ test "an essential region may move a little, but not vanish or yield to an ordin
 }
 
 // Checks a layout in which all the regions feel alike, or none do.
-fn keeps_ordinary(drawn: Str, rows: Str, embosser: Embosser, are_alike: Bool = false) -> Bool {
+fn keeps_wide_parts(drawn: Str, rows: Str, embosser: Embosser, are_alike: Bool = false) -> Bool {
   picture = sketch(drawn)
   layout = picture.layout(rows)
   textures = List.filled_by(picture.regions.size, id => TextureId(if are_alike { 0 } else { id }))
-  Comparison { picture, layout, embosser, textures }.check_ordinary()
+  Comparison { picture, layout, embosser, textures }.check_wide_parts()
 }
 
 test "a wide region may not be erased, or lose a cell to a neighbor that feels different" {
-  expect keeps_ordinary("bbbgg bbbgg", "bbbgg bbbgg", press(2))
+  expect keeps_wide_parts("bbbgg bbbgg", "bbbgg bbbgg", press(2))
   rows = each("..... .....", "bbb.. bbb..", "bbggg bbggg", ".bbgg bbbgg", "bbbgg bbbg.")
-  expect not keeps_ordinary("bbbgg bbbgg", rows, press(2))
+  expect not keeps_wide_parts("bbbgg bbbgg", rows, press(2))
 }
 
-test "a thin part may go" { expect keeps_ordinary("bbbb bbgg", "bbbb bbbb", press(2)) }
+test "a thin part may go" { expect keeps_wide_parts("bbbb bbgg", "bbbb bbbb", press(2)) }
 
 test "a gap may take its own width and no more" {
-  expect keeps_ordinary("bbbbbg", "bbb..g", press(1, gap: 2), are_alike: true)
-  expect not keeps_ordinary("bbbbbg", "bb...g", press(1, gap: 2), are_alike: true)
-  expect not keeps_ordinary("bbbbbg", "bbb..g", press(1, gap: 2))
+  expect keeps_wide_parts("bbbbbg", "bbb..g", press(1, gap: 2), are_alike: true)
+  expect not keeps_wide_parts("bbbbbg", "bb...g", press(1, gap: 2), are_alike: true)
+  expect not keeps_wide_parts("bbbbbg", "bbb..g", press(1, gap: 2))
 }
 
 test "a neighbor that takes over a region isn't a reason for it" {
-  expect keeps_ordinary("bbbg", "bbgg", press(1), are_alike: true)
-  expect not keeps_ordinary("bbbg", "bggg", press(1), are_alike: true)
+  expect keeps_wide_parts("bbbg", "bbgg", press(1), are_alike: true)
+  expect not keeps_wide_parts("bbbg", "bggg", press(1), are_alike: true)
 }
 
 test "an essential region may take cells, but only within its reach and by covering them" {
-  expect keeps_ordinary("Rbbbbb", "RRRRRb", press(1))
-  expect not keeps_ordinary("Rbbbbb", each("RRRRRR", "R.bbbb"), press(1))
+  expect keeps_wide_parts("Rbbbbb", "RRRRRb", press(1))
+  expect not keeps_wide_parts("Rbbbbb", each("RRRRRR", "R.bbbb"), press(1))
+}
+
+test "an essential region gives up wide parts only for another essential one" {
+  expect keeps_wide_parts("RRRG", "RR.G", press(1), are_alike: true)
+  expect keeps_wide_parts("RRRG", "RRGG", press(1))
+  expect not keeps_wide_parts("RRRg", "RR.g", press(1), are_alike: true)
+  expect not keeps_wide_parts("RRRG", each("RR.G", "R.RG"), press(1))
+  expect not keeps_wide_parts("RRRRRG", "GGGGGG", press(1))
 }

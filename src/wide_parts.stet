@@ -1,7 +1,8 @@
-// The rule that an ordinary region keeps what's wide enough, and its check. A square here has the
-// minimum width, and is named by its top left corner.
+// The rule that a region keeps what's wide enough, and its check. A square here has the minimum
+// width, and is named by its top left corner.
 part of rules
 
+// A layout, beside all that it was made from.
 pub data Comparison {
   picture: read Picture,
   layout: read Layout,
@@ -33,23 +34,31 @@ fn Comparison.gives(self, excuse: Excuse, left: Size, top: Size, x: Int, y: Int)
   own = @drawn(left, top)
   is_within_gap = @is_by(left, top, @embosser.gap, x, y)
   match excuse {
-    // An essential region is raised on it, or one that feels alike is raised within a gap of it.
+    // Another essential region is raised on it, or one that feels alike is raised within a gap of
+    // it. An essential region leaves no gap for an ordinary one.
     :is_needed => {
       other = raised(@layout, x, y)
-      (@is_by(left, top, 0, x, y) and is_essential(@picture, other))
-        or (is_within_gap and are_confusable(@embosser, @textures, own, other))
+      if other != own and is_essential(@picture, other) {
+        @is_by(left, top, 0, x, y)
+          or (is_within_gap and are_confusable(@embosser, @textures, own, other))
+      } else {
+        is_within_gap
+          and are_confusable(@embosser, @textures, own, other)
+          and not is_essential(@picture, own)
+      }
     }
-    // Another region was drawn within a gap of it, or an essential one within reach.
+
+    // Another region was drawn within a gap of it, or another essential one within reach.
     :is_on_outskirts => {
       other = @drawn(x, y)
-      (is_within_gap and other is not none and other != own)
-        or (@is_by(left, top, @reach(), x, y) and is_essential(@picture, other))
+      is_in_reach = is_essential(@picture, other) and @is_by(left, top, @reach(), x, y)
+      other is not none and other != own and (is_within_gap or is_in_reach)
     }
   }
 }
 
-// Every square that's drawn as one ordinary region is raised as that region, or has both excuses.
-pub spec fn Comparison.ordinary_are_kept(self) -> Bool {
+// Every square that's drawn as one region is raised as that region, or has both excuses.
+pub spec fn Comparison.wide_parts_are_kept(self) -> Bool {
   width = @embosser.min_width
   every top in 0..@layout.height - width + 1, left in 0..@layout.width - width + 1 {
     @keeps_square(left, top)
@@ -57,7 +66,7 @@ pub spec fn Comparison.ordinary_are_kept(self) -> Bool {
 }
 
 spec fn Comparison.keeps_square(self, left: Size, top: Size) -> Bool {
-  if not is_essential(@picture, @drawn(left, top)) and @is_one_region(left, top) {
+  if @is_one_region(left, top) {
     @is_unchanged(left, left + @embosser.min_width, top)
       or (@has(:is_needed, left, top) and @has(:is_on_outskirts, left, top))
   }
@@ -80,8 +89,8 @@ spec fn Comparison.has(self, excuse: Excuse, left: Size, top: Size) -> Bool {
   any y in 0..@layout.height, x in 0..@layout.width { @gives(excuse, left, top, x, y) }
 }
 
-pub fn Comparison.check_ordinary(self) -> Bool {
-  claim result == @ordinary_are_kept()
+pub fn Comparison.check_wide_parts(self) -> Bool {
+  claim result == @wide_parts_are_kept()
 
   for top in 0..@layout.height - @embosser.min_width + 1 {
     if not @check_row_of_squares(top) { return false }
@@ -108,7 +117,7 @@ fn Comparison.check_row_of_squares(self, top: Size) -> Bool {
     }
 
     left = Size.of(x + 1 - width) else continue
-    if unchanged_from <= left or is_essential(@picture, @drawn(left, top)) { continue }
+    if unchanged_from <= left { continue }
     needed_by = @find(:is_needed, left, top, needed_by) else return false
     outskirts_of = @find(:is_on_outskirts, left, top, outskirts_of) else return false
   }
