@@ -29,6 +29,17 @@ pub fn parse(source: [u8]) -> Embosser {
 }
 
 pub fn Embosser.new(file: EmbosserFile) -> Embosser {
+  claim if succeeds {
+    result.textures == file.textures
+      and result.min_width == file.min_width
+      and result.gap == (file.gap else file.min_width)
+  }
+
+  // Any two textures that the file puts in one group feel alike.
+  claim if succeeds {
+    every group in file.confused { are_paired(result.confused, file.textures, group) }
+  }
+
   if file.textures.is_empty() { fail BadInput { message: "there are no textures" } }
   for id, name in file.textures {
     if file.textures[..id].has(name) {
@@ -37,18 +48,31 @@ pub fn Embosser.new(file: EmbosserFile) -> Embosser {
   }
 
   var confused = Set<(TextureId, TextureId)>()
-  for group in file.confused {
+  for done, group in file.confused {
+    invariant every g in 0..done { are_paired(confused, file.textures, file.confused[g]) }
+
     if group.size < 2 {
       fail BadInput { message: "each group in \"confused\" needs at least two textures" }
     }
 
     var ids = List<TextureId>()
-    for name in group {
+    for at, name in group {
+      invariant every g in 0..done { are_paired(confused, file.textures, file.confused[g]) }
+      invariant ids.size == at and every i in 0..at { file.textures.find(group[i]) == ids[i] }
+      invariant every j in 0..at, i in 0..j { confused.has((ids[i], ids[j])) }
+
       id = file.textures.find(name) else fail BadInput {
         message: "\"confused\" has \"{name}\", which isn't one of the textures",
       }
 
-      for earlier in ids { confused.add((earlier, id)) }
+      spec before = confused
+      for count, earlier in ids {
+        invariant every pair in before { confused.has(pair) }
+        invariant every i in 0..count { confused.has((ids[i], id)) }
+
+        confused.add((earlier, id))
+      }
+
       ids.push(id)
     }
   }
@@ -58,6 +82,13 @@ pub fn Embosser.new(file: EmbosserFile) -> Embosser {
     gap: file.gap else file.min_width,
     textures: file.textures,
     confused,
+  }
+}
+
+// Whether every two names in the group are a pair, by their positions among the textures.
+spec fn are_paired(pairs: Set<(TextureId, TextureId)>, textures: [Name], group: [Name]) -> Bool {
+  every j in 0..group.size, i in 0..j {
+    textures.find(group[i]) is some(a) and textures.find(group[j]) is some(b) and pairs.has((a, b))
   }
 }
 
