@@ -11,6 +11,17 @@ import ./losses
 import ./picture { BadInput }
 import ./relief
 
+// All that's ever written is one folder, which replaces none, after the picture has been converted.
+claim never uses files except [
+  files.read,
+  file_trees.save_tree_with,
+  file_trees.TreeWriter.add_file,
+]
+
+claim before file_trees.save_tree_with(_, options, _) {
+  relief.convert returned _ and not file_trees.save_tree_with called and not options.replace_target
+}
+
 // Turns a picture's color regions into textures that a fingertip can tell apart.
 data Options {
   picture: cli.File,   // the regions and their grid, in JSON
