@@ -1,5 +1,5 @@
 import ./embosser { EmbosserFile }
-import ./grid { Cell }
+import ./grid { Area, Cell }
 import ./sketches { press, random_embosser, random_sketch, show, sketch }
 
 test "neighbors get different textures, and a gap only if there are too few" {
@@ -79,4 +79,30 @@ test "a corner isn't lost to a region that's removed itself" {
   })
 
   expect needless_loss(convert(picture, embosser)) is none
+}
+
+// Whether the region could be raised on this whole square without harming another.
+fn has_room(relief: Relief, id: RegionId, square: Area) -> Bool {
+  (picture, raised, embosser) = (relief.picture, relief.layout, relief.embosser)
+  is_free = square.cells().all(cell => {
+    if not raised.area().has(cell) { return false }
+    may_cover = picture.regions[id].essential or not picture.region_at(cell).essential
+    raised.at(cell) == id or (raised.at(cell) is none and may_cover)
+  })
+
+  is_free and square.grown(embosser.gap).overlap(raised.area()).cells().all(cell => {
+    other = raised.at(cell) else return true
+    other == id or not embosser.feel_alike(relief.textures[id], relief.textures[other])
+  })
+}
+
+test "a cell stays smooth only if no neighbor has room to cover it" (seed: u32) {
+  relief = convert(random_sketch(seed, each("bngly", "bnglyR")), random_embosser(seed))
+  (raised, width) = (relief.layout, relief.embosser.min_width)
+  for cell in raised.cells().filter(cell => raised.at(cell) is none) {
+    for id in neighbors.regions_near(raised, cell, 1) {
+      corners = Cell { x: cell.x - width + 1, y: cell.y - width + 1 }.square(width)
+      expect not corners.cells().any(corner => has_room(relief, id, corner.square(width)))
+    }
+  }
 }
