@@ -46,21 +46,39 @@ The folder has to be new or empty. It gets:
 The exit code is 0 on success, 1 if the picture is refused, 2 for a mistake in the input or the
 options, and 3 if the folder can't be written.
 
-A grid of 2,400 by 1,600 cells takes about 3 seconds at a minimum width of 3, and 7 at a width of 24.
+A grid of 2,400 by 1,600 cells takes about 3 seconds at a minimum width of 3, and 7 to 15 at 24.
 
 ## How sure it is
 **Checked on every run,** before anything is saved:
 - Regions whose textures are the same or confused are at least `gap` cells apart, diagonals included.
 - Every raised cell lies in a square of `min_width` that's all one region.
-- No ordinary region is raised where an essential one was drawn, and the essential one is raised
-  within `min_width` + `gap` cells of each cell that it was drawn on.
+- Every essential region is raised. No ordinary region is raised where an essential one was drawn,
+  and the essential one is raised within `min_width` + `gap` cells of each cell that it was drawn on.
+- A square of `min_width` that was drawn as one region is raised as that region, unless a different
+  essential one is raised on it, or one that feels alike is raised within `gap` cells of it. An
+  essential region never gives up such a square for an ordinary one. And a square can be lost only
+  within `gap` cells of another region in the drawing, or 2 × (`min_width` + `gap`) of an essential one.
 
-It's proved that these checks match the rules in src/rules.stet, and that a conversion can't return
-a result that fails them. That the steps always produce one that passes is only tested.
+It's proved that these checks match the rules in src/rules.stet and src/wide_parts.stet, and that a
+conversion can't return a result that fails them. That the steps always produce one that passes is
+only tested. So are the few small helpers that the rules and their checks share.
 
-**Proved:** every label goes on exactly one of two lists, the key's and that of removed regions.
-That it goes on the right one, and that the lists are printed in full, is only tested.
+**Proved:**
+- The new layout has the drawing's size, and each region's texture is one of the embosser's.
+- A label goes on the key's list if it's raised, and otherwise on that of removed regions. An
+  essential one is always on the key's. Printing the layout and the lists is only tested.
+- Once the JSON is decoded, the embosser has its file's lengths and textures, and every two textures
+  in a `confused` group count as alike. The picture has its file's regions, with no label twice.
+- The program writes only by saving one folder, after a conversion has succeeded, and never asks to
+  replace what's there. That the folder appears whole or not at all is only tested.
 
-**Only tested:** reading the input, the text of the four files, that every lost cell is described,
-the choice of textures, the exploration order, how seldom a picture is refused, and that the folder
-appears whole or not at all.
+**Only tested, on generated pictures,** by reading the output back and comparing it with the drawing:
+- Each patch of lost cells has one line, with its size, rows, columns, cause and what's there now.
+- The key's order, textures, counts of pieces and directions are right, and each row and column lies
+  in its region.
+- A cell stays smooth only if no neighbor has room to cover it.
+- A picture with at most one essential region is never refused for want of room.
+- On very small pictures, the textures need no gap if any choice avoids one.
+
+**Only tested, on examples:** decoding the JSON and the rows of labels, the names of colors, which
+neighbor takes a small piece, which of two regions gives way, and that crowded pictures are kept.
