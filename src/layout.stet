@@ -18,9 +18,7 @@ pub fn cell_counts(layout: Layout, region_count: Size) -> List<Int> {
   claim every id in 0..region_count { result[id] == layout.values.count_of(id) }
 
   var counts = List.filled(region_count, 0)
-  for done, owner in layout.values {
-    invariant every id in 0..region_count { counts[id] == layout.values[..done].count_of(id) }
-
+  for owner in layout.values {
     if owner is some(region) { counts[region] += 1 }
   }
 

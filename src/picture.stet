@@ -73,8 +73,6 @@ pub fn Picture.new(take regions: List<Region>, rows: [Text]) -> Picture {
     invariant every id, size in sizes { size == cells.count_of(id) }
 
     for label in row.words() {
-      invariant every id, size in sizes { size == cells.count_of(id) }
-
       id = ids.get(label) else fail BadInput {
         message: "row {y + 1} of the grid has the label {label}, which no region has",
       }

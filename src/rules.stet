@@ -132,7 +132,6 @@ fn end_of_square(layout: Layout, width: Length, x: Size, y: Size) -> Int? {
       if check_square(layout, width, left, top, here) {
         prove every u in x..min(left + width, layout.width) { is_wide(layout, width, u, y) } by {
           prove raised(layout, u, y) == here
-          prove is_square_of(layout, width, left, top, raised(layout, u, y))
         }
 
         return left + width

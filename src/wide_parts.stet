@@ -108,9 +108,9 @@ fn Comparison.check_row_of_squares(self, top: Size) -> Bool {
   var unchanged_from: Size = 0
   var needed_by = Cell { x: 0, y: 0 }, outskirts_of = Cell { x: 0, y: 0 }
   for x in 0..@layout.width {
+    // `unchanged_from` is just past the last column that lost a cell.
     invariant unchanged_from <= x and @is_unchanged(unchanged_from, x, top)
     invariant unchanged_from == 0 or not @is_unchanged(unchanged_from - 1, unchanged_from, top)
-    invariant every left in 0..x - width + 1 { @keeps_square(left, top) }
 
     if any y in top..top + width { raised(@layout, x, y) != @drawn(x, y) } {
       unchanged_from = x + 1
