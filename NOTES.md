@@ -35,8 +35,8 @@
 - All of a label's pieces have one texture. Regions share one only when the textures run out or to
   avoid a gap, and then close colors share where they can.
 - A gap is cut from an ordinary region before an essential one, and then from the one that's larger
-  for its importance. An ordinary region that a gap leaves too narrow is removed. No gap is
-  left for a neighbor that was removed itself.
+  for its importance. An ordinary region that a gap leaves too narrow is removed. A wide part isn't
+  lost for a gap toward a neighbor that was removed itself.
 - Cells that no neighbor can cover at the minimum width stay smooth, even where no gap is needed.
 - Exploration starts at the region that matters most: essential ones, then by importance, then by
   drawn size. It goes on to the one that matters most among the neighbors of those explored, which
