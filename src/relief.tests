@@ -106,3 +106,9 @@ test "a cell stays smooth only if no neighbor has room to cover it" (seed: u32) 
     }
   }
 }
+
+test "a third region doesn't grow along the gap between two others" {
+  picture = sketch("bbbbbbbbbbbbyy ".repeat(5) + "ggggggggggggyy ".repeat(3))
+  expect show(picture, convert(picture, press(2, gap: 2, textures: 2)).layout)
+    == ("bbbbbbbbbb..yy ".repeat(5) + "ggggggggggggyy ".repeat(3)).trim()
+}
