@@ -1,6 +1,7 @@
 import ./embosser { EmbosserFile }
+import ./fingertip
 import ./grid { Area, Cell }
-import ./sketches { press, random_embosser, random_sketch, show, sketch }
+import ./sketches { enlarged, press, random_embosser, random_sketch, show, sketch }
 
 test "neighbors get different textures, and a gap only if there are too few" {
   picture = sketch("bbbggg bbbggg")
@@ -111,4 +112,49 @@ test "a third region doesn't grow along the gap between two others" {
   picture = sketch("bbbbbbbbbbbbyy ".repeat(5) + "ggggggggggggyy ".repeat(3))
   expect show(picture, convert(picture, press(2, gap: 2, textures: 2)).layout)
     == ("bbbbbbbbbb..yy ".repeat(5) + "ggggggggggggyy ".repeat(3)).trim()
+}
+
+// The cells of the squares that are raised just as they were drawn.
+fn kept_squares(relief: Relief) -> Layout {
+  var kept = copy relief.layout
+  for cell in kept.cells() {
+    if kept.at(cell) != relief.picture.drawing.at(cell) { kept.at(cell) = none }
+  }
+
+  is_wide = fingertip.wide_cells(kept, relief.embosser.min_width)
+  for cell in is_wide.cells() {
+    if not is_wide.at(cell) { kept.at(cell) = none }
+  }
+
+  kept
+}
+
+// A region's own ground is where it was drawn, and the thin details that it took over. Widening
+// goes beyond that, so the pictures that have an essential region here have nothing to widen.
+test "a region stays within a fingertip of its own ground, and out of the gaps" (seed: u32) {
+  embosser = random_embosser(seed)
+  picture = if each(false, true) {
+    enlarged(random_sketch(seed, "bnglR"), embosser.min_width)
+  } else {
+    random_sketch(seed, "bngly")
+  }
+
+  relief = convert(picture, embosser)
+  (drawing, raised, kept) = (picture.drawing, relief.layout, kept_squares(relief))
+  was_wide = fingertip.wide_cells(drawing, embosser.min_width)
+  for cell in raised.cells() {
+    id = raised.at(cell) else continue
+    if drawing.at(cell) == id or not was_wide.at(cell) { continue }
+    expect raised.near(cell, embosser.min_width).any(own => {
+      raised.at(own) == id and (drawing.at(own) == id or not was_wide.at(own))
+    })
+
+    is_by_its_own = kept.near(cell, embosser.gap).any(own => kept.at(own) == drawing.at(cell))
+    is_by_a_rival = neighbors.regions_near(kept, cell, embosser.gap).any(other => {
+      other != drawing.at(cell)
+        and embosser.feel_alike(relief.textures[other], relief.textures[drawing.at(cell)])
+    })
+
+    expect not (is_by_its_own and is_by_a_rival)
+  }
 }

@@ -73,6 +73,12 @@ pub fn random_picture(seed: u32, letters: Str) -> Picture {
   Picture.new(regions, rows)
 }
 
+// The same picture with a square of this width for each cell, so that nothing in it is thinner.
+pub fn enlarged(picture: Picture, width: Length) -> Picture {
+  text = picture.drawing.to_text(id => "{picture.regions[id].label} ".repeat(width))
+  Picture.new(picture.regions, text.lines().flat_map(row => List.filled(width, Text(row))))
+}
+
 pub fn random_embosser(seed: u32) -> Embosser {
   var rng = random.stream(seed, 1)
   textures = List.filled_by(rng.between(1, 4), id => Name("t{id}"))
