@@ -37,6 +37,8 @@
 - A gap is cut from an ordinary region before an essential one, and then from the one that's larger
   for its importance. An ordinary region that a gap leaves too narrow is removed. A wide part isn't
   lost for a gap toward a neighbor that was removed itself.
+- A gap stays smooth, even if a third region would fit in it.
+- Where a wide part was removed, its neighbors close the hole by up to the minimum width each.
 - Cells that no neighbor can cover at the minimum width stay smooth, even where no gap is needed.
 - Exploration starts at the region that matters most: essential ones, then by importance, then by
   drawn size. It goes on to the one that matters most among the neighbors of those explored, which

@@ -76,7 +76,8 @@ only tested. So are the few small helpers that the rules and their checks share.
 - Each patch of lost cells has one line, with its size, rows, columns, cause and what's there now.
 - The key's order, textures, counts of pieces and directions are right, and each row and column lies
   in its region.
-- A cell stays smooth only if no neighbor has room to cover it.
+- No region grows into a gap, or more than `min_width` into a hole that a wide part left. Any other
+  cell stays smooth only if no neighbor has room to cover it.
 - A picture with at most one essential region is never refused for want of room.
 - On very small pictures, the textures need no gap if any choice avoids one.
 

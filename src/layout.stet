@@ -2,7 +2,7 @@
 import ./absorb
 import ./color { Palette }
 import ./fingertip
-import ./grid { Area, Cell, Grid }
+import ./grid { Cell, Grid }
 import ./job { Job }
 import ./neighbors
 import ./picture { RegionId }
@@ -45,7 +45,7 @@ pub fn lay_out(job: Job) -> Layout {
   draft.cut_gaps(held)
   draft.trim()
   draft.restore()
-  draft.fill()
+  draft.fill(merged)
   take draft.layout
 }
 
@@ -113,54 +113,97 @@ fn Draft.unneeded_cells(self) -> Layout {
   unneeded
 }
 
-// A smooth cell that a region beside it could grow over. `turn` counts up as they're found.
-data Opening { cell: Cell, region: RegionId, color_change: Int, turn: Int }
+// Which regions may grow over a smooth cell.
+type Ground =
+  | thin  // It was too thin to feel, so any may.
+  | wide  // Its own region may, and others by one square, or they could run all along a hole.
+  | gap   // It lies between two regions that feel alike, so none may.
+
+// `merged` says which region each cell belonged to before any was made smooth.
+fn Draft.survey(self, merged: Grid<RegionId>) -> Grid<Ground> {
+  var grounds = fingertip.wide_cells(@job.picture.drawing, @job.embosser.min_width)
+    .map(is_wide => if is_wide { Ground.wide } else { Ground.thin })
+  if @job.textures is none { return grounds }
+
+  var is_by_owner = merged.map(_ => false), is_by_rival = merged.map(_ => false)
+  for cell in @layout.cells() {
+    region = @layout.at(cell) else continue
+    if not @layout.is_on_edge(cell) { continue }
+    for near in @layout.near(cell, @job.embosser.gap) {
+      if @layout.at(near) is not none { continue }
+      if merged.at(near) == region { is_by_owner.at(near) = true }
+      if @job.clash(region, merged.at(near)) { is_by_rival.at(near) = true }
+      if is_by_owner.at(near) and is_by_rival.at(near) { grounds.at(near) = :gap }
+    }
+  }
+
+  grounds
+}
+
+// A smooth cell that a region beside it could grow over. `turn` counts up as they're found, and
+// `origin` is where the growth that led here began, beside the region's own ground.
+data Opening { cell: Cell, region: RegionId, color_change: Int, turn: Int, origin: Cell }
 
 fn comes_first(a: Opening, b: Opening) -> Bool {
   (a.color_change, a.turn) < (b.color_change, b.turn)
 }
 
+type Frontier { drawing: read Grid<RegionId>, palette: Palette, openings: Heap<Opening>, turn: Int }
+
+fn Frontier.add(edit self, cell: Cell, region: RegionId, origin: Cell) {
+  color_change = @palette.difference(@drawing.at(cell), region)
+  @openings.push(Opening { cell, region, color_change, turn: @turn, origin }, comes_first)
+  @turn += 1
+}
+
 // Grows the regions over the smooth cells, a whole square at a time so that they stay wide. Cells
 // go first to regions of nearly their own color, which keeps the outline of a speckled shape.
-fn Draft.fill(edit self) {
-  palette = Palette(@job.picture.regions)
-  var openings = Heap<Opening>(), turn = 0, changed = @layout.area()
-  loop {
-    for cell in changed.cells() {
-      if @layout.at(cell) is not none { continue }
-      for region in neighbors.regions_near(@layout, cell, 1) {
-        color_change = palette.difference(@job.picture.drawing.at(cell), region)
-        openings.push(Opening { cell, region, color_change, turn }, comes_first)
-        turn += 1
-      }
-    }
-
-    square = @grow_once(edit openings) else return
-    changed = square.grown(1).overlap(@layout.area())
+fn Draft.fill(edit self, merged: Grid<RegionId>) {
+  grounds = @survey(merged)
+  var frontier = Frontier {
+    drawing: @job.picture.drawing,
+    palette: Palette(@job.picture.regions),
+    openings: Heap(),
+    turn: 0,
   }
-}
 
-// Lays a square on the first opening that has room for one, and returns it.
-fn Draft.grow_once(edit self, edit openings: Heap<Opening>) -> Area? {
-  while openings.pop(comes_first) is some(opening) {
-    if @layout.at(opening.cell) is not none { continue }
-    offer = @offer(opening.region, opening.cell) else continue
+  for cell in @layout.cells() {
+    if @layout.at(cell) is not none { continue }
+    for region in neighbors.regions_near(@layout, cell, 1) { frontier.add(cell, region, cell) }
+  }
+
+  while frontier.openings.pop(comes_first) is some(opening) {
+    if not @may_cover(opening, opening.cell, grounds) { continue }
+    offer = @offer(opening, grounds) else continue
     for cell in offer.square.cells() { @layout.at(cell) = opening.region }
-    return offer.square
+    for cell in offer.square.grown(1).overlap(@layout.area()).cells() {
+      if @layout.at(cell) is none { frontier.add(cell, opening.region, opening.origin) }
+    }
   }
-
-  none
 }
 
-// The square on `target` that the region could cover with the least change.
-fn Draft.offer(self, region: RegionId, target: Cell) -> squares.Offer? {
-  @job.best_square(@layout, region, target, 0, cell => {
-    if @layout.at(cell) == region { return 0 }
-    if @layout.at(cell) is none and @may_cover(region, cell) { 1 } else { none }
+// The square on the opening that its region could cover with the least change.
+fn Draft.offer(self, opening: Opening, grounds: Grid<Ground>) -> squares.Offer? {
+  @job.best_square(@layout, opening.region, opening.cell, 0, cell => {
+    if @layout.at(cell) == opening.region { return 0 }
+    if @may_cover(opening, cell, grounds) { 1 } else { none }
   })
 }
 
-// An ordinary region never takes a cell that an essential one was drawn on.
-fn Draft.may_cover(self, region: RegionId, cell: Cell) -> Bool {
-  @job.picture.regions[region].essential or not @job.picture.region_at(cell).essential
+// Whether a square that's laid on the opening may add this cell to its region.
+fn Draft.may_cover(self, opening: Opening, cell: Cell, grounds: Grid<Ground>) -> Bool {
+  if @layout.at(cell) is not none { return false }
+
+  // An ordinary region never takes a cell that an essential one was drawn on.
+  picture = @job.picture
+  if picture.region_at(cell).essential and not picture.regions[opening.region].essential {
+    return false
+  }
+
+  match grounds.at(cell) {
+    :thin => true
+    :wide => picture.drawing.at(cell) == opening.region
+      or opening.origin.around(@job.embosser.min_width - 1).has(cell)
+    :gap => false
+  }
 }

@@ -82,36 +82,28 @@ test "a corner isn't lost to a region that's removed itself" {
   expect needless_loss(convert(picture, embosser)) is none
 }
 
+// Whether the cell is within a gap of two raised regions that feel alike.
+fn is_between_alike(relief: Relief, cell: Cell) -> Bool {
+  near = neighbors.regions_near(relief.layout, cell, relief.embosser.gap)
+  near.any(a => near.any(b => {
+    a != b and relief.embosser.feel_alike(relief.textures[a], relief.textures[b])
+  }))
+}
+
 // Whether the region could be raised on this whole square without harming another.
 fn has_room(relief: Relief, id: RegionId, square: Area) -> Bool {
   (picture, raised, embosser) = (relief.picture, relief.layout, relief.embosser)
   is_free = square.cells().all(cell => {
     if not raised.area().has(cell) { return false }
     may_cover = picture.regions[id].essential or not picture.region_at(cell).essential
-    raised.at(cell) == id or (raised.at(cell) is none and may_cover)
+    raised.at(cell) == id
+      or (raised.at(cell) is none and may_cover and not is_between_alike(relief, cell))
   })
 
   is_free and square.grown(embosser.gap).overlap(raised.area()).cells().all(cell => {
     other = raised.at(cell) else return true
     other == id or not embosser.feel_alike(relief.textures[id], relief.textures[other])
   })
-}
-
-test "a cell stays smooth only if no neighbor has room to cover it" (seed: u32) {
-  relief = convert(random_sketch(seed, each("bngly", "bnglyR")), random_embosser(seed))
-  (raised, width) = (relief.layout, relief.embosser.min_width)
-  for cell in raised.cells().filter(cell => raised.at(cell) is none) {
-    for id in neighbors.regions_near(raised, cell, 1) {
-      corners = Cell { x: cell.x - width + 1, y: cell.y - width + 1 }.square(width)
-      expect not corners.cells().any(corner => has_room(relief, id, corner.square(width)))
-    }
-  }
-}
-
-test "a third region doesn't grow along the gap between two others" {
-  picture = sketch("bbbbbbbbbbbbyy ".repeat(5) + "ggggggggggggyy ".repeat(3))
-  expect show(picture, convert(picture, press(2, gap: 2, textures: 2)).layout)
-    == ("bbbbbbbbbb..yy ".repeat(5) + "ggggggggggggyy ".repeat(3)).trim()
 }
 
 // The cells of the squares that are raised just as they were drawn.
@@ -127,6 +119,32 @@ fn kept_squares(relief: Relief) -> Layout {
   }
 
   kept
+}
+
+test "a cell stays smooth only if it's a gap, or no neighbor has room to cover it" (seed: u32) {
+  relief = convert(random_sketch(seed, each("bngly", "bnglyR")), random_embosser(seed))
+  (drawing, raised, width) = (relief.picture.drawing, relief.layout, relief.embosser.min_width)
+  (kept, was_wide) = (kept_squares(relief), fingertip.wide_cells(drawing, width))
+  for cell in raised.cells().filter(cell => raised.at(cell) is none) {
+    for id in neighbors.regions_near(raised, cell, 1) {
+      corners = Cell { x: cell.x - width + 1, y: cell.y - width + 1 }.square(width)
+      for square in corners.cells().map(corner => corner.square(width)) {
+        if not has_room(relief, id, square) { continue }
+
+        // The one excuse is that it would take the region a second step over another's wide part.
+        expect not neighbors.regions_near(kept, cell, 1).has(id)
+        expect square.cells().any(at => {
+          raised.at(at) is none and was_wide.at(at) and drawing.at(at) != id
+        })
+      }
+    }
+  }
+}
+
+test "a third region doesn't grow along the gap between two others" {
+  picture = sketch("bbbbbbbbbbbbyy ".repeat(5) + "ggggggggggggyy ".repeat(3))
+  expect show(picture, convert(picture, press(2, gap: 2, textures: 2)).layout)
+    == ("bbbbbbbbbb..yy ".repeat(5) + "ggggggggggggyy ".repeat(3)).trim()
 }
 
 // A region's own ground is where it was drawn, and the thin details that it took over. Widening
