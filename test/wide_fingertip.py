@@ -1,0 +1,45 @@
+#!/usr/bin/env python3
+# A fine scan has a minimum width of many cells, and that mustn't turn seconds into minutes. Each
+# picture is timed against itself at a width of 3, so that the machine's speed doesn't matter.
+import json
+import math
+import os
+import resource
+import subprocess
+
+width, height, wide_fingertip, most_slowdown = 900, 600, 60, 25
+
+
+def seconds(name, min_width, textures):
+    with open("press.json", "w") as file:
+        json.dump({"min_width": min_width, "textures": list("pqrs"[:textures])}, file)
+    before = resource.getrusage(resource.RUSAGE_CHILDREN)
+    out = f"{name}-{min_width}"
+    subprocess.run([os.environ["PROGRAM"], "picture.json", "-e", "press.json", "-o", out], check=True)
+    after = resource.getrusage(resource.RUSAGE_CHILDREN)
+    return after.ru_utime + after.ru_stime - before.ru_utime - before.ru_stime
+
+
+# A label that begins with a capital is essential.
+def is_fast(name, textures, label_at):
+    rows = [[label_at(x, y) for x in range(width)] for y in range(height)]
+    regions = [
+        {"label": label, "color": "gray", "importance": 1, "essential": label[0].isupper()}
+        for label in sorted({label for row in rows for label in row})
+    ]
+    with open("picture.json", "w") as file:
+        json.dump({"regions": regions, "grid": [" ".join(row) for row in rows]}, file)
+    slowdown = seconds(name, wide_fingertip, textures) / seconds(name, 3, textures)
+    print(f"{name}: {slowdown:.0f} times as long")
+    return slowdown <= most_slowdown
+
+
+def face(x, y):
+    distance = math.hypot(x - 450, y - 300)
+    return "Eye" if distance < 80 else "Face" if distance < 280 else "wall"
+
+
+results = [
+    is_fast("face", 1, face),
+]
+assert all(results)
