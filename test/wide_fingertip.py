@@ -40,6 +40,13 @@ def face(x, y):
 
 
 results = [
+    # Essential regions that are pushed aside by a gap, by a widened line, and not at all.
     is_fast("face", 1, face),
+    is_fast("rigging", 4, lambda x, y: "Rope" if x % 150 == 75 else "Sail"),
+    is_fast("wire", 4, lambda x, y: "Wire" if y == 100 + x // 4 else "sky"),
+    # Ordinary regions with thin tips to take over, slanted or round edges, and gaps.
+    is_fast("rays", 4, lambda x, y: f"ray{int(math.atan2(y, x) * 6)}"),
+    is_fast("bubbles", 4, lambda x, y: "bubble" if math.hypot(x % 300 - 150, y % 300 - 150) < 145 else "sea"),
+    is_fast("fields", 1, lambda x, y: f"field{(x + y // 3) // 300}-{y // 300}"),
 ]
 assert all(results)
