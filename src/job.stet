@@ -1,6 +1,6 @@
 // What the steps of one layout all need to know.
 import ./embosser { Embosser, TextureId }
-import ./grid { Cell }
+import ./grid { Area, Cell }
 import ./layout { Layout }
 import ./picture { Picture, RegionId }
 import ./squares { Offer, Tally }
@@ -17,6 +17,13 @@ pub fn Job.clash(self, a: RegionId, b: RegionId) -> Bool {
   a != b and @textures is some(textures) and @embosser.feel_alike(textures[a], textures[b])
 }
 
+// Counts the cells that the region clashes with, as far as a gap beyond the window.
+pub fn Job.clashes(self, layout: Layout, region: RegionId, window: Area) -> Tally {
+  Tally(window.grown(@embosser.gap).overlap(layout.area()), cell => {
+    if layout.at(cell) is some(other) and @clash(region, other) { 1 } else { 0 }
+  })
+}
+
 // The cheapest square for the region that comes within `distance` steps of `target`, and leaves a
 // gap to all that the region clashes with in `layout`. A cell whose cost is none can't be covered.
 pub fn Job.best_square(
@@ -31,10 +38,7 @@ pub fn Job.best_square(
   window = target.around(distance + width - 1).overlap(layout.area())
   if @textures is none { return squares.cheapest(window, width, target, cost) }
 
-  clashes = Tally(window.grown(gap).overlap(layout.area()), cell => {
-    if layout.at(cell) is some(other) and @clash(region, other) { 1 } else { 0 }
-  })
-
+  clashes = @clashes(layout, region, window)
   squares.cheapest(window, width, target, cell => {
     if clashes.total(cell.around(gap)) == 0 { cost(cell) } else { none }
   })

@@ -2,6 +2,7 @@
 //
 // They go a part at a time, and each covers its own cells with squares of the minimum width. A cell
 // under such a square is *held*, and no later step changes it.
+import ./crowding { Crowding }
 import ./fingertip
 import ./grid { Cell, Grid }
 import ./job { Job }
@@ -100,14 +101,18 @@ fn hold_in_order(job: Job, parts: [Part], cost: fn(Cell) -> Int) -> Held {
   var held: Held = job.picture.drawing.map(_ => none)
   for part in parts {
     region = part.region
+    var crowding = Crowding(job, region)
     for cell in part.cells {
       if held.at(cell) == region { continue }
 
       // If earlier regions leave no square on the cell itself, one nearby will do.
-      offer = square_for(job, cost, held, cell, 0)
-        else square_for(job, cost, held, cell, job.embosser.min_width)
-        else square_for(job, cost, held, cell, job.embosser.min_width + job.embosser.gap)
-        else fail NoRoom { region, cell }
+      on_cell = if crowding.knows_of(cell) { none } else { square_for(job, cost, held, cell, 0) }
+      offer = on_cell else {
+        distance = crowding.distance_to_room(held, cell) else fail NoRoom { region, cell }
+        if distance > 0 and crowding.is_held_near(held, cell, distance) { continue }
+        square_for(job, cost, held, cell, distance) else panic("there's room at that distance")
+      }
+
       for covered in offer.square.cells() { held.at(covered) = region }
     }
   }
