@@ -46,7 +46,8 @@ The folder has to be new or empty. It gets:
 The exit code is 0 on success, 1 if the picture is refused, 2 for a mistake in the input or the
 options, and 3 if the folder can't be written.
 
-A grid of 2,400 by 1,600 cells takes about 3 seconds at a minimum width of 3, and 7 to 15 at 24.
+A grid of 2,400 by 1,600 cells takes about 2 seconds at a minimum width of 3, 5 at 24, 15 at 60, and
+30 or more at 100.
 
 ## How sure it is
 **Checked on every run,** before anything is saved:

@@ -148,25 +148,25 @@ fn comes_first(a: Opening, b: Opening) -> Bool {
   (a.color_change, a.turn) < (b.color_change, b.turn)
 }
 
-type Frontier { drawing: read Grid<RegionId>, palette: Palette, openings: Heap<Opening>, turn: Int }
+type Frontier {
+  drawing: read Grid<RegionId>,
+  palette: Palette,
+  openings: Heap<Opening> = Heap(),
+  found: Set<(Cell, RegionId)> = Set(),
+}
 
+// Each region gets one try at a cell, since the room there only shrinks.
 fn Frontier.add(edit self, cell: Cell, region: RegionId, origin: Cell) {
+  if not @found.add((cell, region)) { return }
   color_change = @palette.difference(@drawing.at(cell), region)
-  @openings.push(Opening { cell, region, color_change, turn: @turn, origin }, comes_first)
-  @turn += 1
+  @openings.push(Opening { cell, region, color_change, turn: @found.size, origin }, comes_first)
 }
 
 // Grows the regions over the smooth cells, a whole square at a time so that they stay wide. Cells
 // go first to regions of nearly their own color, which keeps the outline of a speckled shape.
 fn Draft.fill(edit self, merged: Grid<RegionId>) {
   grounds = @survey(merged)
-  var frontier = Frontier {
-    drawing: @job.picture.drawing,
-    palette: Palette(@job.picture.regions),
-    openings: Heap(),
-    turn: 0,
-  }
-
+  var frontier = Frontier { drawing: @job.picture.drawing, palette: Palette(@job.picture.regions) }
   for cell in @layout.cells() {
     if @layout.at(cell) is not none { continue }
     for region in neighbors.regions_near(@layout, cell, 1) { frontier.add(cell, region, cell) }
@@ -182,11 +182,15 @@ fn Draft.fill(edit self, merged: Grid<RegionId>) {
   }
 }
 
-// The square on the opening that its region could cover with the least change.
+// The square on the opening that covers the fewest cells of other details, and then the most of its
+// own detail. Those would be next in line anyway, and a search for each of them takes minutes.
 fn Draft.offer(self, opening: Opening, grounds: Grid<Ground>) -> squares.Offer? {
+  (drawing, width) = (@job.picture.drawing, @job.embosser.min_width)
+  detail = drawing.at(opening.cell)
   @job.best_square(@layout, opening.region, opening.cell, 0, cell => {
     if @layout.at(cell) == opening.region { return 0 }
-    if @may_cover(opening, cell, grounds) { 1 } else { none }
+    if not @may_cover(opening, cell, grounds) { return none }
+    if drawing.at(cell) == detail { -1 } else { width * width }
   })
 }
 

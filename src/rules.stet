@@ -145,7 +145,12 @@ fn end_of_square(layout: Layout, width: Length, x: Size, y: Size) -> Int? {
 fn check_square(layout: Layout, width: Length, left: Int, top: Int, region: RegionId?) -> Bool {
   claim result == is_square_of(layout, width, left, top, region)
 
-  every v in top..top + width, u in left..left + width { raised(layout, u, v) == region }
+  // Along a slanted edge, nearly every square that fails does so at a corner.
+  (right, bottom) = (left + width - 1, top + width - 1)
+  raised(layout, right, top) == region
+    and raised(layout, left, bottom) == region
+    and raised(layout, right, bottom) == region
+    and every v in top..top + width, u in left..left + width { raised(layout, u, v) == region }
 }
 
 fn is_essential(picture: Picture, region: RegionId?) -> Bool {
