@@ -40,3 +40,9 @@ test "the order, the pieces and the way to each region match the new grid" (seed
   readback = Readback(picture, embosser, raised.region_grid())
   readback.check_key(write(raised, Inventory.of(raised)), raised.texture_grid())
 }
+
+test "a thin part that was only removed isn't said to be wider" {
+  raised = relief.convert(sketch("YYYbbb YYRbbb"), press(2))
+  expect raised.region_grid() == "Y Y R R b b\n".repeat(2)
+  expect write(raised, Inventory.of(raised)).contains("Its color is yellow. Essential.\n")
+}
