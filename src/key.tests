@@ -35,7 +35,8 @@ test "directions" {
 }
 
 test "the order, the pieces and the way to each region match the new grid" (seed: u32) {
-  (picture, embosser) = (random_picture(seed, each("bngly", "bnglRY")), random_embosser(seed))
+  picture = random_picture(seed, each("bngly", "bnglRY", "bGLRY"))
+  embosser = random_embosser(seed)
   raised = relief.convert(picture, embosser) catch :no_room(_) | :no_room_for_gap(_) { return }
   readback = Readback(picture, embosser, raised.region_grid())
   readback.check_key(write(raised, Inventory.of(raised)), raised.texture_grid())

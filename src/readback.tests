@@ -219,8 +219,16 @@ fn Readback.check_description(self, line: Str, region: Region, texture: Int) {
   var remarks = ""
   if region.essential {
     remarks.add(" Essential.")
-    if not cells_of(@drawn, region.label).all(cell => @was_wide(cell)) {
+    drawn = cells_of(@drawn, region.label)
+    thin = drawn.filter(cell => not @was_wide(cell))
+    if thin.size == drawn.size or thin.any(cell => @raised[cell] == region.label) {
       remarks.add(" Thin parts are wider than in the original.")
+    }
+
+    // Whatever the rule, a visitor who's told of widening has to be able to find some.
+    if after.contains("wider") {
+      gained = cells_of(@raised, region.label).filter(cell => @drawn[cell] != region.label)
+      expect come_near(thin, gained, @embosser.min_width + @embosser.gap)
     }
   }
 
