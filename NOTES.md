@@ -43,6 +43,8 @@
 - Exploration starts at the region that matters most: essential ones, then by importance, then by
   drawn size. It goes on to the one that matters most among the neighbors of those explored, which
   are the regions with at most a gap's width between them.
+- The key says that thin parts are wider if one is still raised where it was drawn, or if the whole
+  region was thin.
 - The key's row and column lie in the region's largest piece, and off its edge if it has an inside.
 - A label that has no cell in the grid is listed as removed. If it's essential, the picture is refused.
 - A grid that's narrower or shorter than the minimum width is refused.

@@ -55,15 +55,21 @@ fn find_places(relief: Relief) -> Map<RegionId, Place> {
   places
 }
 
-// The essential regions that were drawn too thin to feel, in whole or in part.
+// The essential regions that were widened. A thin part that another region took doesn't count,
+// unless its region had nothing else, and so has moved.
 fn find_widened(relief: Relief) -> Set<RegionId> {
   drawing = relief.picture.drawing
   was_wide = fingertip.wide_cells(drawing, relief.embosser.min_width)
+  var has_wide_part = List.filled(relief.picture.regions.size, false)
+  for cell in drawing.cells() {
+    if was_wide.at(cell) { has_wide_part[drawing.at(cell)] = true }
+  }
+
   var widened = Set<RegionId>()
   for cell in drawing.cells() {
-    if relief.picture.region_at(cell).essential and not was_wide.at(cell) {
-      widened.add(drawing.at(cell))
-    }
+    id = drawing.at(cell)
+    if not relief.picture.regions[id].essential or was_wide.at(cell) { continue }
+    if relief.layout.at(cell) == id or not has_wide_part[id] { widened.add(id) }
   }
 
   widened
