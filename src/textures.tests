@@ -57,3 +57,13 @@ test "a small picture has no clash if any choice of textures avoids one" (seed: 
   textures = assign(picture, embosser, picture.drawing.map(id => some(id)))
   expect has_clash(picture, embosser, textures) == not can_avoid
 }
+
+test "a region moves to a spare texture that the one it shares with can't use" {
+  embosser = Embosser.new(EmbosserFile {
+    min_width: 1,
+    textures: ["lines", "dots", "grid", "fine dots"],
+    confused: [["dots", "fine dots"]],
+  })
+
+  expect assigned("bgyR", embosser).sorted() == [0, 1, 2, 3]
+}
