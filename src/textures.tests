@@ -1,5 +1,6 @@
 import ./embosser { EmbosserFile }
-import ./sketches { press, sketch }
+import ./picture { Name }
+import ./sketches { press, random_sketch, sketch }
 
 fn assigned(rows: Str, embosser: Embosser, important: Str = "") -> List<TextureId> {
   picture = sketch(rows, important)
@@ -66,4 +67,25 @@ test "a region moves to a spare texture that the one it shares with can't use" {
   })
 
   expect assigned("bgyR", embosser).sorted() == [0, 1, 2, 3]
+}
+
+test "no region shares a texture while a spare one would suit it" (seed: u32) {
+  picture = random_sketch(seed, "bnglR")
+  var rng = random.new(seed)
+  names = List.filled_by(rng.between(3, 6), id => Name("t{id}"))
+  confused = List.filled_by(rng.below(names.size), _ => rng.sample(names, 2))
+  embosser = Embosser.new(EmbosserFile { min_width: 1, textures: names, confused })
+
+  drawing = picture.drawing
+  textures = assign(picture, embosser, drawing.map(id => some(id)))
+  for id, texture in textures {
+    if textures.count(other => other == texture) == 1 { continue }
+    for spare in 0..names.size {
+      expect textures.has(spare) or drawing.cells().any(a => drawing.near(a, 1).any(b => {
+        drawing.at(a) == id
+          and drawing.at(b) != id
+          and embosser.feel_alike(spare, textures[drawing.at(b)])
+      }))
+    }
+  }
 }
