@@ -33,7 +33,8 @@
 - An essential region can absorb small neighbors, so its outline may grow.
 - Pieces of one label may join when they're widened. Give them separate labels to keep them apart.
 - All of a label's pieces have one texture. Regions share one only when the textures run out or to
-  avoid a gap, and then close colors share where they can.
+  avoid a gap, and then close colors share where they can. Textures are chosen before gaps are cut,
+  so one can go unused if the gaps then change which regions are raised, or their neighbors.
 - A gap is cut from an ordinary region before an essential one, and then from the one that's larger
   for its importance. An ordinary region that a gap leaves too narrow is removed. A wide part isn't
   lost for a gap toward a neighbor that was removed itself.

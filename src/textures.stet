@@ -35,6 +35,7 @@ pub fn assign(picture: Picture, embosser: Embosser, layout: Layout) -> List<Text
   search.improve_each(present, palette)
   search.anneal(present)
   search.improve_each(present, palette)
+  while search.use_a_spare(present) {}
   take search.chosen
 }
 
@@ -83,6 +84,22 @@ fn Search.improve_each(edit self, regions: [RegionId], palette: Palette) {
     @chosen[region] = best
     if first_users[best] is none { first_users[best] = region }
   }
+}
+
+// Moves a region that shares its texture to an unused one that needs no gap, if there is such a
+// move.
+fn Search.use_a_spare(edit self, regions: [RegionId]) -> Bool {
+  var users = List.filled(@alike.size, 0)
+  for region in regions { users[@chosen[region]] += 1 }
+  for spare in 0..@alike.size {
+    if users[spare] > 0 { continue }
+    region =
+      regions.first_where(id => users[@chosen[id]] > 1 and @harm(id, spare) == 0) else continue
+    @chosen[region] = spare
+    return true
+  }
+
+  false
 }
 
 // Simulated annealing, for the clashes that no change to a single region removes.
