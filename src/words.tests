@@ -9,6 +9,7 @@ test "colors get the names that people would give them" {
     ("maroon", "dark red"),
     ("pink", "pink"),
     ("orange", "orange"),
+    ("brown", "brown"),
     ("sienna", "brown"),
     ("#604020", "dark brown"),
     ("gold", "yellow"),
