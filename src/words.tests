@@ -35,3 +35,12 @@ test "the only cell of a picture is at its center" {
 }
 
 expect listed(["a"]) == "a" and listed(["a", "b", "c"]) == "a, b and c"
+
+test "a color that's given by one of the key's own words is named by that word" {
+  hues = List.filled_by(360, degrees => Text(hue_name(degrees)))
+  grays = List.filled_by(256, lightness => Text(gray_name(lightness)))
+  for name in Set.of(hues + grays + ["brown"]) {
+    word = name.trim_prefix("dark ").trim_prefix("light ")
+    expect color_name(colors.parse(word) else panic("it's a CSS color")).ends_with(word)
+  }
+}
