@@ -5,6 +5,10 @@ import ./grid { Area, Cell }
 // An everyday name, such as "dark green".
 pub fn color_name(color: Color) -> Text {
   (red, green, blue) = (Int(color.red()), Int(color.green()), Int(color.blue()))
+
+  // CSS's "brown" is a dark red by its hue, but whoever wrote it meant brown.
+  if (red, green, blue) == (165, 42, 42) { return "brown" }
+
   (high, low) = (max(red, max(green, blue)), min(red, min(green, blue)))
   lightness = (high + low) / 2
   if high - low < 24 { return gray_name(lightness) }
