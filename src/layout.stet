@@ -6,7 +6,7 @@ import ./grid { Cell, Grid }
 import ./job { Job }
 import ./neighbors
 import ./picture { RegionId }
-import ./squares
+import ./squares { Tally }
 import ./widen { Held }
 
 // The region of each cell, or none where the surface is smooth.
@@ -116,7 +116,7 @@ fn Draft.unneeded_cells(self) -> Layout {
 // Which regions may grow over a smooth cell.
 type Ground =
   | thin  // It was too thin to feel, so any may.
-  | wide  // Its own region may, and others by one square, or they could run all along a hole.
+  | wide  // Its own region may, and others that were near it, or they could run all along a hole.
   | gap   // It lies between two regions that feel alike, so none may.
 
 // `merged` says which region each cell belonged to before any was made smooth.
@@ -140,9 +140,8 @@ fn Draft.survey(self, merged: Grid<RegionId>) -> Grid<Ground> {
   grounds
 }
 
-// A smooth cell that a region beside it could grow over. `turn` counts up as they're found, and
-// `origin` is where the growth that led here began, beside the region's own ground.
-data Opening { cell: Cell, region: RegionId, color_change: Int, turn: Int, origin: Cell }
+// A smooth cell that a region beside it could grow over. `turn` counts up as they're found.
+data Opening { cell: Cell, region: RegionId, color_change: Int, turn: Int }
 
 fn comes_first(a: Opening, b: Opening) -> Bool {
   (a.color_change, a.turn) < (b.color_change, b.turn)
@@ -156,58 +155,55 @@ type Frontier {
 }
 
 // Each region gets one try at a cell, since the room there only shrinks.
-fn Frontier.add(edit self, cell: Cell, region: RegionId, origin: Cell) {
+fn Frontier.add(edit self, cell: Cell, region: RegionId) {
   if not @found.add((cell, region)) { return }
   color_change = @palette.difference(@drawing.at(cell), region)
-  @openings.push(Opening { cell, region, color_change, turn: @found.size, origin }, comes_first)
+  @openings.push(Opening { cell, region, color_change, turn: @found.size }, comes_first)
 }
 
 // Grows the regions over the smooth cells, a whole square at a time so that they stay wide. Cells
 // go first to regions of nearly their own color, which keeps the outline of a speckled shape.
 fn Draft.fill(edit self, merged: Grid<RegionId>) {
-  grounds = @survey(merged)
+  (grounds, before) = (@survey(merged), copy @layout)
   var frontier = Frontier { drawing: @job.picture.drawing, palette: Palette(@job.picture.regions) }
   for cell in @layout.cells() {
     if @layout.at(cell) is not none { continue }
-    for region in neighbors.regions_near(@layout, cell, 1) { frontier.add(cell, region, cell) }
+    for region in neighbors.regions_near(@layout, cell, 1) { frontier.add(cell, region) }
   }
 
   while frontier.openings.pop(comes_first) is some(opening) {
-    if not @may_cover(opening, opening.cell, grounds) { continue }
-    offer = @offer(opening, grounds) else continue
+    if not @is_open(opening.region, opening.cell, grounds) { continue }
+    offer = @offer(opening, grounds, before) else continue
     for cell in offer.square.cells() { @layout.at(cell) = opening.region }
     for cell in offer.square.grown(1).overlap(@layout.area()).cells() {
-      if @layout.at(cell) is none { frontier.add(cell, opening.region, opening.origin) }
+      if @layout.at(cell) is none { frontier.add(cell, opening.region) }
     }
   }
 }
 
 // The square on the opening that covers the fewest cells of other details, and then the most of its
 // own detail. Those would be next in line anyway, and a search for each of them takes minutes.
-fn Draft.offer(self, opening: Opening, grounds: Grid<Ground>) -> squares.Offer? {
-  (drawing, width) = (@job.picture.drawing, @job.embosser.min_width)
+// `before` is the layout before anything grew.
+fn Draft.offer(self, opening: Opening, grounds: Grid<Ground>, before: Layout) -> squares.Offer? {
+  (drawing, width, region) = (@job.picture.drawing, @job.embosser.min_width, opening.region)
   detail = drawing.at(opening.cell)
-  @job.best_square(@layout, opening.region, opening.cell, 0, cell => {
-    if @layout.at(cell) == opening.region { return 0 }
-    if not @may_cover(opening, cell, grounds) { return none }
+  own_ground = Tally(opening.cell.around(2 * width - 1).overlap(before.area()), cell => {
+    if before.at(cell) == region { 1 } else { 0 }
+  })
+
+  @job.best_square(@layout, region, opening.cell, 0, cell => {
+    if @layout.at(cell) == region { return 0 }
+    if not @is_open(region, cell, grounds) { return none }
+    was_anothers = grounds.at(cell) is :wide and drawing.at(cell) != region
+    if was_anothers and own_ground.total(cell.around(width)) == 0 { return none }
     if drawing.at(cell) == detail { -1 } else { width * width }
   })
 }
 
-// Whether a square that's laid on the opening may add this cell to its region.
-fn Draft.may_cover(self, opening: Opening, cell: Cell, grounds: Grid<Ground>) -> Bool {
-  if @layout.at(cell) is not none { return false }
-
-  // An ordinary region never takes a cell that an essential one was drawn on.
-  picture = @job.picture
-  if picture.region_at(cell).essential and not picture.regions[opening.region].essential {
-    return false
-  }
-
-  match grounds.at(cell) {
-    :thin => true
-    :wide => picture.drawing.at(cell) == opening.region
-      or opening.origin.around(@job.embosser.min_width - 1).has(cell)
-    :gap => false
-  }
+// Whether the cell is smooth and no gap. An ordinary region also never takes a cell that an
+// essential one was drawn on.
+fn Draft.is_open(self, region: RegionId, cell: Cell, grounds: Grid<Ground>) -> Bool {
+  @layout.at(cell) is none
+    and grounds.at(cell) is not :gap
+    and (@job.picture.regions[region].essential or not @job.picture.region_at(cell).essential)
 }

@@ -121,8 +121,7 @@ fn kept_squares(relief: Relief) -> Layout {
   kept
 }
 
-test "a cell stays smooth only if it's a gap, or no neighbor has room to cover it" (seed: u32) {
-  relief = convert(random_sketch(seed, each("bngly", "bnglyR")), random_embosser(seed))
+fn check_smooth_cells(relief: Relief) {
   (drawing, raised, width) = (relief.picture.drawing, relief.layout, relief.embosser.min_width)
   (kept, was_wide) = (kept_squares(relief), fingertip.wide_cells(drawing, width))
   for cell in raised.cells().filter(cell => raised.at(cell) is none) {
@@ -131,7 +130,7 @@ test "a cell stays smooth only if it's a gap, or no neighbor has room to cover i
       for square in corners.cells().map(corner => corner.square(width)) {
         if not has_room(relief, id, square) { continue }
 
-        // The one excuse is that it would take the region a second step over another's wide part.
+        // The one excuse is that it would take the region too far over another's wide part.
         expect not neighbors.regions_near(kept, cell, 1).has(id)
         expect square.cells().any(at => {
           raised.at(at) is none and was_wide.at(at) and drawing.at(at) != id
@@ -139,6 +138,15 @@ test "a cell stays smooth only if it's a gap, or no neighbor has room to cover i
       }
     }
   }
+}
+
+test "a cell stays smooth only if it's a gap, or no neighbor has room to cover it" (seed: u32) {
+  check_smooth_cells(convert(random_sketch(seed, each("bngly", "bnglyR")), random_embosser(seed)))
+}
+
+test "how far a hole is closed doesn't depend on where the closing began" {
+  picture = sketch("bbbbb nnbnb nnbbn bnbbb bnbbb bnbbb")
+  check_smooth_cells(convert(picture, press(2, gap: 2, textures: 1)))
 }
 
 test "a third region doesn't grow along the gap between two others" {
