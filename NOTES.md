@@ -5,6 +5,21 @@
   aside, as a pupil does an iris, so "keeps every cell" would refuse most faces. Here it may move by
   up to the minimum width plus the gap, and only another essential region or smooth surface may take
   its cells.
+- **Is each piece of an essential region essential?** Only the label is. A piece, even a wide one,
+  can go wholly to another essential region if its label is raised within that distance, and the
+  losses then list it. The alternative is to refuse such a picture.
+- **How much of an essential region's shape has to last?** Nothing limits how far it grows over thin
+  neighbors: a dot in a field of tiny patches came out over four times its area. And where thin
+  essential rings nest, as in a small eye, the outer one can break up and land outside the face. The
+  alternatives are to leave smooth what surrounds it, and to refuse more pictures.
+- **Is a neck too narrow for a fingertip?** Not here. Two wide parts may meet in a single cell or at
+  a corner, and they count as one piece. The alternative is to widen or cut the neck.
+- **May a gap remove a large region for the sake of a small one?** Yes, if it leaves no square of the
+  large one. The losses say that it made room for a gap, even if the hole was then closed. The
+  alternative is to remove whichever matters less.
+- **How far inside a region should the key put a finger?** One cell is enough here, and the picture's
+  border doesn't count as an edge. In a sky around a sun, that's right beside the sun, so on a fine
+  grid the finger feels both. The alternative is the middle of a square of the minimum width.
 - **May a picture be refused although some layout could keep it?** Yes, if essential regions are
   very crowded. The search tries a number of layouts, and not every possible one.
 - **May a label be in both the key and the losses?** Each label is in exactly one of the key and the

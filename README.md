@@ -18,8 +18,8 @@ The picture lists its regions, and has a row of labels for each row of cells:
       "grid": ["s s M s s s", "s s M s s s"]
     }
 
-A label is any one word but `.`, a color is any CSS color, and importance runs from 1 (least) to 100.
-`name` and `essential` are optional. A region may have several pieces.
+A label is any one word but `.`, a color is a CSS color that needs no calculating, and importance runs
+from 1 (least) to 100. `name` and `essential` are optional. A region may have several pieces.
 
 The embosser's file gives its lengths in cells:
 
@@ -34,7 +34,7 @@ Each group in `confused` lists textures that are easily taken for each other. `g
 the smooth strip between neighbors that feel alike, and is `min_width` if it's left out.
 
 ## Output
-The folder has to be new or empty. It gets:
+The folder has to be new or empty, and can't be given as `.` or as a link. It gets:
 
 | File | What it holds |
 |-|-|
@@ -47,7 +47,7 @@ The exit code is 0 on success, 1 if the picture is refused, 2 for a mistake in t
 options, and 3 if the folder can't be written.
 
 A grid of 2,400 by 1,600 cells takes about 2 seconds at a minimum width of 3, 5 at 24, 15 at 60, and
-30 or more at 100.
+35 or more at 100.
 
 ## How sure it is
 **Checked on every run,** before anything is saved:
@@ -62,7 +62,8 @@ A grid of 2,400 by 1,600 cells takes about 2 seconds at a minimum width of 3, 5 
 
 It's proved that these checks match the rules in src/rules.stet and src/wide_parts.stet, and that a
 conversion can't return a result that fails them. That the steps always produce one that passes is
-only tested. So are the few small helpers that the rules and their checks share.
+only tested. So are the few small helpers that the rules and their checks share. The checks say
+nothing of a region's shape: how far it grows, how narrow its necks are, or how many pieces it has.
 
 **Proved:**
 - The new layout has the drawing's size, and each region's texture is one of the embosser's.
@@ -81,6 +82,7 @@ only tested. So are the few small helpers that the rules and their checks share.
   cell stays smooth only if no neighbor has room to cover it.
 - A picture with at most one essential region is never refused for want of room.
 - On very small pictures, the textures need no gap if any choice avoids one.
+- When textures are chosen, no region shares one while an unused one would need no gap.
 
 **Only tested, on examples:** decoding the JSON and the rows of labels, the names of colors, which
 neighbor takes a small piece, which of two regions gives way, and that crowded pictures are kept.
