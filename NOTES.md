@@ -1,31 +1,14 @@
 # Notes
 
 ## Open questions about the spec
-- **What does it take to keep an essential region?** Widening one sometimes has to push another
-  aside, as a pupil does an iris, so "keeps every cell" would refuse most faces. Here it may move by
-  up to the minimum width plus the gap, and only another essential region or smooth surface may take
-  its cells.
-- **Is each piece of an essential region essential?** Only the label is. A piece, even a wide one,
-  can go wholly to another essential region if its label is raised within that distance, and the
-  losses then list it. The alternative is to refuse such a picture.
 - **How much of an essential region's shape has to last?** Nothing limits how far it grows over thin
-  neighbors: a dot in a field of tiny patches came out over four times its area. And where thin
-  essential rings nest, as in a small eye, the outer one can break up and land outside the face. The
-  alternatives are to leave smooth what surrounds it, and to refuse more pictures.
-- **Is a neck too narrow for a fingertip?** Not here. Two wide parts may meet in a single cell or at
-  a corner, and they count as one piece. The alternative is to widen or cut the neck.
+  neighbors: a dot in a field of tiny patches came out over four times its area.
 - **May a gap remove a large region for the sake of a small one?** Yes, if it leaves no square of the
   large one. The losses say that it made room for a gap, even if the hole was then closed. The
   alternative is to remove whichever matters less.
 - **How far inside a region should the key put a finger?** One cell is enough here, and the picture's
   border doesn't count as an edge. In a sky around a sun, that's right beside the sun, so on a fine
   grid the finger feels both. The alternative is the middle of a square of the minimum width.
-- **May a picture be refused although some layout could keep it?** Yes, if essential regions are
-  very crowded. The search tries a number of layouts, and not every possible one.
-- **May a label be in both the key and the losses?** Each label is in exactly one of the key and the
-  list of removed regions. Details that a surviving region lost go in a second list below that.
-- **Are "the new region grids" one for each picture?** A run converts one picture, and writes two
-  grids for it: one of labels and one of textures.
 
 ## Rules that must always hold
 1. Regions that touch never feel alike. If their textures are the same or easily confused, a smooth
@@ -38,7 +21,17 @@
 7. I get all of the output or none, and no file of mine is overwritten.
 
 ## Other rules that a user would notice
-- Regions touch if they meet at a side or at a corner.
+- Regions touch if they meet at a side or at a corner. Distances count a diagonal step as one.
+- A neck is never too narrow. Two wide parts may meet in a single cell or at a corner, and they count
+  as one piece.
+- An essential region may be pushed aside by another, as an iris is by a pupil, by up to the minimum
+  width plus the gap. Only another essential region or smooth surface may take its cells.
+- It's the label that's essential, and not each piece. A piece, even a wide one, can go wholly to
+  another essential region if its label is raised within that distance, and the losses then list it.
+- Where thin essential rings nest, as in a small eye, the outer one can break up and land outside
+  the face.
+- If essential regions are very crowded, a picture may be refused although some layout could keep
+  it. The search tries a number of layouts, and not every possible one.
 - A piece too small to feel joins the neighbor with the best mix of long border and close color.
   The smallest and least important go first, so a patch of tiny details can merge and survive as one.
 - Only essential regions are widened on purpose. A high importance alone doesn't save a thin one.
@@ -62,6 +55,9 @@
 - The key says that thin parts are wider if one is still raised where it was drawn, or if the whole
   region was thin.
 - The key's row and column lie in the region's largest piece, and off its edge if it has an inside.
+- Each label is in exactly one of the key and the list of removed regions. Details that a surviving
+  region lost go in a second list below that.
+- A run converts one picture, and writes two grids for it: one of labels and one of textures.
 - A label that has no cell in the grid is listed as removed. If it's essential, the picture is refused.
 - A grid that's narrower or shorter than the minimum width is refused.
 - An unknown field in an input file is an error. A color's transparency is ignored.
