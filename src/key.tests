@@ -1,5 +1,5 @@
 import ./readback { Readback }
-import ./sketches { press, random_embosser, random_picture, sketch }
+import ./sketches { painting, press, random_embosser, random_picture, sketch }
 
 test "each entry says what to feel for, and how to get there" {
   raised = relief.convert(sketch("bbbRbbbb bbbRbbbb gggggggg gggggggg"), press(2))
@@ -26,6 +26,16 @@ test "a finger starts inside a ring, and not in its hole" {
     relief.convert(sketch("bbbbbbb ".repeat(3) + "bbbybbb " + "bbbbbbb ".repeat(3)), press(1))
   start = find_places(raised)[0].start
   expect raised.layout.near(start, 1).all(cell => raised.layout.at(cell) == 0)
+}
+
+test "a finger starts well inside the sky, and not beside the sun" {
+  sky = "bbbbbbbbbbbbbbbbb ".repeat(3)
+  picture =
+    painting([('b', "skyblue", 1), ('y', "gold", 2)], sky + "bbbbbbbyyybbbbbbb ".repeat(3) + sky)
+  raised = relief.convert(picture, press(3, textures: 2))
+  text = write(raised, Inventory.of(raised))
+  expect text.contains("Start at the center: row 5, column 9.")
+  expect text.contains("From number 1, go left to the middle left: row 5, column 4.")
 }
 
 test "directions" {

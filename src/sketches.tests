@@ -3,7 +3,7 @@ import colors
 import random
 import ./embosser { Embosser, EmbosserFile, Length }
 import ./grid { Area, Grid }
-import ./picture { Name, Picture, Region, RegionId }
+import ./picture { Importance, Name, Picture, Region, RegionId }
 
 // A capital letter is an essential region. The letter also chooses the color.
 table color_of(letter: Char) -> Str {
@@ -26,7 +26,23 @@ pub fn sketch(rows: Str, important: Str = "") -> Picture {
     essential: letter is 'A'..='Z',
   })
 
-  Picture.new(regions, rows.words().map(row => row.char_list().map(letter => "{letter}").join(" ")))
+  Picture.new(regions, spaced(rows))
+}
+
+// A sketch that lists each region's letter, color and importance.
+pub fn painting(listed: [(Char, Str, Importance)], rows: Str) -> Picture {
+  regions = listed.map(((letter, color, importance)) => Region {
+    label: "{letter}",
+    color: colors.parse(color) else panic("a test gives CSS colors"),
+    importance,
+    essential: letter is 'A'..='Z',
+  })
+
+  Picture.new(regions, spaced(rows))
+}
+
+fn spaced(rows: Str) -> List<Text> {
+  rows.words().map(row => row.char_list().map(letter => "{letter}").join(" "))
 }
 
 // An embosser with this many textures, none of which are confused.
