@@ -237,14 +237,27 @@ fn Readback.check_description(self, line: Str, region: Region, texture: Int) {
   expect after == "{words.color_name(region.color)}.{remarks}"
 }
 
-// A finger starts in the region's largest piece, and off its edge if the piece has an inside.
+// A finger starts in the region's largest piece, as far as it can from all that's outside it. Of
+// such cells, it's the nearest to the piece's average, then the topmost, and then the leftmost.
 fn Readback.check_start(self, start: Cell, cells: [Cell]) {
   pieces = connected_groups(cells)
   piece = pieces.first_where(piece => piece.has(start)) else panic("each cell is in a piece")
   expect pieces.all(other => other.size <= piece.size)
 
-  outside = @raised.keys().filter(cell => not cells.has(cell))
-  expect not come_near([start], outside, 1) or piece.all(cell => come_near([cell], outside, 1))
+  inside = Set.of(piece)
+  expect piece.all(cell => depth(cell, inside) <= depth(start, inside))
+
+  (row, column) = (piece.sum(cell => cell.y) / piece.size, piece.sum(cell => cell.x) / piece.size)
+  expect start == piece.min_by(cell => {
+    (-depth(cell, inside), (cell.y - row).abs() + (cell.x - column).abs(), cell.y, cell.x)
+  })
+}
+
+// How many steps it takes to leave the piece, even by the picture's border.
+fn depth(cell: Cell, piece: Set<Cell>) -> Int {
+  var steps = 1
+  while cell.around(steps).cells().all(near => piece.has(near)) { steps += 1 }
+  steps
 }
 
 // An axis is named if the move along it is at least half of the move along the other.
