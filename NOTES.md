@@ -6,9 +6,6 @@
 - **May a gap remove a large region for the sake of a small one?** Yes, if it leaves no square of the
   large one. The losses say that it made room for a gap, even if the hole was then closed. The
   alternative is to remove whichever matters less.
-- **How far inside a region should the key put a finger?** One cell is enough here, and the picture's
-  border doesn't count as an edge. In a sky around a sun, that's right beside the sun, so on a fine
-  grid the finger feels both. The alternative is the middle of a square of the minimum width.
 
 ## Rules that must always hold
 1. Regions that touch never feel alike. If their textures are the same or easily confused, a smooth
@@ -19,6 +16,7 @@
 5. A region keeps its cells where it's wide enough, unless an essential region or a gap needs them.
 6. Every detail that was removed is described.
 7. I get all of the output or none, and no file of mine is overwritten.
+8. The key's place is as deep inside the region's largest piece as any cell.
 
 ## Other rules that a user would notice
 - Regions touch if they meet at a side or at a corner. Distances count a diagonal step as one.
@@ -54,7 +52,10 @@
   are the regions with at most a gap's width between them.
 - The key says that thin parts are wider if one is still raised where it was drawn, or if the whole
   region was thin.
-- The key's row and column lie in the region's largest piece, and off its edge if it has an inside.
+- The key's place is the cell of the region's largest piece that's farthest from everything outside
+  it, including smooth cells and what's beyond the border. Among equals, it's the nearest to the
+  piece's average row and column (each rounded down, and counting rows plus columns), then the
+  topmost, then the leftmost. Of two pieces of one size, the first in reading order is used.
 - Each label is in exactly one of the key and the list of removed regions. Details that a surviving
   region lost go in a second list below that.
 - A run converts one picture, and writes two grids for it: one of labels and one of textures.

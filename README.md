@@ -69,6 +69,8 @@ nothing of a region's shape: how far it grows, how narrow its necks are, or how 
 - The new layout has the drawing's size, and each region's texture is one of the embosser's.
 - A label goes on the key's list if it's raised, and otherwise on that of removed regions. An
   essential one is always on the key's. Printing the layout and the lists is only tested.
+- The cell that's chosen for the key is as far from other surfaces and from the border as any in its
+  piece. Finding the largest piece, breaking ties and printing the place are only tested.
 - Once the JSON is decoded, the embosser has its file's lengths and textures, and every two textures
   in a `confused` group count as alike. The picture has its file's regions, with no label twice.
 - The program writes only by saving one folder, after a conversion has succeeded, and never asks to
@@ -76,8 +78,7 @@ nothing of a region's shape: how far it grows, how narrow its necks are, or how 
 
 **Only tested, on generated pictures,** by reading the output back and comparing it with the drawing:
 - Each patch of lost cells has one line, with its size, rows, columns, cause and what's there now.
-- The key's order, textures, counts of pieces and directions are right, and each row and column lies
-  in its region.
+- The key's order, textures, counts of pieces, places and directions are right.
 - No region grows into a gap, or more than `min_width` into a hole that a wide part left. Any other
   cell stays smooth only if no neighbor has room to cover it.
 - A picture with at most one essential region is never refused for want of room.

@@ -25,6 +25,11 @@ pub fn Cell.around(self, distance: Int) -> Area { @square(1).grown(distance) }
 // The length of a walk along rows and columns.
 pub fn Cell.walk_to(self, other: Cell) -> Int { (@x - other.x).abs() + (@y - other.y).abs() }
 
+// The average column and row, each rounded down.
+pub fn Cell.average(cells: [Cell]) -> Cell {
+  Cell { x: cells.sum(cell => cell.x) / cells.size, y: cells.sum(cell => cell.y) / cells.size }
+}
+
 pub fn Area.width(self) -> Int { @right - @left }
 pub fn Area.height(self) -> Int { @bottom - @top }
 

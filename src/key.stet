@@ -1,4 +1,5 @@
 // The key, which leads a visitor through the raised regions.
+import ./depths { Depths }
 import ./fingertip
 import ./grid { Cell }
 import ./inventory { Inventory }
@@ -40,14 +41,14 @@ pub fn write(relief: Relief, inventory: Inventory) -> Text {
 }
 
 fn find_places(relief: Relief) -> Map<RegionId, Place> {
+  depths = Depths(relief.layout)
   var places = Map<RegionId, Place>()
   for piece in relief.layout.pieces() {
     id = relief.layout.at(piece[0]) else continue
     edit place = places.get_or_insert(id, Place { pieces: 0, largest: 0, start: piece[0] })
     place.pieces += 1
     if piece.size > place.largest {
-      inner = piece.filter(cell => not relief.layout.is_on_edge(cell))
-      place.start = words.most_central(if inner.is_empty() { piece } else { inner })
+      place.start = depths.deepest(piece)
       place.largest = piece.size
     }
   }

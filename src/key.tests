@@ -12,11 +12,11 @@ test "each entry says what to feel for, and how to get there" {
 
     2. g
        Texture 3, t2. Its color is dark green.
-       From number 1, go down to the bottom center: row 4, column 4.
+       From number 1, go down and right to the center: row 3, column 4.
 
     3. b
        Texture 1, t0. Its color is blue. It has 2 separate pieces.
-       From number 2, go up and right to the top right: row 1, column 7.
+       From number 2, go up and right to the top right: row 1, column 6.
 
     """
 }

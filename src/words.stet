@@ -75,12 +75,8 @@ fn span(noun: Str, positions: [Int]) -> Text {
 }
 
 // The cell that's nearest to the average of them all, which itself may be in a hole.
-pub fn most_central(cells: [Cell]) -> Cell {
-  mean = Cell {
-    x: cells.sum(cell => cell.x) / cells.size,
-    y: cells.sum(cell => cell.y) / cells.size,
-  }
-
+fn most_central(cells: [Cell]) -> Cell {
+  mean = Cell.average(cells)
   cells.min_by(cell => cell.walk_to(mean)) else panic("there's a cell")
 }
 
