@@ -1,7 +1,8 @@
 import ./embosser { EmbosserFile }
 import ./fingertip
 import ./grid { Area, Cell }
-import ./sketches { enlarged, press, random_embosser, random_sketch, show, sketch }
+import ./picture { Importance }
+import ./sketches { enlarged, painting, press, random_embosser, random_sketch, show, sketch }
 
 test "neighbors get different textures, and a gap only if there are too few" {
   picture = sketch("bbbggg bbbggg")
@@ -183,4 +184,16 @@ test "a region stays within a fingertip of its own ground, and out of the gaps" 
 
     expect not (is_by_its_own and is_by_a_rival)
   }
+}
+
+// A frame of importance 5 around a pane, with one texture for both.
+fn window(pane: Importance) -> Text {
+  picture =
+    painting([('f', "red", 5), ('p', "blue", pane)], "ffffff ffffff ffppff ffppff ffffff ffffff")
+  show(picture, convert(picture, press(2, textures: 1)).layout)
+}
+
+test "a gap doesn't remove a frame for its pane, unless the pane is more important" {
+  expect window(pane: each(1, 5)) == "ffffff ".repeat(6).trim()
+  expect window(pane: 6) == "pppppp ".repeat(6).trim()
 }
