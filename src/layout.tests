@@ -1,5 +1,6 @@
 import ./embosser { Embosser, EmbosserFile, Length }
-import ./sketches { press, show, sketch }
+import ./grid { Area }
+import ./sketches { press, random_embosser, random_picture, show, sketch }
 
 fn laid_out(rows: Str, min_width: Length = 2) -> Text {
   picture = sketch(rows)
@@ -67,4 +68,67 @@ test "of two regions that would come back too close to each other, only one does
 test "essential regions move apart for a gap, if they have room" {
   expect with_gaps("bRGbb bRGbb") == "RR.GG RR.GG"
   expect with_gaps("RRGG RRGG") fails widen.NoRoom { .. }
+}
+
+// A generated picture of ordinary regions, just before its gaps are cut.
+type Scene { job: read Job, uncut: Layout }
+
+fn Scene.new(job: Job) -> Scene {
+  var merged = copy job.picture.drawing
+  absorb.absorb_tiny_pieces(edit merged, job.picture.regions, job.embosser.min_width)
+  var draft = Draft { job, layout: merged.map(id => some(id)) }
+  draft.trim()
+  Scene { job, uncut: draft.layout }
+}
+
+fn Scene.squares_of(self, id: RegionId) -> List<Area> {
+  @uncut.cells().map(corner => corner.square(@job.embosser.min_width)).filter(square => {
+    square.cells().all(cell => @uncut.area().has(cell) and @uncut.at(cell) == id)
+  })
+}
+
+// The regions that the square's own can't be so close to.
+fn Scene.rivals(self, id: RegionId, square: Area) -> List<RegionId> {
+  near = square.grown(@job.embosser.gap).overlap(@uncut.area())
+  near.cells().filter_map(cell => @uncut.at(cell)).filter(other => @job.clash(id, other))
+}
+
+fn Scene.matters_more(self, a: RegionId, b: RegionId) -> Bool {
+  (regions, sizes) = (@job.picture.regions, @job.picture.sizes)
+  (regions[a].importance, sizes[a], b) > (regions[b].importance, sizes[b], a)
+}
+
+// The squares that would be left if every gap were cut from the region that gives way.
+fn Scene.usual_squares(self, id: RegionId) -> List<Area> {
+  @squares_of(id).filter(square => {
+    not @rivals(id, square).any(other => @job.picture.gives_way(id, other))
+  })
+}
+
+// Whether the region is left with none of those, so that it's raised only if it was spared.
+fn Scene.was_at_risk(self, id: RegionId, raised: Layout) -> Bool {
+  not @usual_squares(id).any(square => square.cells().all(cell => raised.at(cell) == id))
+}
+
+fn with_scene(seed: u32, check: fn(Scene, Layout)) {
+  (picture, embosser) = (random_picture(seed, "bngly"), random_embosser(seed))
+  textures = List.filled_by(picture.regions.size, id => Size(id % embosser.textures.size))
+  job = Job { picture, embosser, textures }
+  check(Scene(job), lay_out(job))
+}
+
+// Unlike the claim on a Relief, this covers a region that's wide only since tiny pieces joined it,
+// and doesn't count a neighbor that would have given way.
+test "gaps remove a region only if each of its squares is by one that matters more" (seed: u32) {
+  with_scene(seed, (scene, raised) => {
+    for id, size in cell_counts(raised, scene.job.picture.regions.size) {
+      if size > 0 { continue }
+      for square in scene.squares_of(id) {
+        expect scene.rivals(id, square).any(other => {
+          scene.matters_more(other, id)
+            and (scene.job.picture.gives_way(id, other) or scene.was_at_risk(other, raised))
+        })
+      }
+    }
+  })
 }

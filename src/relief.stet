@@ -32,6 +32,13 @@ pub type Relief {
     embosser: @embosser,
     textures: @textures,
   }.wide_parts_are_kept()
+  // A gap never removes a region for one that matters less.
+  claim Comparison {
+    picture: @picture,
+    layout: @layout,
+    embosser: @embosser,
+    textures: @textures,
+  }.removals_are_fair()
   claim rules.nothing_is_thin(@layout, @embosser)
 
 pub type Refusal =

@@ -25,9 +25,10 @@ fn Comparison.is_by(self, left: Size, top: Size, margin: Size, x: Int, y: Int) -
 // How far an essential region's effect can go: it moves, it's widened, and it gets a gap.
 fn Comparison.reach(self) -> Size { 2 * (@embosser.min_width + @embosser.gap) }
 
-// The two things that have to be true of a square that isn't kept. The second stops a neighbor from
-// taking over a region and then counting as the reason.
-type Excuse = is_needed | is_on_outskirts
+// The first two have to be true of a square that isn't kept. The second stops a neighbor from
+// taking over a region and then counting as the reason. The third has to be true as well if the
+// whole region is removed.
+type Excuse = is_needed | is_on_outskirts | is_outranked
 
 // Whether what's at (x, y) gives the square that excuse.
 fn Comparison.gives(self, excuse: Excuse, left: Size, top: Size, x: Int, y: Int) -> Bool {
@@ -53,6 +54,16 @@ fn Comparison.gives(self, excuse: Excuse, left: Size, top: Size, x: Int, y: Int)
       other = @drawn(x, y)
       is_in_reach = is_essential(@picture, other) and @is_by(left, top, @reach(), x, y)
       other is not none and other != own and (is_within_gap or is_in_reach)
+    }
+
+    // An essential region is raised on it, or one that feels alike and matters more is raised within
+    // a gap of it.
+    :is_outranked => {
+      other = raised(@layout, x, y)
+      (is_essential(@picture, other) and @is_by(left, top, 0, x, y))
+        or (is_within_gap
+          and are_confusable(@embosser, @textures, own, other)
+          and (is_essential(@picture, other) or matters_more(@picture, other, own)))
     }
   }
 }
