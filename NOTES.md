@@ -3,9 +3,10 @@
 ## Open questions about the spec
 - **How much of an essential region's shape has to last?** Nothing limits how far it grows over thin
   neighbors: a dot in a field of tiny patches came out over four times its area.
-- **May a gap remove a large region for the sake of a small one?** Yes, if it leaves no square of the
-  large one. The losses say that it made room for a gap, even if the hole was then closed. The
-  alternative is to remove whichever matters less.
+- **Which gaps change sides, if it takes several to remove a region?** Only as many as it takes to
+  keep a square of it, and those toward the regions that matter least, since "other gaps are cut as
+  now". So a frame around four panes with four labels may last only around one of them. The
+  alternative is to cut all those gaps from the lesser regions, which may remove more of them.
 
 ## Rules that must always hold
 1. Regions that touch never feel alike. If their textures are the same or easily confused, a smooth
@@ -17,6 +18,7 @@
 6. Every detail that was removed is described.
 7. I get all of the output or none, and no file of mine is overwritten.
 8. The key's place is as deep inside the region's largest piece as any cell.
+9. A gap never removes a region for one that matters less.
 
 ## Other rules that a user would notice
 - Regions touch if they meet at a side or at a corner. Distances count a diagonal step as one.
@@ -42,8 +44,11 @@
   avoid a gap, and then close colors share where they can. Textures are chosen before gaps are cut,
   so one can go unused if the gaps then change which regions are raised, or their neighbors.
 - A gap is cut from an ordinary region before an essential one, and then from the one that's larger
-  for its importance. An ordinary region that a gap leaves too narrow is removed. A wide part isn't
-  lost for a gap toward a neighbor that was removed itself.
+  for its importance. What a gap leaves too narrow of an ordinary region is removed. A wide part
+  isn't lost for a gap toward a neighbor that was removed itself.
+- But if that would leave no cell of a label, for the sake of one that matters less (lower importance,
+  then fewer drawn cells, then listed later), the gap is cut from the lesser one, even if that removes
+  it. A label that lasts elsewhere can still lose a whole piece.
 - A gap stays smooth, even if a third region would fit in it.
 - Where a wide part was removed, its neighbors close the hole by up to the minimum width each.
 - Cells that no neighbor can cover at the minimum width stay smooth, even where no gap is needed.

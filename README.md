@@ -59,8 +59,10 @@ A grid of 2,400 by 1,600 cells takes about 2 seconds at a minimum width of 3, 5 
   essential one is raised on it, or one that feels alike is raised within `gap` cells of it. An
   essential region never gives up such a square for an ordinary one. And a square can be lost only
   within `gap` cells of another region in the drawing, or 2 × (`min_width` + `gap`) of an essential one.
+- If a region is removed, each such square of it has an essential region on it, or one that feels
+  alike and matters more within `gap` cells.
 
-It's proved that these checks match the rules in src/rules.stet and src/wide_parts.stet, and that a
+It's proved that these checks match the rules in src/rules.stet and its parts, and that a
 conversion can't return a result that fails them. That the steps always produce one that passes is
 only tested. So are the few small helpers that the rules and their checks share. The checks say
 nothing of a region's shape: how far it grows, how narrow its necks are, or how many pieces it has.
@@ -81,6 +83,8 @@ nothing of a region's shape: how far it grows, how narrow its necks are, or how 
 - The key's order, textures, counts of pieces, places and directions are right.
 - No region grows into a gap, or more than `min_width` into a hole that a wide part left. Any other
   cell stays smooth only if no neighbor has room to cover it.
+- A gap removes no region for a lesser one, even if it was made of merged details, and other gaps
+  don't change sides.
 - A picture with at most one essential region is never refused for want of room.
 - On very small pictures, the textures need no gap if any choice avoids one.
 - When textures are chosen, no region shares one while an unused one would need no gap.

@@ -6,6 +6,7 @@ import ./grid { Cell, Grid }
 import ./job { Job }
 import ./neighbors
 import ./picture { RegionId }
+import ./sparing
 import ./squares { Tally }
 import ./widen { Held }
 
@@ -42,9 +43,7 @@ pub fn lay_out(job: Job) -> Layout {
 
   var draft = Draft { job, layout: merged.map(id => some(id)) }
   draft.trim()
-  draft.cut_gaps(held)
-  draft.trim()
-  draft.restore()
+  if job.textures is not none { draft.make_gaps(held) }
   draft.fill(merged)
   take draft.layout
 }
@@ -57,11 +56,21 @@ fn Draft.trim(edit self) {
   }
 }
 
+fn Draft.make_gaps(edit self, held: Held) {
+  claim @layout.width == old @layout.width and @layout.height == old @layout.height
+
+  uncut = copy @layout
+  @cut_gaps(uncut, held)
+  @trim()
+  cut = copy @layout
+  @restore()
+  @layout = sparing.spare(@job, uncut, cut, @layout) else return
+  @restore()
+}
+
 // Wherever regions that clash are too close, makes one side smooth. Held cells are never cut, and
 // needn't be, since they already keep their distance from each other.
-fn Draft.cut_gaps(edit self, held: Held) {
-  if @job.textures is none { return }
-  uncut = copy @layout
+fn Draft.cut_gaps(edit self, uncut: Layout, held: Held) {
   for cell in uncut.cells() {
     region = uncut.at(cell) else continue
 
@@ -80,7 +89,6 @@ fn Draft.cut_gaps(edit self, held: Held) {
 // A gap may have been cut for a neighbor that was then removed itself. This gives a region back
 // each square of its drawing that nothing needs any more, before another can grow over it.
 fn Draft.restore(edit self) {
-  if @job.textures is none { return }
   unneeded = @unneeded_cells()
   is_wide = fingertip.wide_cells(unneeded, @job.embosser.min_width)
   for target in unneeded.cells() {

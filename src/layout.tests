@@ -65,6 +65,27 @@ test "of two regions that would come back too close to each other, only one does
   expect with_gaps("RRRggbbll RRRggbbll") == "RRRR.bbbb RRRR.bbbb"
 }
 
+test "a region is spared without changing its other gaps" {
+  // n gives way to g and to l, but only the gap toward l would remove it.
+  expect with_gaps("nnnnnnngg nnnnnnngg nnllnnngg nnllnnngg nnnnnnngg nnnnnnngg")
+    == "nnnnnn.gg ".repeat(6).trim()
+}
+
+test "of two gaps that together would remove a region, only the one toward the least changes" {
+  expect with_gaps("bbgggll bbgggll") == "bb.gggg bb.gggg"
+}
+
+test "a region is spared although one that matters more would have taken back its gap" {
+  expect with_gaps("bbbbbbgggll bbbbbbgggll", gap: 2) == "bbbb..ggggg bbbb..ggggg"
+}
+
+test "a region that's cut to spare another is spared in turn" {
+  // Each is larger than the next, and so gives way to it. g could afford one gap, but not two.
+  expect with_gaps(
+    "bbbbbbbbbbbb ".repeat(2) + "bbggggggggbb ".repeat(3) + "bbgggllgggbb ".repeat(2)
+  ) == ("bbbbbbbbbbbb ".repeat(2) + "bb........bb " + "bb.gggggg.bb ".repeat(4)).trim()
+}
+
 test "essential regions move apart for a gap, if they have room" {
   expect with_gaps("bRGbb bRGbb") == "RR.GG RR.GG"
   expect with_gaps("RRGG RRGG") fails widen.NoRoom { .. }
@@ -128,6 +149,19 @@ test "gaps remove a region only if each of its squares is by one that matters mo
           scene.matters_more(other, id)
             and (scene.job.picture.gives_way(id, other) or scene.was_at_risk(other, raised))
         })
+      }
+    }
+  })
+}
+
+test "a gap is cut as usual, except beside a region that had to be spared" (seed: u32) {
+  with_scene(seed, (scene, raised) => {
+    for id in 0..scene.job.picture.regions.size {
+      for square in scene.usual_squares(id) {
+        expect square.cells().all(cell => raised.at(cell) == id)
+          or scene.rivals(id, square).any(other => {
+            scene.matters_more(other, id) and scene.was_at_risk(other, raised)
+          })
       }
     }
   })

@@ -146,7 +146,7 @@ test "a cell stays smooth only if it's a gap, or no neighbor has room to cover i
 }
 
 test "how far a hole is closed doesn't depend on where the closing began" {
-  picture = sketch("bbbbb nnbnb nnbbn bnbbb bnbbb bnbbb")
+  picture = sketch("bbbbb nnbnb nnbbn bnbbb bnbbb bnbbb", important: "n")
   check_smooth_cells(convert(picture, press(2, gap: 2, textures: 1)))
 }
 

@@ -1,4 +1,4 @@
-// The rule that a gap removes no region for one that matters less.
+// The rule that a gap removes no region for one that matters less, and its check.
 part of rules
 
 // By importance, then by drawn cells, and then by which is listed first.
@@ -8,8 +8,8 @@ fn matters_more(picture: Picture, a: RegionId?, b: RegionId?) -> Bool {
   (p.importance, picture.sizes[first], second) > (q.importance, picture.sizes[second], first)
 }
 
-// If a region isn't raised at all, each square that it was drawn on is needed by an essential region
-// or one that matters more.
+// If a region isn't raised at all, each square that it was drawn on is needed by an essential
+// region or one that matters more.
 pub spec fn Comparison.removals_are_fair(self) -> Bool {
   width = @embosser.min_width
   every top in 0..@layout.height - width + 1, left in 0..@layout.width - width + 1 {
@@ -21,4 +21,22 @@ spec fn Comparison.is_fair(self, left: Size, top: Size) -> Bool {
   if @is_one_region(left, top) {
     @layout.has(@drawn(left, top)) or @has(:is_outranked, left, top)
   }
+}
+
+pub fn Comparison.check_removals(self) -> Bool {
+  claim result == @removals_are_fair()
+
+  sizes = cell_counts(@layout, @picture.regions.size)
+  var outranked_by = Cell { x: 0, y: 0 }
+  for top in 0..@layout.height - @embosser.min_width + 1 {
+    for left in 0..@layout.width - @embosser.min_width + 1 {
+      invariant every x in 0..left { @is_fair(x, top) }
+
+      own = @drawn(left, top) else panic("a layout has its drawing's size")
+      if sizes[own] > 0 { continue }
+      outranked_by = @find(:is_outranked, left, top, outranked_by) else return false
+    }
+  }
+
+  true
 }

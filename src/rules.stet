@@ -5,7 +5,7 @@ part removals, wide_parts
 
 import ./embosser { Embosser, Length, TextureId }
 import ./grid { Cell }
-import ./layout { Layout }
+import ./layout { Layout, cell_counts }
 import ./picture { Picture, RegionId }
 
 // The region that's raised at a place, or none if it's smooth or outside the picture.

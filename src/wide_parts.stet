@@ -56,8 +56,8 @@ fn Comparison.gives(self, excuse: Excuse, left: Size, top: Size, x: Int, y: Int)
       other is not none and other != own and (is_within_gap or is_in_reach)
     }
 
-    // An essential region is raised on it, or one that feels alike and matters more is raised within
-    // a gap of it.
+    // An essential region is raised on it, or one that feels alike and matters more is raised
+    // within a gap of it.
     :is_outranked => {
       other = raised(@layout, x, y)
       (is_essential(@picture, other) and @is_by(left, top, 0, x, y))
