@@ -197,3 +197,37 @@ test "a gap doesn't remove a frame for its pane, unless the pane is more importa
   expect window(pane: each(1, 5)) == "ffffff ".repeat(6).trim()
   expect window(pane: 6) == "pppppp ".repeat(6).trim()
 }
+
+// A face in fair hair, before a wall.
+fn portrait(rows: Str) -> Text {
+  picture = painting(
+    [('F', "#f0c8a8", 90), ('s', "#f0d890", 20), ('h', "#d0a060", 20), ('w', "#304030", 5)],
+    rows,
+  )
+  show(picture, convert(picture, press(2, textures: 3)).layout)
+}
+
+test "a face doesn't swallow the hair beside it" {
+  expect portrait("FFshshshww ".repeat(3)).replace("s", "h") == "FFhhhhhhww ".repeat(3).trim()
+}
+
+test "a face doesn't swallow the nearest strands of the hair around it" {
+  rows = "wwwwwwwwwwww ".repeat(2)
+    + "wwssssssssww wwshhhhhhsww wwshsssshsww "
+    + "wwshsFFshsww ".repeat(2)
+  expect portrait(rows).replace("s", "h")
+    == ("wwwwwwwwwwww ".repeat(2) + "wwhhhhhhhhww ".repeat(3) + "wwhhhFFhhhww ".repeat(2)).trim()
+}
+
+test "a face still absorbs a speck" {
+  expect portrait("FFFFF FFFFF FFhFF FFFFF FFFFF") == "FFFFF ".repeat(5).trim()
+}
+
+test "a small eye of nested essential rings is kept" {
+  picture = painting(
+    [('F', "#f0c8a8", 90), ('W', "white", 70), ('I', "blue", 80), ('P', "black", 60)],
+    "FFFFFFFFF FFFFFFFFF FFWWWWWFF FFWIIIWFF FFWIPIWFF FFWIIIWFF FFWWWWWFF FFFFFFFFF FFFFFFFFF",
+  )
+  raised = convert(picture, press(2)).region_grid()
+  expect raised.contains(each("F", "W", "I", "P"))
+}
