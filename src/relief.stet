@@ -25,6 +25,13 @@ pub type Relief {
     if region.essential { @layout.has(id) }
   }
   claim rules.essentials_are_kept(@picture, @layout, @embosser)
+  // An essential region doesn't spread far from where it was drawn.
+  claim Comparison {
+    picture: @picture,
+    layout: @layout,
+    embosser: @embosser,
+    textures: @textures,
+  }.essentials_stay_close()
   // A region keeps what's wide enough, unless an essential region or a gap needs it.
   claim Comparison {
     picture: @picture,

@@ -231,3 +231,61 @@ test "a small eye of nested essential rings is kept" {
   raised = convert(picture, press(2)).region_grid()
   expect raised.contains(each("F", "W", "I", "P"))
 }
+
+// The squares of the minimum width that hold the cell, and that lie inside the picture.
+fn squares_on(relief: Relief, cell: Cell) -> List<Area> {
+  width = relief.embosser.min_width
+  corners = Cell { x: cell.x - width + 1, y: cell.y - width + 1 }.square(width)
+  corners.cells()
+    .map(corner => corner.square(width))
+    .filter(square => { square.overlap(relief.layout.area()) == square })
+}
+
+fn was_thin(relief: Relief, cell: Cell) -> Bool {
+  drawing = relief.picture.drawing
+  not squares_on(relief, cell)
+    .any(square => { square.cells().all(at => drawing.at(at) == drawing.at(cell)) })
+}
+
+// Whether the cell is near enough to where the essential region was drawn, and in no patch.
+fn may_absorb(relief: Relief, id: RegionId, cell: Cell) -> Bool {
+  drawing = relief.picture.drawing
+  drawing.near(cell, relief.embosser.min_width).any(at => drawing.at(at) == id)
+    and not squares_on(relief, cell).any(square => {
+      square.cells().all(at => not relief.picture.region_at(at).essential and was_thin(relief, at))
+    })
+}
+
+// Whether the cell is in a raised square that widens one of the region's thin cells.
+fn widens(relief: Relief, id: RegionId, cell: Cell) -> Bool {
+  squares_on(relief, cell).any(square => {
+    square.cells().all(at => relief.layout.at(at) == id)
+      and square.cells().any(at => relief.picture.drawing.at(at) == id and was_thin(relief, at))
+  })
+}
+
+// Whether the region lost a cell within its farthest reach, and another essential one is near that.
+fn was_pushed(relief: Relief, id: RegionId, cell: Cell) -> Bool {
+  (picture, raised, embosser) = (relief.picture, relief.layout, relief.embosser)
+  raised.near(cell, 2 * embosser.min_width + embosser.gap).any(lost => {
+    picture.drawing.at(lost) == id
+      and raised.at(lost) != id
+      and neighbors.regions_near(raised, lost, embosser.min_width - 1 + embosser.gap)
+        .any(other => other != id and picture.regions[other].essential)
+  })
+}
+
+test "an essential region takes only what it may absorb, unless it's widened or pushed" (
+  seed: u32,
+) {
+  picture = random_sketch(seed, each("bnglR", "Rbngl", "bngRY"))
+  relief = convert(picture, random_embosser(seed)) catch :no_room(_) | :no_room_for_gap(_) {
+    return
+  }
+
+  for cell in relief.layout.cells() {
+    id = relief.layout.at(cell) else continue
+    if not picture.regions[id].essential { continue }
+    expect may_absorb(relief, id, cell) or widens(relief, id, cell) or was_pushed(relief, id, cell)
+  }
+}
