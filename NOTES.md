@@ -1,8 +1,6 @@
 # Notes
 
 ## Open questions about the spec
-- **How much of an essential region's shape has to last?** Nothing limits how far it grows over thin
-  neighbors: a dot in a field of tiny patches came out over four times its area.
 - **Which gaps change sides, if it takes several to remove a region?** Only as many as it takes to
   keep a square of it, and those toward the regions that matter least, since "other gaps are cut as
   now". So a frame around four panes with four labels may last only around one of them. The
@@ -19,6 +17,11 @@
 7. I get all of the output or none, and no file of mine is overwritten.
 8. The key's place is as deep inside the region's largest piece as any cell.
 9. A gap never removes a region for one that matters less.
+10. An essential region is raised at most the minimum width from a cell where it was drawn. Only where
+    another essential region pushes it may it be farther, and never beyond 2 × minimum width + gap.
+11. An essential region takes a patch's cells only to be widened, or when another essential region
+    pushes it there. A *patch* is any square of the minimum width whose cells were all drawn as thin
+    parts of ordinary regions.
 
 ## Other rules that a user would notice
 - Regions touch if they meet at a side or at a corner. Distances count a diagonal step as one.
@@ -29,7 +32,7 @@
 - It's the label that's essential, and not each piece. A piece, even a wide one, can go wholly to
   another essential region if its label is raised within that distance, and the losses then list it.
 - Where thin essential rings nest, as in a small eye, the outer one can break up and land outside
-  the face.
+  the face, within rule 10.
 - If essential regions are very crowded, a picture may be refused although some layout could keep
   it. The search tries a number of layouts, and not every possible one.
 - A piece too small to feel joins the neighbor with the best mix of long border and close color.
@@ -38,7 +41,8 @@
 - A region loses wide parts only at its outskirts: within a gap of another region in the drawing, or
   within 2 × (minimum width + gap) of an essential one.
 - Widening takes from the less important side, unless the picture is so crowded that it can't.
-- An essential region can absorb small neighbors, so its outline may grow.
+- An essential region absorbs thin details within rules 10 and 11, even just part of one. Cells that
+  it may not take merge with each other or with an ordinary neighbor, or else stay smooth.
 - Pieces of one label may join when they're widened. Give them separate labels to keep them apart.
 - All of a label's pieces have one texture. Regions share one only when the textures run out or to
   avoid a gap, and then close colors share where they can. Textures are chosen before gaps are cut,

@@ -55,6 +55,8 @@ A grid of 2,400 by 1,600 cells takes about 2 seconds at a minimum width of 3, 5 
 - Every raised cell lies in a square of `min_width` that's all one region.
 - Every essential region is raised. No ordinary region is raised where an essential one was drawn,
   and the essential one is raised within `min_width` + `gap` cells of each cell that it was drawn on.
+- An essential region is raised at most `min_width` from a cell where it was drawn, or
+  2 × `min_width` + `gap` from one that it was drawn on and lost.
 - A square of `min_width` that was drawn as one region is raised as that region, unless a different
   essential one is raised on it, or one that feels alike is raised within `gap` cells of it. An
   essential region never gives up such a square for an ordinary one. And a square can be lost only
@@ -65,7 +67,7 @@ A grid of 2,400 by 1,600 cells takes about 2 seconds at a minimum width of 3, 5 
 It's proved that these checks match the rules in src/rules.stet and its parts, and that a
 conversion can't return a result that fails them. That the steps always produce one that passes is
 only tested. So are the few small helpers that the rules and their checks share. The checks say
-nothing of a region's shape: how far it grows, how narrow its necks are, or how many pieces it has.
+nothing of how far an ordinary region grows, how narrow a neck is, or how many pieces a region has.
 
 **Proved:**
 - The new layout has the drawing's size, and each region's texture is one of the embosser's.
@@ -79,10 +81,12 @@ nothing of a region's shape: how far it grows, how narrow its necks are, or how 
   replace what's there. That the folder appears whole or not at all is only tested.
 
 **Only tested, on generated pictures,** by reading the output back and comparing it with the drawing:
-- Each patch of lost cells has one line, with its size, rows, columns, cause and what's there now.
+- Each group of lost cells has one line, with its size, rows, columns, cause and what's there now.
 - The key's order, textures, counts of pieces, places and directions are right.
 - No region grows into a gap, or more than `min_width` into a hole that a wide part left. Any other
-  cell stays smooth only if no neighbor has room to cover it.
+  cell stays smooth only if no neighbor that may take it has room to cover it.
+- An essential region takes cells of a square that was all thin, ordinary details (such as hair) only
+  to be widened or if it's pushed. It goes beyond `min_width` only if another essential one is near.
 - A gap removes no region for a lesser one, even if it was made of merged details, and other gaps
   don't change sides.
 - A picture with at most one essential region is never refused for want of room.

@@ -3,13 +3,19 @@ import ./color { Palette }
 import ./embosser { Length }
 import ./fingertip
 import ./grid { Cell, Grid }
+import ./outlines { Outlines }
 import ./picture { Region, RegionId }
 
-// Afterward, every piece that isn't essential has a wide cell, unless it fills the grid.
+// Afterward, every piece that isn't essential has a wide cell, unless no neighbor may take it.
 //
 // The slightest pieces go first, so stars merge into their sky and not the reverse, and a patch of
 // tiny leaves can grow together until it's large enough to stay.
-pub fn absorb_tiny_pieces(edit grid: Grid<RegionId>, regions: [Region], min_width: Length) {
+pub fn absorb_tiny_pieces(
+  edit grid: Grid<RegionId>,
+  regions: [Region],
+  min_width: Length,
+  outlines: Outlines,
+) {
   palette = Palette(regions)
   loop {
     is_wide = fingertip.wide_cells(grid, min_width)
@@ -24,9 +30,12 @@ pub fn absorb_tiny_pieces(edit grid: Grid<RegionId>, regions: [Region], min_widt
     var has_grown = grid.map(_ => false), has_merged = false
     for piece in tiny {
       if piece.any(cell => has_grown.at(cell)) { continue }
-      host = best_host(grid, palette, piece) else continue
-      for cell in piece { grid.at(cell) = host }
-      for cell in piece {
+      host = best_host(grid, palette, outlines, piece) else continue
+
+      // What an essential host may not take is left for the next round.
+      taken = piece.filter(cell => outlines.allows(host, cell))
+      for cell in taken { grid.at(cell) = host }
+      for cell in taken {
         for other in grid.near(cell, 1) {
           if grid.at(other) == host { has_grown.at(other) = true }
         }
@@ -40,12 +49,18 @@ pub fn absorb_tiny_pieces(edit grid: Grid<RegionId>, regions: [Region], min_widt
 }
 
 // The touching region that would hide the piece best: one with a long border and a close color.
-fn best_host(grid: Grid<RegionId>, palette: Palette, piece: [Cell]) -> RegionId? {
+fn best_host(
+  grid: Grid<RegionId>,
+  palette: Palette,
+  outlines: Outlines,
+  piece: [Cell],
+) -> RegionId? {
   own = grid.at(piece[0])
   var borders = Map<RegionId, Int>()
   for cell in piece {
     for other in grid.near(cell, 1) {
-      if grid.at(other) != own { borders.increment(grid.at(other)) }
+      host = grid.at(other)
+      if host != own and outlines.allows(host, cell) { borders.increment(host) }
     }
   }
 

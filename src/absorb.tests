@@ -3,7 +3,7 @@ import ./sketches { show, sketch }
 fn absorbed(rows: Str, important: Str = "") -> Text {
   picture = sketch(rows, important)
   var grid = copy picture.drawing
-  absorb_tiny_pieces(edit grid, picture.regions, 2)
+  absorb_tiny_pieces(edit grid, picture.regions, 2, Outlines(picture, 2))
   show(picture, grid.map(id => some(id)))
 }
 
@@ -36,3 +36,11 @@ test "a background survives specks that leave it no wide cell" {
 test "an essential speck is left alone" { expect absorbed("bbbb bbRb bbbb") == "bbbb bbRb bbbb" }
 
 test "a piece with no neighbor stays" { expect absorbed("bbb") == "bbb" }
+
+test "an essential region absorbs a line only as far as the minimum width" {
+  expect absorbed("RRrrrrr RRbbbbb RRbbbbb") == "RRRRbbb RRbbbbb RRbbbbb"
+}
+
+test "a patch inside an essential region merges with itself" {
+  expect absorbed("RRRRRR RRRRRR RRglRR RRlgRR", important: "g") == "RRRRRR RRRRRR RRggRR RRggRR"
+}

@@ -53,6 +53,11 @@ pub fn Area.overlap(self, other: Area) -> Area {
   }
 }
 
+pub fn Area.corners(self) -> [Cell; 4] {
+  (near, far) = (Cell { x: @left, y: @top }, Cell { x: @right - 1, y: @bottom - 1 })
+  [near, Cell { x: far.x, y: near.y }, Cell { x: near.x, y: far.y }, far]
+}
+
 // The cells in reading order.
 pub fn Area.cells(self) -> Cells {
   Cells { area: self, x: @left, y: if @left < @right { @top } else { @bottom } }

@@ -5,6 +5,7 @@ import ./fingertip
 import ./grid { Cell, Grid }
 import ./job { Job }
 import ./neighbors
+import ./outlines { Outlines }
 import ./picture { RegionId }
 import ./sparing
 import ./squares { Tally }
@@ -26,7 +27,7 @@ pub fn cell_counts(layout: Layout, region_count: Size) -> List<Int> {
   counts
 }
 
-type Draft { job: read Job, layout: Layout }
+type Draft { job: read Job, outlines: read Outlines, layout: Layout }
 
 pub fn lay_out(job: Job) -> Layout {
   claim if succeeds {
@@ -39,9 +40,10 @@ pub fn lay_out(job: Job) -> Layout {
     if held.at(cell) is some(holder) { merged.at(cell) = holder }
   }
 
-  absorb.absorb_tiny_pieces(edit merged, job.picture.regions, job.embosser.min_width)
+  outlines = Outlines(job.picture, job.embosser.min_width)
+  absorb.absorb_tiny_pieces(edit merged, job.picture.regions, job.embosser.min_width, outlines)
 
-  var draft = Draft { job, layout: merged.map(id => some(id)) }
+  var draft = Draft { job, outlines, layout: merged.map(id => some(id)) }
   draft.trim()
   if job.textures is not none { draft.make_gaps(held) }
   draft.fill(merged)
@@ -209,9 +211,10 @@ fn Draft.offer(self, opening: Opening, grounds: Grid<Ground>, before: Layout) ->
 }
 
 // Whether the cell is smooth and no gap. An ordinary region also never takes a cell that an
-// essential one was drawn on.
+// essential one was drawn on, and an essential one keeps its outline.
 fn Draft.is_open(self, region: RegionId, cell: Cell, grounds: Grid<Ground>) -> Bool {
   @layout.at(cell) is none
     and grounds.at(cell) is not :gap
     and (@job.picture.regions[region].essential or not @job.picture.region_at(cell).essential)
+    and @outlines.allows(region, cell)
 }

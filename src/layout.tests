@@ -96,8 +96,9 @@ type Scene { job: read Job, uncut: Layout }
 
 fn Scene.new(job: Job) -> Scene {
   var merged = copy job.picture.drawing
-  absorb.absorb_tiny_pieces(edit merged, job.picture.regions, job.embosser.min_width)
-  var draft = Draft { job, layout: merged.map(id => some(id)) }
+  outlines = Outlines(job.picture, job.embosser.min_width)
+  absorb.absorb_tiny_pieces(edit merged, job.picture.regions, job.embosser.min_width, outlines)
+  var draft = Draft { job, outlines, layout: merged.map(id => some(id)) }
   draft.trim()
   Scene { job, uncut: draft.layout }
 }

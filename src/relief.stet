@@ -79,6 +79,7 @@ pub fn convert(picture: Picture, embosser: Embosser) -> Relief {
   if not rules.check_gaps(raised, embosser, chosen) { panic("a gap is missing") }
   if not rules.check_essentials(picture, raised, embosser) { panic("an essential region was lost") }
   comparison = Comparison { picture, layout: raised, embosser, textures: chosen }
+  if not comparison.check_spreading() { panic("an essential region spread too far") }
   if not comparison.check_wide_parts() { panic("a region lost cells for no reason") }
   if not comparison.check_removals() { panic("a region was removed for a lesser one") }
   if not rules.check_widths(raised, embosser) { panic("a thin part was left") }

@@ -96,7 +96,12 @@ fn has_room(relief: Relief, id: RegionId, square: Area) -> Bool {
   (picture, raised, embosser) = (relief.picture, relief.layout, relief.embosser)
   is_free = square.cells().all(cell => {
     if not raised.area().has(cell) { return false }
-    may_cover = picture.regions[id].essential or not picture.region_at(cell).essential
+    may_cover = if picture.regions[id].essential {
+      may_absorb(relief, id, cell)
+    } else {
+      not picture.region_at(cell).essential
+    }
+
     raised.at(cell) == id
       or (raised.at(cell) is none and may_cover and not is_between_alike(relief, cell))
   })

@@ -41,7 +41,7 @@ pub fn spare(job: Job, uncut: Layout, cut: Layout, restored: Layout) -> Layout? 
     if regions[region].essential { continue }
 
     // A cut is wider than a square, so it can't take part of one and leave all four corners.
-    kept = squares[region].filter(square => corners(square).all(cell => usual.at(cell) == region))
+    kept = squares[region].filter(square => square.corners().all(cell => usual.at(cell) == region))
     spared = if kept.is_empty() { sparing.squares_to_spare(region, squares[region]) } else { [] }
     for strip in strips(spared) {
       for cell in strip.grown(job.embosser.gap).overlap(usual.area()).cells() {
@@ -123,16 +123,6 @@ fn squares_by_region(job: Job, layout: Layout) -> List<List<Area>> {
   }
 
   squares
-}
-
-fn corners(square: Area) -> [Cell; 4] {
-  (left, top, right, bottom) = (square.left, square.top, square.right - 1, square.bottom - 1)
-  [
-    Cell { x: left, y: top },
-    Cell { x: right, y: top },
-    Cell { x: left, y: bottom },
-    Cell { x: right, y: bottom },
-  ]
 }
 
 // Joins the squares that overlap along a row, so that their cells aren't visited once for each.

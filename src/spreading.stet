@@ -1,4 +1,4 @@
-// The rule on how far an essential region may spread.
+// The rule on how far an essential region may spread, and its check.
 part of rules
 
 // Whether the region that's raised at (x, y) was drawn at (u, v), and may have come from there. It
@@ -21,4 +21,42 @@ spec fn Comparison.is_close(self, x: Size, y: Size) -> Bool {
 
 spec fn Comparison.has_source(self, x: Size, y: Size) -> Bool {
   any v in 0..@picture.drawing.height, u in 0..@picture.drawing.width { @is_source(x, y, u, v) }
+}
+
+pub fn Comparison.check_spreading(self) -> Bool {
+  claim result == @essentials_stay_close()
+
+  // One source usually does for many cells in a row.
+  var source = Cell { x: 0, y: 0 }
+  for y in 0..@layout.height {
+    for x in 0..@layout.width {
+      invariant every u in 0..x { @is_close(u, y) }
+
+      if not is_essential(@picture, raised(@layout, x, y)) { continue }
+      if @is_source(x, y, x, y) or @is_source(x, y, source.x, source.y) { continue }
+      source = @find_source(x, y, @embosser.min_width)
+        else @find_source(x, y, 2 * @embosser.min_width + @embosser.gap)
+        else return false
+    }
+  }
+
+  true
+}
+
+// Searches from the right, since a source there lasts longest.
+fn Comparison.find_source(self, x: Size, y: Size, reach: Size) -> Cell? {
+  claim if result is some(cell) { @is_source(x, y, cell.x, cell.y) }
+  claim if result is none {
+    every v in 0..@picture.drawing.height, u in 0..@picture.drawing.width {
+      if is_within(reach, u - x, v - y) { not @is_source(x, y, u, v) }
+    }
+  }
+
+  for u in reverse max(x - reach, 0)..min(x + reach + 1, @picture.drawing.width) {
+    for v in max(y - reach, 0)..min(y + reach + 1, @picture.drawing.height) {
+      if @is_source(x, y, u, v) { return Cell { x: u, y: v } }
+    }
+  }
+
+  none
 }

@@ -1,0 +1,64 @@
+// Keeps an essential region's outline, by limiting the details that it absorbs or grows over.
+// Widening it, and moving it aside for another, are done first and aren't limited here.
+import ./embosser { Length }
+import ./fingertip
+import ./grid { Cell, Grid }
+import ./picture { Picture, RegionId }
+import ./squares { Tally }
+
+pub type Outlines {
+  picture: read Picture,
+  min_width: Length,
+  is_in_patch: Grid<Bool>,
+  // For an essential region and each tile near its edge, counts the cells that it was drawn on, as
+  // far as a minimum width beyond the tile.
+  drawn: Map<(RegionId, Cell), Tally>,
+}
+
+pub fn Outlines.new(picture: Picture, min_width: Length) -> Outlines {
+  drawing = picture.drawing
+  var drawn = Map<(RegionId, Cell), Tally>()
+  for cell in drawing.cells() {
+    if not picture.region_at(cell).essential or not drawing.is_on_edge(cell) { continue }
+    region = drawing.at(cell)
+    for corner in cell.around(min_width).overlap(drawing.area()).corners() {
+      tile = tile_of(corner, min_width)
+      if drawn.has((region, tile)) { continue }
+      window = tile.square(tile_side(min_width)).grown(min_width).overlap(drawing.area())
+      drawn[(region, tile)] = Tally(window, at => if drawing.at(at) == region { 1 } else { 0 })
+    }
+  }
+
+  Outlines { picture, min_width, is_in_patch: find_patches(picture, min_width), drawn }
+}
+
+// A tile is wider than the cells around one cell, so those have no tile that their corners lack.
+fn tile_side(min_width: Length) -> Int { 4 * min_width }
+
+fn tile_of(cell: Cell, min_width: Length) -> Cell {
+  Cell { x: cell.x - cell.x % tile_side(min_width), y: cell.y - cell.y % tile_side(min_width) }
+}
+
+// A *patch* is a square of the minimum width that was all drawn as thin parts of ordinary regions.
+fn find_patches(picture: Picture, min_width: Length) -> Grid<Bool> {
+  var is_detail = fingertip.wide_cells(picture.drawing, min_width).map(is_wide => not is_wide)
+  for cell in picture.drawing.cells() {
+    if picture.region_at(cell).essential { is_detail.at(cell) = false }
+  }
+
+  var is_in_patch = fingertip.wide_cells(is_detail, min_width)
+  for cell in is_detail.cells() {
+    if not is_detail.at(cell) { is_in_patch.at(cell) = false }
+  }
+
+  is_in_patch
+}
+
+// An essential region may take a cell that's in no patch, and at most a minimum width from where
+// the region was drawn.
+pub fn Outlines.allows(self, region: RegionId, cell: Cell) -> Bool {
+  if not @picture.regions[region].essential or @picture.drawing.at(cell) == region { return true }
+  not @is_in_patch.at(cell)
+    and @drawn.get((region, tile_of(cell, @min_width))) is some(drawn)
+    and drawn.total(cell.around(@min_width)) > 0
+}
