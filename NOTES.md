@@ -47,6 +47,9 @@
 - All of a label's pieces have one texture. Regions share one only when the textures run out or to
   avoid a gap, and then close colors share where they can. Textures are chosen before gaps are cut,
   so one can go unused if the gaps then change which regions are raised, or their neighbors.
+- If the textures leave essential regions no room for their gaps, a second choice is tried before the
+  picture is refused. It's made as if they'd absorbed every thin neighbor that they could, so such a
+  neighbor may then get the first texture, and a gap.
 - A gap is cut from an ordinary region before an essential one, and then from the one that's larger
   for its importance. What a gap leaves too narrow of an ordinary region is removed. A wide part
   isn't lost for a gap toward a neighbor that was removed itself.

@@ -1,9 +1,10 @@
-import ./sketches { show, sketch }
+import ./job { Job }
+import ./sketches { press, show, sketch }
 
 fn absorbed(rows: Str, important: Str = "") -> Text {
-  picture = sketch(rows, important)
+  (picture, embosser) = (sketch(rows, important), press(2))
   var grid = copy picture.drawing
-  absorb_tiny_pieces(edit grid, picture.regions, 2, Outlines(picture, 2))
+  absorb_tiny_pieces(edit grid, picture.regions, 2, Outlines(Job { picture, embosser }))
   show(picture, grid.map(id => some(id)))
 }
 

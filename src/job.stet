@@ -2,6 +2,7 @@
 import ./embosser { Embosser, TextureId }
 import ./grid { Area, Cell }
 import ./layout { Layout }
+import ./neighbors
 import ./picture { Picture, RegionId }
 import ./squares { Offer, Tally }
 
@@ -10,11 +11,22 @@ pub data Job {
   embosser: read Embosser,
   // Each region's texture. The first layout is made before these are chosen, and has no gaps.
   textures: List<TextureId>? = none,
+  // False only for a layout that's made to choose textures from, and is never raised.
+  keeps_outlines: Bool = true,
 }
 
 // Whether two regions need a gap between them.
 pub fn Job.clash(self, a: RegionId, b: RegionId) -> Bool {
   a != b and @textures is some(textures) and @embosser.feel_alike(textures[a], textures[b])
+}
+
+// Whether any two regions in the layout are too close.
+pub fn Job.needs_gaps(self, layout: Layout) -> Bool {
+  for region, borders in neighbors.borders(layout, @picture.regions.size, @embosser.gap) {
+    if borders.any((other, _) => @clash(region, other)) { return true }
+  }
+
+  false
 }
 
 // Counts the cells that the region clashes with, as far as a gap beyond the window.

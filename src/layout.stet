@@ -40,7 +40,7 @@ pub fn lay_out(job: Job) -> Layout {
     if held.at(cell) is some(holder) { merged.at(cell) = holder }
   }
 
-  outlines = Outlines(job.picture, job.embosser.min_width)
+  outlines = Outlines(job)
   absorb.absorb_tiny_pieces(edit merged, job.picture.regions, job.embosser.min_width, outlines)
 
   var draft = Draft { job, outlines, layout: merged.map(id => some(id)) }

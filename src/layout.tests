@@ -96,7 +96,7 @@ type Scene { job: read Job, uncut: Layout }
 
 fn Scene.new(job: Job) -> Scene {
   var merged = copy job.picture.drawing
-  outlines = Outlines(job.picture, job.embosser.min_width)
+  outlines = Outlines(job)
   absorb.absorb_tiny_pieces(edit merged, job.picture.regions, job.embosser.min_width, outlines)
   var draft = Draft { job, outlines, layout: merged.map(id => some(id)) }
   draft.trim()

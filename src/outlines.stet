@@ -3,20 +3,20 @@
 import ./embosser { Length }
 import ./fingertip
 import ./grid { Cell, Grid }
+import ./job { Job }
 import ./picture { Picture, RegionId }
 import ./squares { Tally }
 
 pub type Outlines {
-  picture: read Picture,
-  min_width: Length,
+  job: read Job,
   is_in_patch: Grid<Bool>,
   // For an essential region and each tile near its edge, counts the cells that it was drawn on, as
   // far as a minimum width beyond the tile.
   drawn: Map<(RegionId, Cell), Tally>,
 }
 
-pub fn Outlines.new(picture: Picture, min_width: Length) -> Outlines {
-  drawing = picture.drawing
+pub fn Outlines.new(job: Job) -> Outlines {
+  (picture, drawing, min_width) = (job.picture, job.picture.drawing, job.embosser.min_width)
   var drawn = Map<(RegionId, Cell), Tally>()
   for cell in drawing.cells() {
     if not picture.region_at(cell).essential or not drawing.is_on_edge(cell) { continue }
@@ -29,7 +29,7 @@ pub fn Outlines.new(picture: Picture, min_width: Length) -> Outlines {
     }
   }
 
-  Outlines { picture, min_width, is_in_patch: find_patches(picture, min_width), drawn }
+  Outlines { job, is_in_patch: find_patches(picture, min_width), drawn }
 }
 
 // A tile is wider than the cells around one cell, so those have no tile that their corners lack.
@@ -57,8 +57,10 @@ fn find_patches(picture: Picture, min_width: Length) -> Grid<Bool> {
 // An essential region may take a cell that's in no patch, and at most a minimum width from where
 // the region was drawn.
 pub fn Outlines.allows(self, region: RegionId, cell: Cell) -> Bool {
-  if not @picture.regions[region].essential or @picture.drawing.at(cell) == region { return true }
+  (picture, min_width) = (@job.picture, @job.embosser.min_width)
+  if not @job.keeps_outlines or not picture.regions[region].essential { return true }
+  if picture.drawing.at(cell) == region { return true }
   not @is_in_patch.at(cell)
-    and @drawn.get((region, tile_of(cell, @min_width))) is some(drawn)
-    and drawn.total(cell.around(@min_width)) > 0
+    and @drawn.get((region, tile_of(cell, min_width))) is some(drawn)
+    and drawn.total(cell.around(min_width)) > 0
 }

@@ -2,7 +2,6 @@
 import ./embosser { Embosser, TextureId }
 import ./job { Job }
 import ./layout { Layout }
-import ./neighbors
 import ./picture { Picture, RegionId, smooth_mark }
 import ./rules { Comparison }
 import ./textures
@@ -69,11 +68,20 @@ pub fn convert(picture: Picture, embosser: Embosser) -> Relief {
 
   // Textures depend on who the neighbors are, and gaps depend on the textures. So a layout with no
   // gaps comes first, and is made again if the textures call for any.
-  var raised = layout.lay_out(Job { picture, embosser }) catch e { fail Refusal.no_room(e) }
-  chosen = textures.assign(picture, embosser, raised)
-  job = Job { picture, embosser, textures: chosen }
-  if needs_gaps(job, raised) {
-    raised = layout.lay_out(job) catch e { fail Refusal.no_room_for_gap(e) }
+  job = Job { picture, embosser }
+  gapless = layout.lay_out(job) catch e { fail Refusal.no_room(e) }
+  var chosen = textures.assign(picture, embosser, gapless)
+  raised = with_gaps(Job { ..job, textures: chosen }, gapless) catch no_room {
+    // Where essential regions spread freely, more of them meet, so textures that are chosen from
+    // that layout may need no gap where there's no room for one.
+    spread = layout.lay_out(Job { ..job, keeps_outlines: false }) catch e {
+      fail Refusal.no_room(e)
+    }
+
+    second = textures.assign(picture, embosser, spread)
+    if second == chosen { fail Refusal.no_room_for_gap(no_room) }
+    chosen = second
+    with_gaps(Job { ..job, textures: chosen }, gapless) catch e { fail Refusal.no_room_for_gap(e) }
   }
 
   if not rules.check_gaps(raised, embosser, chosen) { panic("a gap is missing") }
@@ -92,12 +100,8 @@ pub fn convert(picture: Picture, embosser: Embosser) -> Relief {
   Relief { picture, embosser, layout: raised, textures: chosen }
 }
 
-fn needs_gaps(job: Job, raised: Layout) -> Bool {
-  for region, borders in neighbors.borders(raised, job.picture.regions.size, job.embosser.gap) {
-    if borders.any((other, _) => job.clash(region, other)) { return true }
-  }
-
-  false
+fn with_gaps(job: Job, gapless: Layout) -> Layout {
+  if job.needs_gaps(gapless) { layout.lay_out(job) } else { gapless }
 }
 
 pub fn Refusal.explain(self, picture: Picture, embosser: Embosser) -> Text {

@@ -1,6 +1,7 @@
 import ./embosser { EmbosserFile }
 import ./fingertip
 import ./grid { Area, Cell }
+import ./neighbors
 import ./picture { Importance }
 import ./sketches { enlarged, painting, press, random_embosser, random_sketch, show, sketch }
 
@@ -293,4 +294,26 @@ test "an essential region takes only what it may absorb, unless it's widened or 
     if not picture.regions[id].essential { continue }
     expect may_absorb(relief, id, cell) or widens(relief, id, cell) or was_pushed(relief, id, cell)
   }
+}
+
+test "a crowded picture isn't refused for the textures that its kept outlines suggest" {
+  picture = painting(
+    [
+      ('G', "green", 1),
+      ('Y', "yellow", 2),
+      ('n', "navy", 2),
+      ('R', "red", 1),
+      ('b', "blue", 1),
+      ('B', "blue", 2),
+    ],
+    "bnbb bnbb bnBY bnRY bnGY",
+  )
+  embosser = Embosser.new(EmbosserFile {
+    min_width: 2,
+    gap: 1,
+    textures: ["p", "q", "r", "s"],
+    confused: [["q", "r"]],
+  })
+
+  expect show(picture, convert(picture, embosser).layout) == "YYRR YYRR YY.. BBGG BBGG"
 }
