@@ -30,11 +30,19 @@ pub fn hold_essentials(job: Job) -> Held {
   parts = essential_parts(job)
   costs = costs_of_covering(job.picture, parts)
   hold_in_some_order(job, parts, cell => costs[job.picture.drawing.at(cell)]) catch no_room {
-    pack_into_a_corner(job, parts) else fail no_room
+    pack_into_a_corner(job, parts) else hold_without_gaps(job) else fail no_room
   }
 }
 
-// The last resort for a crowded picture. It wastes less room, but spares no neighbor.
+// Gaps can lead the search astray, and miss a layout that it finds without them and that needs
+// none.
+fn hold_without_gaps(job: Job) -> Held? {
+  if job.textures is none { return none }
+  held = hold_essentials(Job { ..job, textures: none }) catch _ { return none }
+  if job.needs_gaps(held) { none } else { held }
+}
+
+// For a crowded picture. It wastes less room, but spares no neighbor.
 fn pack_into_a_corner(job: Job, parts: [Part]) -> Held? {
   (right, bottom) = (job.picture.drawing.width - 1, job.picture.drawing.height - 1)
   for (x, y) in [(0, 0), (right, 0), (0, bottom), (right, bottom)] {

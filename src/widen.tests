@@ -58,3 +58,10 @@ test "regions that can't both be centered are packed side by side" {
 test "it fails if there's no room for both" {
   expect widened("RbbbG bbbbb bbbbb") fails NoRoom { .. }
 }
+
+test "a gap that essential regions don't need doesn't crowd them out" {
+  picture = sketch("bbbbbGGGGGL bbbbnGGGGGL bbbbnGGGGGL bbbLnGYGGGL", important: "LY")
+  embosser = press(3, gap: 2, textures: 2)
+  expect show(picture, hold_essentials(Job { picture, embosser, textures: [0, 1, 0, 1, 0] }))
+    == "..YYYGGGLLL ".repeat(3) + ".....GGGLLL"
+}
