@@ -197,7 +197,14 @@ fn Draft.fill(edit self, merged: Grid<RegionId>) {
 fn Draft.offer(self, opening: Opening, grounds: Grid<Ground>, before: Layout) -> squares.Offer? {
   (drawing, width, region) = (@job.picture.drawing, @job.embosser.min_width, opening.region)
   detail = drawing.at(opening.cell)
-  own_ground = Tally(opening.cell.around(2 * width - 1).overlap(before.area()), cell => {
+
+  // Most openings have no hole in reach, and are spared the larger part of this work.
+  is_by_a_hole = @layout.near(opening.cell, width - 1).any(cell => {
+    @layout.at(cell) is none and grounds.at(cell) is :wide and drawing.at(cell) != region
+  })
+
+  reach = if is_by_a_hole { 2 * width - 1 } else { 0 }
+  own_ground = Tally(opening.cell.around(reach).overlap(before.area()), cell => {
     if before.at(cell) == region { 1 } else { 0 }
   })
 

@@ -10,7 +10,7 @@ import time
 random.seed(1)
 
 
-def convert(name, rows, essential, min_width):
+def convert(name, rows, essential, min_width, texture_count=4):
     labels = sorted({label for row in rows for label in row})
     regions = [
         {
@@ -24,7 +24,7 @@ def convert(name, rows, essential, min_width):
     with open("picture.json", "w") as file:
         json.dump({"regions": regions, "grid": [" ".join(row) for row in rows]}, file)
     with open("press.json", "w") as file:
-        textures = ["dots", "fine dots", "lines", "grid"]
+        textures = ["dots", "fine dots", "lines", "grid"][:texture_count]
         json.dump({"min_width": min_width, "textures": textures, "confused": [textures[:2]]}, file)
 
     start = time.time()
@@ -68,3 +68,6 @@ convert("painting", grid(1800, 1200, painting), {"wire", "moon"}, 8)
 convert("mosaic", grid(800, 800, lambda x, y: f"tile{x // 8}-{y // 8}"), {"tile5-5"}, 2)
 convert("noise", grid(600, 600, lambda x, y: f"dot{random.randrange(50)}"), set(), 5)
 convert("confetti", grid(300, 300, lambda x, y: f"c{x}-{y}"), {"c0-0", "c1-1"}, 3)
+
+# All the rings feel alike, and sparing one puts the next at risk.
+convert("rings", grid(1200, 1200, lambda x, y: f"ring{min(x, y, 1199 - x, 1199 - y) // 4}"), set(), 3, 2)

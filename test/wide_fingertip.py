@@ -39,11 +39,18 @@ def face(x, y):
     return "Eye" if distance < 80 else "Face" if distance < 280 else "wall"
 
 
+def portrait(x, y):
+    distance = math.hypot(x - 450, y - 300)
+    return "Face" if distance < 150 else f"hair{(x + y // 7) // 2 % 2}" if distance < 280 else "wall"
+
+
 results = [
     # Essential regions that are pushed aside by a gap, by a widened line, and not at all.
     is_fast("face", 1, face),
     is_fast("rigging", 4, lambda x, y: "Rope" if x % 150 == 75 else "Sail"),
     is_fast("wire", 4, lambda x, y: "Wire" if y == 100 + x // 4 else "sky"),
+    # An essential region that has to keep out of the thin strands around it.
+    is_fast("portrait", 4, portrait),
     # Ordinary regions with thin tips to take over, slanted or round edges, and gaps.
     is_fast("rays", 4, lambda x, y: f"ray{int(math.atan2(y, x) * 6)}"),
     is_fast("bubbles", 4, lambda x, y: "bubble" if math.hypot(x % 300 - 150, y % 300 - 150) < 145 else "sea"),
