@@ -36,7 +36,7 @@
 - If essential regions are very crowded, a picture may be refused although some layout could keep
   it. The search tries a number of layouts, and not every possible one.
 - A piece too small to feel joins the neighbor with the best mix of long border and close color.
-  The smallest and least important go first, so a patch of tiny details can merge and survive as one.
+  The smallest and least important go first, so a cluster of tiny details can merge and survive.
 - Only essential regions are widened on purpose. A high importance alone doesn't save a thin one.
 - A region loses wide parts only at its outskirts: within a gap of another region in the drawing, or
   within 2 × (minimum width + gap) of an essential one.

@@ -87,8 +87,8 @@ nothing of how far an ordinary region grows, how narrow a neck is, or how many p
   cell stays smooth only if no neighbor that may take it has room to cover it.
 - An essential region takes cells of a square that was all thin, ordinary details (such as hair) only
   to be widened or if it's pushed. It goes beyond `min_width` only if another essential one is near.
-- A gap removes no region for a lesser one, even if it was made of merged details, and other gaps
-  don't change sides.
+- Among ordinary regions, a gap removes none for a lesser one, even if it was made of merged details.
+  A gap changes sides only beside a region that would otherwise be removed.
 - A picture with at most one essential region is never refused for want of room.
 - On very small pictures, the textures need no gap if any choice avoids one.
 - When textures are chosen, no region shares one while an unused one would need no gap.
