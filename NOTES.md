@@ -1,10 +1,14 @@
 # Notes
 
 ## Open questions about the spec
-- **Which gaps change sides, if it takes several to remove a region?** Only as many as it takes to
-  keep a square of it, and those toward the regions that matter least, since "other gaps are cut as
-  now". So a frame around four panes with four labels may last only around one of them. The
-  alternative is to cut all those gaps from the lesser regions, which may remove more of them.
+- **Is braille placed by its dots' edges or their centers?** By their edges: the first character's
+  left column starts 6 mm from the swatch, and its top row starts level with the swatch's top. By
+  their centers, the first number on each sheet would reach into the margin.
+- **Does a number's last character need all its 6 mm inside the margins?** Yes, since "each character
+  takes 6 mm", though its dots span only 4. So a sheet that's up to 2 mm too narrow is refused.
+- **Should patterns that are nearly the same count as confused?** No, only those that repeat into
+  exactly the same surface do. One that's turned, mirrored or a dot different has to be listed in
+  `confused`, even if a small region shows too little of it to tell.
 
 ## Rules that must always hold
 1. Regions that touch never feel alike. If their textures are the same or easily confused, a smooth
@@ -22,6 +26,10 @@
 11. An essential region takes a patch's cells only to be widened, or when another essential region
     pushes it there. A *patch* is any square of the minimum width whose cells were all drawn as thin
     parts of ordinary regions.
+12. The sheet shows exactly the converted picture, at true size, with nothing raised in a smooth cell
+    or a margin.
+13. Regions that touch never feel alike on the sheet.
+14. Every region in the key has exactly one swatch, which feels as the region does.
 
 ## Other rules that a user would notice
 - Regions touch if they meet at a side or at a corner. Distances count a diagonal step as one.
@@ -56,6 +64,9 @@
 - But if that would leave no cell of a label, for the sake of one that matters less (lower importance,
   then fewer drawn cells, then listed later), the gap is cut from the lesser one, even if that removes
   it. A label that lasts elsewhere can still lose a whole piece.
+- If it takes several gaps to remove a region, only as many change sides as it takes to keep a square
+  of it, and those toward the regions that matter least. So a frame around four panes with four
+  labels may last only around one of them.
 - A gap stays smooth, even if a third region would fit in it.
 - Where a wide part was removed, its neighbors close the hole by up to the minimum width each.
 - Cells that no neighbor can cover at the minimum width stay smooth, even where no gap is needed.
@@ -73,5 +84,14 @@
 - A run converts one picture, and writes two grids for it: one of labels and one of textures.
 - A label that has no cell in the grid is listed as removed. If it's essential, the picture is refused.
 - A grid that's narrower or shorter than the minimum width is refused.
+- Rule 3 is about regions. A pattern's own dots and lines may be as fine as the embosser's file says.
+- Each length is rounded to dots before any are added or compared: the sheet's sides, the margin, and
+  each of the key's lengths. So a picture fits if its dots do, whatever its millimeters round to.
+- A margin that leaves no room isn't a mistake in the embosser's file. The picture is refused.
+- A picture that can't be converted is refused for that, before it's tried on the sheet.
+- A piece's place on the sheet is measured to its cell's exact center, which may be half way across a
+  dot, and on the sheet as it's used. Pieces of one size go by their first cells in reading order.
+- The sheets are PNG files with one bit for each dot. PNG records whole dots per meter, so the
+  resolution is rounded to that.
 - An unknown field in an input file is an error. A color's transparency is ignored.
 - The same input always gives the same output.
