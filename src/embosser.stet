@@ -1,6 +1,7 @@
 // What the embossing system can do, and the file that says so.
 import json { Json }
 import ./picture { BadInput, Name }
+import ./sheet { Sheet, SheetFile }
 
 // A length in cells. The upper limit is there only so that sums of lengths can't overflow.
 pub type Length = Int where 1 <= it <= 1_000_000_000
@@ -13,18 +14,26 @@ pub type Embosser {
   pub readonly gap: Length,
   pub readonly textures: List<Name>,
   pub readonly confused: Set<(TextureId, TextureId)>,
+  pub readonly sheet: Sheet?,
 }
   claim not @textures.is_empty()
+  claim if @sheet is some(sheet) { sheet.patterns.size == @textures.size }
 
 pub data EmbosserFile is Json {
   min_width: Length,
   gap: Length? = none,
   textures: List<Name>,
   confused: List<List<Name>> = [],
+  sheet: SheetFile? = none,
 }
 
 pub fn parse(source: [u8]) -> Embosser {
-  file = json.decode_strict<EmbosserFile>(source) catch e { fail BadInput { message: "{e}" } }
+  file = json.decode_strict<EmbosserFile>(source) catch e {
+    // The error's own text leaves out the name of a texture, or of an unknown field.
+    is_in_sheet = e.path.starts_with("sheet.")
+    fail BadInput { message: if is_in_sheet { "\"{e.path}\": {e.reason}" } else { "{e}" } }
+  }
+
   Embosser.new(file)
 }
 
@@ -77,11 +86,13 @@ pub fn Embosser.new(file: EmbosserFile) -> Embosser {
     }
   }
 
+  sheet = file.sheet.map(given => Sheet(given, file.textures, file.min_width))
   Embosser {
     min_width: file.min_width,
     gap: file.gap else file.min_width,
     textures: file.textures,
     confused,
+    sheet,
   }
 }
 
