@@ -1,5 +1,6 @@
 // What the embossing system can do, and the file that says so.
 import json { Json }
+import ./pattern { Tile }
 import ./picture { BadInput, Name }
 import ./sheet { Sheet, SheetFile }
 
@@ -9,15 +10,19 @@ pub type Length = Int where 1 <= it <= 1_000_000_000
 // A position in an embosser's list of textures.
 pub type TextureId = Size
 
+pub type Pairs = Set<(TextureId, TextureId)>
+
 pub type Embosser {
   pub readonly min_width: Length,
   pub readonly gap: Length,
   pub readonly textures: List<Name>,
-  pub readonly confused: Set<(TextureId, TextureId)>,
+  pub readonly confused: Pairs,
   pub readonly sheet: Sheet?,
 }
   claim not @textures.is_empty()
   claim if @sheet is some(sheet) { sheet.patterns.size == @textures.size }
+  // Textures with one surface are confused with each other, and with the same others.
+  claim if @sheet is some(sheet) { goes_by_surface(@confused, sheet.surfaces) }
 
 pub data EmbosserFile is Json {
   min_width: Length,
@@ -56,7 +61,7 @@ pub fn Embosser.new(file: EmbosserFile) -> Embosser {
     }
   }
 
-  var confused = Set<(TextureId, TextureId)>()
+  var confused = Pairs()
   for done, group in file.confused {
     invariant every g in 0..done { are_paired(confused, file.textures, file.confused[g]) }
 
@@ -87,6 +92,7 @@ pub fn Embosser.new(file: EmbosserFile) -> Embosser {
   }
 
   sheet = file.sheet.map(given => Sheet(given, file.textures, file.min_width))
+  if sheet is some(given) { confused = with_twins(confused, given.surfaces) }
   Embosser {
     min_width: file.min_width,
     gap: file.gap else file.min_width,
@@ -96,8 +102,56 @@ pub fn Embosser.new(file: EmbosserFile) -> Embosser {
   }
 }
 
+// Textures with equal surfaces are *twins*. This pairs each with its twins, and lets it stand in
+// for them in each listed pair.
+fn with_twins(listed: Pairs, surfaces: [Tile]) -> Pairs {
+  claim every pair in listed { result.has(pair) }
+  claim goes_by_surface(result, surfaces)
+
+  firsts = surfaces.map(surface => surfaces.find(surface) else panic("it's in the list"))
+  prove every a in 0..surfaces.size, b in 0..surfaces.size {
+    (firsts[a] == firsts[b]) == (surfaces[a] == surfaces[b])
+  }
+
+  var between_firsts = Pairs()
+  for (a, b) in listed { between_firsts.add((firsts[a], firsts[b])) }
+  prove every (a, b) in listed {
+    a < firsts.size and b < firsts.size and between_firsts.has((firsts[a], firsts[b]))
+  }
+
+  var pairs = Pairs()
+  for a in 0..surfaces.size {
+    invariant every p in 0..surfaces.size, q in 0..surfaces.size {
+      pairs.has((p, q))
+        == (p < a and (firsts[p] == firsts[q] or between_firsts.has((firsts[p], firsts[q]))))
+    }
+
+    for b in 0..surfaces.size {
+      invariant every p in 0..surfaces.size, q in 0..surfaces.size {
+        pairs.has((p, q))
+          == ((p < a or (p == a and q < b))
+            and (firsts[p] == firsts[q] or between_firsts.has((firsts[p], firsts[q]))))
+      }
+
+      if firsts[a] == firsts[b] or between_firsts.has((firsts[a], firsts[b])) { pairs.add((a, b)) }
+    }
+  }
+
+  pairs
+}
+
+spec fn goes_by_surface(pairs: Pairs, surfaces: [Tile]) -> Bool {
+  every a in 0..surfaces.size, twin in 0..surfaces.size, b in 0..surfaces.size {
+    if surfaces[a] == surfaces[twin] {
+      pairs.has((a, twin))
+        and pairs.has((a, b)) == pairs.has((twin, b))
+        and pairs.has((b, a)) == pairs.has((b, twin))
+    }
+  }
+}
+
 // Whether every two names in the group are a pair, by their positions among the textures.
-spec fn are_paired(pairs: Set<(TextureId, TextureId)>, textures: [Name], group: [Name]) -> Bool {
+spec fn are_paired(pairs: Pairs, textures: [Name], group: [Name]) -> Bool {
   every j in 0..group.size, i in 0..j {
     textures.find(group[i]) is some(a) and textures.find(group[j]) is some(b) and pairs.has((a, b))
   }

@@ -10,6 +10,18 @@ test "every two textures of a group feel alike, and each feels like itself" {
   expect alike == ["xxx..", "xxx..", "xxxx.", "..xx.", "....x"]
 }
 
+test "textures with one surface feel alike, and share what each is confused with" {
+  embosser = parse(
+    `{"min_width":2,"textures":["a","b","c","d","e"],"confused":[["b","c"],["d","e"]],"sheet":`
+      + `{"width":9,"height":9,"margin":0,"dpi":20,"cell":2,"patterns":`
+      + `{"a":["#","."],"b":["..","##"],"c":["#."],"d":[".#.#"],"e":["#"]}}}`
+  )
+
+  // The first two are one surface, and so are the next two. Being confused isn't passed on.
+  alike = List.filled_by(5, a => range_text(b => embosser.feel_alike(a, b)))
+  expect alike == ["xxxx.", "xxxx.", "xxxxx", "xxxxx", "..xxx"]
+}
+
 fn range_text(holds: fn(TextureId) -> Bool) -> Text {
   List.filled_by(5, id => if holds(id) { "x" } else { "." }).join("")
 }

@@ -43,3 +43,52 @@ fn mistake(texture: Str, problem: Str) -> BadInput {
 pub fn Pattern.is_raised(self, x: Size, y: Size) -> Bool {
   @dots.at(Cell { x: x % @dots.width, y: y % @dots.height })
 }
+
+// A tile of a surface, as rows of 1 for raised and 0 for flat.
+pub type Tile = List<List<u8>>
+
+// Two patterns give the same tile exactly if they repeat into the same surface, even shifted. It's
+// the surface's smallest tile, in the shift that sorts first.
+pub fn Pattern.surface(self) -> Tile {
+  rows = @dots.values.chunks(@dots.width).map(row => row.map(dot => if dot { u8(1) } else { 0 }))
+  width = least_period(@dots.width, period => rows.all(row => repeats(row, period)))
+  height = least_period(@dots.height, period => repeats(rows, period))
+  var tile = rows[..height].map(row => copy row[..width]), first = copy tile
+  for _ in 0..width {
+    for edit row in tile { row.rotate_left(1) }
+    tile.rotate_left(first_rotation(tile))
+    if tile < first { first = copy tile }
+  }
+
+  first
+}
+
+fn least_period(size: Size, is_period: fn(Size) -> Bool) -> Size {
+  for period in 1..size {
+    if size % period == 0 and is_period(period) { return period }
+  }
+
+  size
+}
+
+fn repeats<T: Equal>(items: [T], period: Size) -> Bool {
+  items[period..] == items[..items.size - period]
+}
+
+// The row to start from so that the rows sort first. Two starts are compared at a time, and the
+// loser rules out every start in the run that matched, so this takes a few comparisons for each
+// row.
+fn first_rotation(rows: Tile) -> Size {
+  var a = 0, b = 1, matched = 0
+  while max(a, b) < rows.size and matched < rows.size {
+    from_a = rows[(a + matched) % rows.size]
+    from_b = rows[(b + matched) % rows.size]
+    matched += 1
+    if from_a == from_b { continue }
+    if from_a > from_b { a += matched } else { b += matched }
+    if a == b { b += 1 }
+    matched = 0
+  }
+
+  min(a, b)
+}

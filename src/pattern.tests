@@ -1,3 +1,6 @@
+import random
+import ./sketches { random_pattern }
+
 fn problem(rows: [Text]) -> Text {
   _ = Pattern("studs", rows, 3) catch e { return e.message.trim_prefix(`the pattern for "studs" `) }
   "none"
@@ -23,4 +26,62 @@ test "a pattern may be as large as a fingertip, and no larger" {
   expect problem(["#..", "...", "..."]) == "none"
   expect problem(["#..."]) == "is 4 by 1 dots, but a fingertip is only 3 across"
   expect problem(["#", ".", "#", "."]) == "is 1 by 4 dots, but a fingertip is only 3 across"
+}
+
+fn surface_of(rows: Str) -> Tile {
+  Pattern("t", rows.words().map(row => Text(row)), 9).surface()
+}
+
+test "a surface is the same however it's shifted or repeated, but not if it's turned" {
+  expect surface_of("# .") == surface_of(".. ## .. ##")
+  expect surface_of("#. .#") == surface_of(".#.# #.#.")
+  expect surface_of("#") == surface_of("### ###")
+  expect surface_of("# .") != surface_of("#.")
+  expect surface_of("# .") != surface_of("# . .")
+  expect surface_of("#.. .#. ..#") != surface_of("..# .#. #..")
+  expect surface_of("#.#") != surface_of("#.")
+}
+
+// Tries every shift, over an area in which both patterns have come round.
+fn are_one_surface(a: Pattern, b: Pattern) -> Bool {
+  (width, height) = (a.dots.width * b.dots.width, a.dots.height * b.dots.height)
+  any down in 0..b.dots.height, across in 0..b.dots.width {
+    every y in 0..height, x in 0..width { a.is_raised(x, y) == b.is_raised(x + across, y + down) }
+  }
+}
+
+test "every two small patterns have one surface exactly if a shift makes them match" {
+  var patterns = List<Pattern>()
+  for (width, height) in [(1, 1), (2, 1), (1, 3), (2, 2), (3, 2), (2, 3), (1, 6), (4, 1)] {
+    for bits in 1..1 << (width * height) {
+      dots = List.filled_by(width * height, at => (bits >> at) % 2 == 1)
+      patterns.push(Pattern { dots: Grid.new(width, height, dots) })
+    }
+  }
+
+  surfaces = patterns.map(pattern => pattern.surface())
+  for a in 0..patterns.size {
+    for b in 0..a {
+      expect (surfaces[a] == surfaces[b]) == are_one_surface(patterns[a], patterns[b])
+    }
+  }
+}
+
+test "a shifted and repeated copy has the same surface, until a dot changes" (seed: u32) {
+  var rng = random.new(seed)
+  for _ in 0..20 {
+    pattern = Pattern("t", random_pattern(edit rng, 8), 8)
+    width = pattern.dots.width * rng.between(1, 3)
+    height = pattern.dots.height * rng.between(1, 3)
+    (across, down) = (rng.below(8), rng.below(8))
+    var dots = List.filled_by(width * height, at => {
+      pattern.is_raised(at % width + across, at / width + down)
+    })
+
+    expect Pattern { dots: Grid.new(width, height, dots) }.surface() == pattern.surface()
+
+    dots.swap(rng.below(dots.size), rng.below(dots.size))
+    moved = Pattern { dots: Grid.new(width, height, dots) }
+    expect (moved.surface() == pattern.surface()) == are_one_surface(moved, pattern)
+  }
 }

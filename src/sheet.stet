@@ -1,7 +1,7 @@
 // The sheets that an embosser takes, and what each texture is made of on them.
 import json { Json }
 import ./embosser { Length }
-import ./pattern { Pattern }
+import ./pattern { Pattern, Tile }
 import ./picture { BadInput, Name }
 
 // These are in millimeters.
@@ -30,7 +30,10 @@ pub type Sheet {
   pub readonly cell: CellSize,
   // One for each texture, in the embosser's order.
   pub readonly patterns: List<Pattern>,
+  // What each of those repeats into. Textures with equal surfaces feel like one.
+  pub readonly surfaces: List<Tile>,
 }
+  claim @surfaces.size == @patterns.size
 
 pub fn Sheet.new(file: SheetFile, textures: [Name], min_width: Length) -> Sheet {
   claim if succeeds { result.patterns.size == textures.size }
@@ -59,6 +62,7 @@ pub fn Sheet.new(file: SheetFile, textures: [Name], min_width: Length) -> Sheet 
     margin: file.margin,
     dpi: file.dpi,
     cell: file.cell,
+    surfaces: patterns.map(pattern => pattern.surface()),
     patterns,
   }
 }

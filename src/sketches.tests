@@ -106,3 +106,12 @@ pub fn random_embosser(seed: u32) -> Embosser {
     confused,
   })
 }
+
+// The rows of a pattern that's at most this many dots each way.
+pub fn random_pattern(edit rng: random.Rng, largest: Size) -> List<Text> {
+  (width, height) = (rng.between(1, largest), rng.between(1, largest))
+  density = rng.float()
+  var marks = List.filled_by(width * height, _ => if rng.chance(density) { "#" } else { "." })
+  marks[rng.below(marks.size)] = "#"
+  marks.chunks(width).map(row => row.join(""))
+}
