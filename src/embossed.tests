@@ -2,6 +2,7 @@
 import crc
 import gzip
 import ./grid { Area, Cell, Grid }
+import ./sheet { SheetFile }
 
 pub data Embossed { dots: Grid<Bool>, dots_per_meter: Int }
 
@@ -35,9 +36,23 @@ pub fn Embossed.new(file: [u8]) -> Embossed {
 
 // The rows of a part of the sheet, with "#" for a raised dot, and a space between the rows.
 pub fn Embossed.show(self, area: Area) -> Text {
-  List.filled_by(area.height(), y => {
-    List.filled_by(area.width(), x => {
-      if @dots.at(Cell { x: area.left + x, y: area.top + y }) { "#" } else { "." }
-    }).join("")
-  }).join(" ")
+  List
+    .filled_by(area.height(), y => {
+      List
+        .filled_by(area.width(), x => {
+          if @dots.at(Cell { x: area.left + x, y: area.top + y }) { "#" } else { "." }
+        })
+        .join("")
+    })
+    .join(" ")
+}
+
+// Floats are exact enough here, once a half is nudged up.
+pub fn to_dots(sheet: SheetFile, millimeters: F64) -> Int {
+  (millimeters * F64(sheet.dpi) / 25.4 + 1e-9).round().to_int() else panic("a length is small")
+}
+
+pub fn pattern_has(sheet: SheetFile, texture: Size, x: Int, y: Int) -> Bool {
+  rows = sheet.patterns["t{texture}"]
+  rows[y % rows.size][x % rows[0].size] == '#'
 }

@@ -35,6 +35,10 @@ pub fn Area.height(self) -> Int { @bottom - @top }
 
 pub fn Area.has(self, cell: Cell) -> Bool { @left <= cell.x < @right and @top <= cell.y < @bottom }
 
+pub spec fn Area.encloses(self, other: Area) -> Bool {
+  @left <= other.left and other.right <= @right and @top <= other.top and other.bottom <= @bottom
+}
+
 pub fn Area.grown(self, margin: Int) -> Area {
   Area {
     left: @left - margin,

@@ -9,6 +9,7 @@ import ./inventory { Inventory }
 import ./key
 import ./losses
 import ./picture { BadInput }
+import ./picture_sheet { PictureSheet }
 import ./relief
 
 // All that's ever written is one folder, which replaces none, after the picture has been converted.
@@ -41,7 +42,7 @@ fn load<T: Owned>(file: cli.File, parse: fn([u8]) -> T fails BadInput) -> T {
 }
 
 // The folder appears whole or not at all, so a key is never found beside another run's grid.
-fn save(folder: cli.File, files: [(Str, Text)]) {
+fn save(folder: cli.File, files: [(Text, List<u8>)]) {
   options = system.TreeOptions {
     max_total_bytes: Size.largest(),
     mode: 0o666,
@@ -49,7 +50,7 @@ fn save(folder: cli.File, files: [(Str, Text)]) {
   }
 
   file_trees.save_tree_with(folder.path(), options, (edit tree) => {
-    for (name, text) in files { tree.add_file(name, add => add(text)) }
+    for (name, contents) in files { tree.add_file(name, add => add(contents)) }
   }) catch e {
     if e is error.Error { code: "exists", .. } {
       fail Failure.write_failed("{folder.text()} already exists, and isn't an empty folder")
@@ -64,12 +65,19 @@ fn run(options: Options) {
   press = load(options.embosser, embosser.parse)
   raised = relief.convert(drawn, press) catch e { fail Failure.refused(e.explain(drawn, press)) }
   inventory = Inventory.of(raised)
-  save(options.out, [
-    ("regions.txt", raised.region_grid()),
-    ("textures.txt", raised.texture_grid()),
-    ("key.txt", key.write(raised, inventory)),
-    ("losses.txt", losses.write(raised, inventory)),
-  ])
+  var files: List<(Text, List<u8>)> = [
+    ("regions.txt", raised.region_grid().into_bytes()),
+    ("textures.txt", raised.texture_grid().into_bytes()),
+    ("key.txt", key.write(raised, inventory).into_bytes()),
+    ("losses.txt", losses.write(raised, inventory).into_bytes()),
+  ]
+
+  if press.sheet is some(sheet) {
+    placed = PictureSheet(raised, sheet) catch e { fail Failure.refused(e.message) }
+    files.push(("picture.png", placed.to_png()))
+  }
+
+  save(options.out, files)
 }
 
 fn report(exit_code: u8, message: Str) -> u8 {

@@ -47,3 +47,9 @@ test "a fingertip is the minimum width in dots" {
   expect problem(`["#","."]`, `["#........"]`)
     == `the pattern for "lines" is 9 by 1 dots, but a fingertip is only 8 across`
 }
+
+test "lengths round to the nearest, and halves go up" {
+  sheet = embosser.parse(press.replace(`"dpi":100`, `"dpi":127`)).sheet else panic("there's one")
+  expect (sheet.dots(210), sheet.dots_from_tenths(15), sheet.dots_from_tenths(14)) == (1050, 8, 7)
+  expect (sheet.millimeters(337), sheet.millimeters_from_halves(675)) == (67, 68)
+}

@@ -4,6 +4,7 @@ import random
 import ./embosser { Embosser, EmbosserFile, Length }
 import ./grid { Area, Grid }
 import ./picture { Importance, Name, Picture, Region, RegionId }
+import ./sheet { SheetFile }
 
 // A capital letter is an essential region. The letter also chooses the color.
 table color_of(letter: Char) -> Str {
@@ -114,4 +115,27 @@ pub fn random_pattern(edit rng: random.Rng, largest: Size) -> List<Text> {
   var marks = List.filled_by(width * height, _ => if rng.chance(density) { "#" } else { "." })
   marks[rng.below(marks.size)] = "#"
   marks.chunks(width).map(row => row.join(""))
+}
+
+// A small sheet, with a random pattern for each of the textures t0, t1 and so on.
+pub fn random_sheet(seed: u32, textures: Size, min_width: Length) -> SheetFile {
+  var rng = random.stream(seed, 3)
+  cell = rng.between(1, 5)
+  largest = rng.between(1, min_width * cell)
+  SheetFile {
+    width: rng.between(30, 110),
+    height: rng.between(30, 110),
+    margin: rng.between(0, 12),
+    dpi: rng.between(20, 45),
+    cell,
+    patterns: Map.of_pairs(List.filled_by(textures, id => {
+      ("t{id}", random_pattern(edit rng, largest))
+    })),
+  }
+}
+
+// An embosser with a texture for each of the sheet's patterns, and none listed as confused.
+pub fn sheet_press(min_width: Length, gap: Length, sheet: SheetFile) -> Embosser {
+  textures = sheet.patterns.keys().map(name => Name(name))
+  Embosser.new(EmbosserFile { min_width, gap, textures, sheet })
 }
