@@ -4,55 +4,61 @@ import ./fingertip
 import ./grid { Cell }
 import ./inventory { Inventory }
 import ./picture { RegionId }
+import ./picture_sheet { PictureSheet }
 import ./relief { Relief }
 import ./words
 
-// A region's pieces, and where to put a finger in the largest.
-data Place { pieces: Int, largest: Size, start: Cell }
+// A piece of a region, and where to put a finger in it.
+data Place { size: Size, start: Cell }
 
-pub fn write(relief: Relief, inventory: Inventory) -> Text {
+pub fn write(relief: Relief, inventory: Inventory, placed: PictureSheet? = none) -> Text {
   places = find_places(relief)
   widened = find_widened(relief)
   var text = "Key, in exploration order. Rows and columns count from 1 at the top left.\n"
   var numbers = Map<RegionId, Int>()
   for index, id in inventory.kept {
-    (region, texture, place) = (relief.picture.regions[id], relief.textures[id], places[id])
+    (region, texture, pieces) = (relief.picture.regions[id], relief.textures[id], places[id])
+    start = pieces[0].start
     text.add("\n{index + 1}. {region.title()}\n")
     text.add("   Texture {texture + 1}, {relief.embosser.textures[texture]}.")
     text.add(" Its color is {words.color_name(region.color)}.")
     if region.essential { text.add(" Essential.") }
     if widened.has(id) { text.add(" Thin parts are wider than in the original.") }
-    if place.pieces > 1 { text.add(" It has {place.pieces} separate pieces.") }
+    if pieces.size > 1 { text.add(" It has {pieces.size} separate pieces.") }
 
     // Directions start from the neighbor that the hand was on most recently.
     from = inventory.nearby[id].filter(other => numbers.has(other)).max_by(other => numbers[other])
     way = if from is some(other) {
-      "From number {numbers[other]}, go {direction(places[other].start, place.start)} to"
+      "From number {numbers[other]}, go {direction(places[other][0].start, start)} to"
     } else {
       "Start at"
     }
 
-    text.add("\n   {way} the {words.place_name(place.start, relief.layout.area())}:")
-    text.add(" row {place.start.y + 1}, column {place.start.x + 1}.\n")
+    text.add("\n   {way} the {words.place_name(start, relief.layout.area())}:")
+    text.add(" row {start.y + 1}, column {start.x + 1}.\n")
+    if placed is some(on_sheet) {
+      for piece in pieces {
+        (left, top) = on_sheet.locate(piece.start)
+        text.add("   On the sheet: {left} mm from the left, {top} mm from the top.\n")
+      }
+    }
+
     numbers[id] = index + 1
   }
 
   text
 }
 
-fn find_places(relief: Relief) -> Map<RegionId, Place> {
+// Each region's pieces, with the largest first and ties in reading order.
+fn find_places(relief: Relief) -> Map<RegionId, List<Place>> {
   depths = Depths(relief.layout)
-  var places = Map<RegionId, Place>()
+  var places = Map<RegionId, List<Place>>()
   for piece in relief.layout.pieces() {
     id = relief.layout.at(piece[0]) else continue
-    edit place = places.get_or_insert(id, Place { pieces: 0, largest: 0, start: piece[0] })
-    place.pieces += 1
-    if piece.size > place.largest {
-      place.start = depths.deepest(piece)
-      place.largest = piece.size
-    }
+    places.get_or_insert(id, []).push(Place { size: piece.size, start: depths.deepest(piece) })
   }
 
+  for _, edit pieces in places { pieces.sort_by(piece => -piece.size) }
   places
 }
 

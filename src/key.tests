@@ -1,5 +1,8 @@
 import ./readback { Readback }
-import ./sketches { painting, press, random_embosser, random_picture, sketch }
+import ./sheet { SheetFile }
+import ./sketches {
+  painting, press, random_embosser, random_picture, random_sheet, sheet_press, sketch,
+}
 
 test "each entry says what to feel for, and how to get there" {
   raised = relief.convert(sketch("bbbRbbbb bbbRbbbb gggggggg gggggggg"), press(2))
@@ -24,7 +27,7 @@ test "each entry says what to feel for, and how to get there" {
 test "a finger starts inside a ring, and not in its hole" {
   raised =
     relief.convert(sketch("bbbbbbb ".repeat(3) + "bbbybbb " + "bbbbbbb ".repeat(3)), press(1))
-  start = find_places(raised)[0].start
+  start = find_places(raised)[0][0].start
   expect raised.layout.near(start, 1).all(cell => raised.layout.at(cell) == 0)
 }
 
@@ -56,4 +59,35 @@ test "a thin part that was only removed isn't said to be wider" {
   raised = relief.convert(sketch("YYYbbb YYRbbb"), press(2))
   expect raised.region_grid() == "Y Y R R b b\n".repeat(2)
   expect write(raised, Inventory.of(raised)).contains("Its color is yellow. Essential.\n")
+}
+
+fn key_on_sheet(raised: Relief) -> Text {
+  sheet = raised.embosser.sheet else panic("it has one")
+  write(raised, Inventory.of(raised), PictureSheet(raised, sheet))
+}
+
+test "each piece has a place on the sheet, with the largest first and ties in reading order" {
+  // A cell is 10 mm, and the sheet is turned, so the picture starts 10 mm from each edge.
+  patterns: Map<Text, List<Text>> = Map.of_pairs([("t0", ["#."]), ("t1", ["#"])])
+  sheet = SheetFile { width: 50, height: 90, margin: 10, dpi: 127, cell: 50, patterns }
+  raised = relief.convert(sketch("bbbbbbR bbbRbbb RbbRbbb"), sheet_press(1, 1, sheet))
+  expect key_on_sheet(raised).contains("""
+     row 2, column 4.
+       On the sheet: 45 mm from the left, 25 mm from the top.
+       On the sheet: 75 mm from the left, 15 mm from the top.
+       On the sheet: 15 mm from the left, 35 mm from the top.
+
+    2. b
+    """)
+}
+
+test "a sheet adds a place for each piece, and changes nothing else in the key" (seed: u32) {
+  (picture, min_width) = (random_picture(seed, "bnglR"), 1 + Int(seed % 3))
+  sheet = SheetFile { ..random_sheet(seed, 3, min_width), width: 150, height: 141 }
+  embosser = sheet_press(min_width, 1, sheet)
+  raised = relief.convert(picture, embosser)
+  text = key_on_sheet(raised)
+  expect text.lines().filter(line => not line.starts_with("   On the sheet: "))
+    == write(raised, Inventory.of(raised)).lines()
+  Readback(picture, embosser, raised.region_grid()).check_places(text, sheet)
 }

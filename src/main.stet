@@ -65,18 +65,18 @@ fn run(options: Options) {
   press = load(options.embosser, embosser.parse)
   raised = relief.convert(drawn, press) catch e { fail Failure.refused(e.explain(drawn, press)) }
   inventory = Inventory.of(raised)
+  placed = press.sheet.map(sheet => PictureSheet(raised, sheet)) catch e {
+    fail Failure.refused(e.message)
+  }
+
   var files: List<(Text, List<u8>)> = [
     ("regions.txt", raised.region_grid().into_bytes()),
     ("textures.txt", raised.texture_grid().into_bytes()),
-    ("key.txt", key.write(raised, inventory).into_bytes()),
+    ("key.txt", key.write(raised, inventory, placed).into_bytes()),
     ("losses.txt", losses.write(raised, inventory).into_bytes()),
   ]
 
-  if press.sheet is some(sheet) {
-    placed = PictureSheet(raised, sheet) catch e { fail Failure.refused(e.message) }
-    files.push(("picture.png", placed.to_png()))
-  }
-
+  if placed is some(on_sheet) { files.push(("picture.png", on_sheet.to_png())) }
   save(options.out, files)
 }
 

@@ -83,3 +83,11 @@ fn PictureSheet.is_raised(self, dot: Cell) -> Bool {
 }
 
 pub fn PictureSheet.to_png(self) -> List<u8> { @sheet.to_png(@frame, dot => @is_raised(dot)) }
+
+// How many millimeters the cell's center is from the sheet's left edge, and from its top.
+pub fn PictureSheet.locate(self, cell: Cell) -> (Size, Size) {
+  (
+    @sheet.millimeters_from_halves(2 * @frame.left + (2 * cell.x + 1) * @sheet.cell),
+    @sheet.millimeters_from_halves(2 * @frame.top + (2 * cell.y + 1) * @sheet.cell),
+  )
+}

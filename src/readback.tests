@@ -1,8 +1,10 @@
 // Reads the output's text back, and compares it with what the drawing and the new grid show. It
 // works all of that out the slow way, and shares only the colors' names with the real code.
+import ./embossed { to_dots }
 import ./embosser { Embosser }
 import ./grid { Cell }
 import ./picture { Picture, Region }
+import ./sheet { SheetFile }
 import ./words
 
 // A conversion as a curator sees it. The grids hold labels, and "." for a smooth cell.
@@ -247,10 +249,36 @@ fn Readback.check_start(self, start: Cell, cells: [Cell]) {
   inside = Set.of(piece)
   expect piece.all(cell => depth(cell, inside) <= depth(start, inside))
 
+  expect start == place_in(piece)
+}
+
+fn place_in(piece: [Cell]) -> Cell {
+  inside = Set.of(piece)
   (row, column) = (piece.sum(cell => cell.y) / piece.size, piece.sum(cell => cell.x) / piece.size)
-  expect start == piece.min_by(cell => {
+  piece.min_by(cell => {
     (-depth(cell, inside), (cell.y - row).abs() + (cell.x - column).abs(), cell.y, cell.x)
-  })
+  }) else panic("a piece has a cell")
+}
+
+// Each entry ends with the place of each piece, on a sheet that wasn't turned.
+pub fn Readback.check_places(self, text: Str, sheet: SheetFile) {
+  entries = text.split_text("\n\n").list()[1..]
+  for index, region in @exploration_order() {
+    pieces = connected_groups(cells_of(@raised, region.label))
+      .sorted_by(piece => (-piece.size, piece.map(cell => (cell.y, cell.x)).sorted()[0]))
+    expect entries[index].lines()[3..].map(line => Text(line)) == pieces.map(piece => {
+      left = distance_to(place_in(piece).x, @width, sheet.width, sheet)
+      top = distance_to(place_in(piece).y, @height, sheet.height, sheet)
+      "   On the sheet: {left} mm from the left, {top} mm from the top."
+    })
+  }
+}
+
+// Millimeters from the edge of a side to the center of one of the cells that are centered along it.
+fn distance_to(position: Int, cells: Int, side: Int, sheet: SheetFile) -> F64 {
+  first = (to_dots(sheet, F64(side)) - cells * sheet.cell) / 2
+  dots = F64(first) + (F64(position) + 0.5) * F64(sheet.cell)
+  (dots * 25.4 / F64(sheet.dpi) + 1e-9).round()
 }
 
 // How many steps it takes to leave the piece, even by the picture's border.
