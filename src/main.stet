@@ -7,10 +7,11 @@ import system
 import ./embosser
 import ./inventory { Inventory }
 import ./key
+import ./key_sheets { KeySheets }
 import ./losses
 import ./picture { BadInput }
 import ./picture_sheet { PictureSheet }
-import ./relief
+import ./relief { Relief }
 
 // All that's ever written is one folder, which replaces none, after the picture has been converted.
 claim never uses files except [
@@ -34,6 +35,9 @@ Options is cli.Cli {
   picture as "PICTURE", embosser as "-e --embosser FILE", out as "-o --out FOLDER"
 }
 
+// Each file's name and contents.
+type Files = List<(Text, List<u8>)>
+
 type Failure = refused(Text) | bad_input(Text) | write_failed(Text)
 
 fn load<T: Owned>(file: cli.File, parse: fn([u8]) -> T fails BadInput) -> T {
@@ -42,9 +46,10 @@ fn load<T: Owned>(file: cli.File, parse: fn([u8]) -> T fails BadInput) -> T {
 }
 
 // The folder appears whole or not at all, so a key is never found beside another run's grid.
-fn save(folder: cli.File, files: [(Text, List<u8>)]) {
+fn save(folder: cli.File, files: Files) {
   options = system.TreeOptions {
     max_total_bytes: Size.largest(),
+    max_entries: Size.largest(),
     mode: 0o666,
     allow_empty_target: true,
   }
@@ -60,23 +65,27 @@ fn save(folder: cli.File, files: [(Text, List<u8>)]) {
   }
 }
 
-fn run(options: Options) {
-  drawn = load(options.picture, picture.parse)
-  press = load(options.embosser, embosser.parse)
-  raised = relief.convert(drawn, press) catch e { fail Failure.refused(e.explain(drawn, press)) }
-  inventory = Inventory.of(raised)
-  placed = press.sheet.map(sheet => PictureSheet(raised, sheet)) catch e {
-    fail Failure.refused(e.message)
-  }
-
-  var files: List<(Text, List<u8>)> = [
+fn text_files(raised: Relief, inventory: Inventory, placed: PictureSheet?) -> Files {
+  [
     ("regions.txt", raised.region_grid().into_bytes()),
     ("textures.txt", raised.texture_grid().into_bytes()),
     ("key.txt", key.write(raised, inventory, placed).into_bytes()),
     ("losses.txt", losses.write(raised, inventory).into_bytes()),
   ]
+}
 
-  if placed is some(on_sheet) { files.push(("picture.png", on_sheet.to_png())) }
+fn run(options: Options) {
+  drawn = load(options.picture, picture.parse)
+  press = load(options.embosser, embosser.parse)
+  raised = relief.convert(drawn, press) catch e { fail Failure.refused(e.explain(drawn, press)) }
+  inventory = Inventory.of(raised)
+  sheet = press.sheet else return save(options.out, text_files(raised, inventory, none))
+
+  placed = PictureSheet(raised, sheet) catch e { fail Failure.refused(e.message) }
+  keys = KeySheets(raised, inventory.kept, sheet) catch e { fail Failure.refused(e.message) }
+  var files = text_files(raised, inventory, placed)
+  files.push(("picture.png", placed.to_png()))
+  for page in 0..keys.page_count() { files.push(("key-{page + 1}.png", keys.to_png(page))) }
   save(options.out, files)
 }
 
