@@ -1,9 +1,12 @@
 // These tests run the real main on a simulated machine.
 import json
+import ./embossed { Embossed }
+import ./grid { Area, Cell }
 import ./readback { Readback }
 import ./sketches { random_sketch }
 import server/scenarios {
-  CommandResult, check_all_or_nothing, check_concurrent, read_file, run_command, write_file,
+  CommandResult, check_all_or_nothing, check_concurrent, read_file, read_file_bytes, run_command,
+  write_file,
 }
 
 const shore = """
@@ -188,5 +191,170 @@ test "the saved files keep every rule" (seed: u32) with scenarios {
       expect (removed.get(label) else reduced.get(label) else 0) == lost.size
       if region.essential { expect lost.all(at => "RY.".contains(labels[at.y][at.x])) }
     }
+  })
+}
+
+const sun = `{"regions": [{"label": "b", "name": "sky", "color": "skyblue", "importance": 1},`
+  + `{"label": "y", "name": "sun", "color": "gold", "importance": 2}], "grid": `
+  + as_grid(
+    ("b".repeat(17) + " ").repeat(3)
+      + "bbbbbbbyyybbbbbbb ".repeat(3)
+      + ("b".repeat(17) + " ").repeat(3)
+  )
+  + "}"
+
+const face = `{"regions": [{"label": "F", "name": "face", "color": "#f0c8a8", "importance": 5},`
+  + `{"label": "e", "name": "eyes", "color": "blue", "importance": 9, "essential": true},`
+  + `{"label": "s", "name": "speck", "color": "black", "importance": 1}], "grid": `
+  + as_grid(
+    "FFFFFFFFFFFFFFFFF ".repeat(3)
+      + "FFFeeeFFFFeeeeFFF ".repeat(3)
+      + "FFFFFFFFFFFFFFFFF FFFFFFFsFFFFFFFFF FFFFFFFFFFFFFFFFF"
+  )
+  + "}"
+
+fn as_grid(rows: Str) -> Text {
+  json.encode(rows.words().map(row => row.char_list().map(letter => "{letter}").join(" ")))
+}
+
+// An embosser whose dots are 3 square in every 10, and whose lines are 2 thick in every 8.
+fn embosser_with(width: Int, height: Int, dpi: Int, cell: Int, gap: Int = 1) -> Text {
+  dots = as_grid("###....... ".repeat(3) + ".......... ".repeat(7)).replace(" ", "")
+  lines = as_grid("# # . . . . . .")
+  """
+    \{"min_width": 3, "gap": {gap}, "textures": ["dots", "lines"], "sheet": \{
+      "width": {width}, "height": {height}, "margin": 10, "dpi": {dpi}, "cell": {cell},
+      "patterns": \{"dots": {dots}, "lines": {lines}}}}
+    """
+}
+
+fn emboss(picture_text: Str, embosser_text: Str) -> CommandResult {
+  write_file("p.json", picture_text)
+  write_file("e.json", embosser_text)
+  run_command("p.json -e e.json -o out")
+}
+
+fn printed(line: Str) -> CommandResult { CommandResult { stdout: "{line}\n" } }
+
+fn read_sheet(name: Str) -> Embossed {
+  Embossed(read_file_bytes("out/{name}") else panic("{name} wasn't written"))
+}
+
+// Whether the area has the texture's pattern, repeating from `origin`.
+fn shows(sheet: Embossed, area: Area, texture: Str, origin: Cell) -> Bool {
+  area.cells().all(dot => {
+    (x, y) = (dot.x - origin.x, dot.y - origin.y)
+    sheet.dots.at(dot) == if texture == "dots" { x % 10 < 3 and y % 10 < 3 } else { y % 8 < 2 }
+  })
+}
+
+fn has_swatch(sheet: Embossed, corner: Cell, side: Int, texture: Str) -> Bool {
+  swatch = corner.square(side)
+  shows(sheet, swatch, texture, corner)
+    and swatch.grown(20).cells().all(dot => swatch.has(dot) or not sheet.dots.at(dot))
+}
+
+test "a picture and its key are put on sheets" with scenarios {
+  with_tool(() => {
+    expect emboss(sun, embosser_with(210, 297, 127, 10))
+      == printed("Picture 34 by 18 mm, on a sheet 210 by 297 mm. Key on 1 sheet.")
+    expect read_file("out/key.txt") == """
+      Key, in exploration order. Rows and columns count from 1 at the top left.
+
+      1. sun (y)
+         Texture 2, lines. Its color is yellow.
+         Start at the center: row 5, column 9.
+         On the sheet: 105 mm from the left, 148 mm from the top.
+
+      2. sky (b)
+         Texture 1, dots. Its color is light blue.
+         From number 1, go left to the middle left: row 5, column 4.
+         On the sheet: 95 mm from the left, 148 mm from the top.
+
+      """
+
+    (sheet, origin) = (read_sheet("picture.png"), Cell { x: 440, y: 697 })
+    expect (sheet.dots.width, sheet.dots.height, sheet.dots_per_meter) == (1050, 1485, 5000)
+    expect shows(sheet, Area { left: 440, top: 697, right: 610, bottom: 727 }, "dots", origin)
+    expect shows(sheet, Cell { x: 510, y: 727 }.square(30), "lines", origin)
+    expect sheet.dots.values.find(true) == 697 * 1050 + 440
+
+    key_sheet = read_sheet("key-1.png")
+    expect has_swatch(key_sheet, Cell { x: 50, y: 50 }, 125, "lines")
+    expect has_swatch(key_sheet, Cell { x: 50, y: 225 }, 125, "dots")
+    expect read_file_bytes("out/key-2.png") is none
+  })
+}
+
+test "the picture's sheet may be turned, but the key's isn't" with scenarios {
+  with_tool(() => {
+    expect emboss(sun, embosser_with(210, 297, 100, 50))
+      == printed("Picture 216 by 114 mm, on a sheet 297 by 210 mm. Key on 1 sheet.")
+    (sheet, key_sheet) = (read_sheet("picture.png"), read_sheet("key-1.png"))
+    expect (sheet.dots.width, sheet.dots.height, sheet.dots_per_meter) == (1169, 827, 3937)
+    expect (key_sheet.dots.width, key_sheet.dots.height) == (827, 1169)
+    expect has_swatch(key_sheet, Cell { x: 39, y: 39 }, 150, "lines")
+
+    // The gap of one cell is 50 dots, which is more than 10 mm.
+    expect has_swatch(key_sheet, Cell { x: 39, y: 239 }, 150, "dots")
+  })
+}
+
+test "a short sheet or a wide gap takes the key onto a second sheet" with scenarios {
+  (height, gap) = each((65, 1), (80, 3))
+  with_tool(() => {
+    expect emboss(sun, embosser_with(105, height, 127, 25, gap))
+      == printed("Picture 85 by 45 mm, on a sheet 105 by {height} mm. Key on 2 sheets.")
+    expect has_swatch(read_sheet("key-1.png"), Cell { x: 50, y: 50 }, 125, "lines")
+    expect has_swatch(read_sheet("key-2.png"), Cell { x: 50, y: 50 }, 125, "dots")
+  })
+}
+
+test "both eyes can be found, and a speck has no swatch" with scenarios {
+  with_tool(() => {
+    expect emboss(face, embosser_with(105, 80, 127, 25))
+      == printed("Picture 85 by 45 mm, on a sheet 105 by 80 mm. Key on 1 sheet.")
+    expect (read_file("out/key.txt") else panic("no key")).contains("""
+         On the sheet: 68 mm from the left, 40 mm from the top.
+         On the sheet: 33 mm from the left, 40 mm from the top.
+
+      2. face (F)
+      """)
+  })
+}
+
+test "what can't be embossed is refused, and nothing is written" with scenarios {
+  roof_and_gate = `{"regions": [`
+    + `{"label": "R", "name": "roof", "color": "red", "importance": 5, "essential": true},`
+    + `{"label": "G", "name": "gate", "color": "green", "importance": 5, "essential": true}],`
+    + `"grid": ["R R G G", "R R G G"]}`
+  twins = `{"min_width": 2, "gap": 1, "textures": ["lines", "stripes"], "sheet": {`
+    + `"width": 210, "height": 297, "margin": 10, "dpi": 127, "cell": 10,`
+    + `"patterns": {"lines": ["#", "."], "stripes": ["..", "##", "..", "##"]}}}`
+  with_tool(() => {
+    for (picture_text, embosser_text, exit_code, reason) in [
+      (Text(sun), embosser_with(104, 65, 127, 25), 1, "the picture is 85 by 45 mm"),
+      (Text(sun), embosser_with(62, 297, 127, 10), 1, "an entry of the key is 43 by 25 mm"),
+      (roof_and_gate, twins, 1, "feels alike"),
+      (Text(sun), embosser_with(210, 297, 127, 3).replace("dots", "studs"), 2, "studs"),
+    ] {
+      outcome = emboss(picture_text, embosser_text)
+      expect Int(outcome.exit_code) == exit_code and outcome.stdout == ""
+      expect outcome.stderr.contains(reason)
+      expect read_file("out/regions.txt") is none and read_file_bytes("out/picture.png") is none
+    }
+  })
+}
+
+test "whatever fails, the sheets are saved with the rest or not at all" with scenarios {
+  with_tool(() => {
+    write_file("press.json", embosser_with(70, 50, 20, 4))
+    write_file("shore.json", shore.replace(`"w w w w", "w w w w"`, `"s s s s"`))
+    check_all_or_nothing(convert_shore)
+
+    // Nothing is printed unless the folder was saved.
+    write_file("taken", "mine")
+    expect run_command("shore.json -e press.json -o taken")
+      == failure(3, "taken already exists, and isn't an empty folder")
   })
 }

@@ -54,6 +54,10 @@ fn size_text(relief: Relief, sheet: Sheet) -> Text {
   "{width} by {height} mm"
 }
 
+pub fn PictureSheet.summary(self) -> Text {
+  "Picture {size_text(@relief, @sheet)}, on {@sheet.title()}."
+}
+
 // The dots that one of the picture's cells covers.
 spec fn PictureSheet.covers(self, x: Int, y: Int, dot: Cell) -> Bool {
   x * @sheet.cell <= dot.x - @frame.left < (x + 1) * @sheet.cell
