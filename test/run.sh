@@ -34,6 +34,9 @@ examples=$(dirname "$0")/../examples
 expect_exit 0 "$examples/harbor.json" --embosser "$examples/embosser.json" --out harbor
 grep -qxF '3. mast (M)' harbor/key.txt
 grep -qxF '* gull (g): white, importance 2' harbor/losses.txt
+grep -qxF 'Picture 244 by 142 mm, on a sheet 297 by 420 mm. Key on 1 sheet.' stdout
+test -s harbor/picture.png
+test -s harbor/key-1.png
 
 expect_exit 0 --help
 grep -q usage stdout
