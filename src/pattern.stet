@@ -44,6 +44,37 @@ pub fn Pattern.is_raised(self, x: Size, y: Size) -> Bool {
   @dots.at(Cell { x: x % @dots.width, y: y % @dots.height })
 }
 
+// Wherever a fingertip lands on a pattern that's no larger than it is, it feels a raised dot.
+pub proof fn never_feels_blank(pattern: Pattern, fingertip: Size, left: Size, top: Size) {
+  require pattern.dots.width <= fingertip, pattern.dots.height <= fingertip
+  require left + fingertip <= Size.largest(), top + fingertip <= Size.largest()
+  claim any y in top..top + fingertip, x in left..left + fingertip { pattern.is_raised(x, y) }
+
+  prove every v in 0..pattern.dots.height, u in 0..pattern.dots.width {
+    if pattern.dots.at(Cell { x: u, y: v }) {
+      any y in top..top + fingertip, x in left..left + fingertip { pattern.is_raised(x, y) }
+    }
+  } by {
+    spec x = next_repeat(u, pattern.dots.width, left)
+    spec y = next_repeat(v, pattern.dots.height, top)
+    if pattern.dots.at(Cell { x: u, y: v }) { feels_dot(pattern, fingertip, left, top, x, y) }
+  }
+}
+
+proof fn feels_dot(pattern: Pattern, fingertip: Size, left: Size, top: Size, u: Size, v: Size) {
+  require left + fingertip <= Size.largest(), top + fingertip <= Size.largest()
+  require left <= u < left + fingertip, top <= v < top + fingertip, pattern.is_raised(u, v)
+  claim any y in top..top + fingertip, x in left..left + fingertip { pattern.is_raised(x, y) }
+}
+
+// The first position from `start` on that's at this offset in its period.
+spec fn next_repeat(offset: Int, period: Int, start: Int) -> Int {
+  require 0 <= offset < period, 0 <= start
+  claim start <= result < start + period and result % period == offset
+
+  (start / period + if offset < start % period { 1 } else { 0 }) * period + offset
+}
+
 // A tile of a surface, as rows of 1 for raised and 0 for flat.
 pub type Tile = List<List<u8>>
 

@@ -1,5 +1,9 @@
 import random
-import ./sketches { random_pattern }
+import ./embosser { Embosser, EmbosserFile }
+import ./picture { Name }
+import ./relief
+import ./sheet { SheetFile }
+import ./sketches { random_pattern, random_sheet, random_sketch }
 
 fn problem(rows: [Text]) -> Text {
   _ = Pattern("studs", rows, 3) catch e { return e.message.trim_prefix(`the pattern for "studs" `) }
@@ -84,4 +88,30 @@ test "a shifted and repeated copy has the same surface, until a dot changes" (se
     moved = Pattern { dots: Grid.new(width, height, dots) }
     expect (moved.surface() == pattern.surface()) == are_one_surface(moved, pattern)
   }
+}
+
+test "a sheet changes a conversion only by listing its twins as confused" (seed: u32) {
+  var rng = random.new(seed)
+  textures = List.filled_by(5, id => Name("t{id}"))
+  rows = textures.map(_ => random_pattern(edit rng, 2))
+  patterns = rows.map(each_rows => Pattern("t", each_rows, 2))
+  twins_of = patterns.map(pattern => {
+    List
+      .filled_by(5, id => id)
+      .filter(id => are_one_surface(pattern, patterns[id]))
+      .map(id => textures[id])
+  })
+
+  (a, b) = (rng.below(2), rng.between(2, 4))
+  file = EmbosserFile { min_width: 2, gap: 1, textures, confused: [[textures[a], textures[b]]] }
+  sheet = SheetFile {
+    ..random_sheet(seed, 0, 2),
+    patterns: Map.of_pairs(List.filled_by(5, id => (Text(textures[id]), rows[id]))),
+  }
+
+  groups = twins_of.filter(twins => twins.size > 1) + [twins_of[a] + twins_of[b]]
+  picture = random_sketch(seed, "bnglyR")
+  on_sheet = relief.convert(picture, Embosser(EmbosserFile { ..file, sheet }))
+  listed = relief.convert(picture, Embosser(EmbosserFile { ..file, confused: groups }))
+  expect (on_sheet.layout, on_sheet.textures) == (listed.layout, listed.textures)
 }

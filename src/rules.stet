@@ -37,6 +37,37 @@ spec fn has_gap(layout: Layout, embosser: Embosser, textures: [TextureId], x: In
   }
 }
 
+// So on a sheet, two regions that come that near each other never have the same surface.
+pub proof fn neighbors_differ(
+  layout: Layout,
+  embosser: Embosser,
+  textures: [TextureId],
+  here: Cell,
+  there: Cell,
+) {
+  require alike_are_apart(layout, embosser, textures)
+  require every texture in textures { texture < embosser.textures.size }
+  require is_within(embosser.gap, there.x - here.x, there.y - here.y)
+  claim if embosser.sheet is some(sheet)
+      and raised(layout, here.x, here.y) is some(a)
+      and raised(layout, there.x, there.y) is some(b)
+      and a != b {
+    textures.get(a) is some(p)
+      and textures.get(b) is some(q)
+      and sheet.surfaces[p] != sheet.surfaces[q]
+  }
+
+  if layout.area().has(here) and layout.area().has(there) {
+    prove has_gap(layout, embosser, textures, here.x, here.y)
+    prove not are_confusable(
+      embosser,
+      textures,
+      raised(layout, here.x, here.y),
+      raised(layout, there.x, there.y),
+    )
+  }
+}
+
 pub fn check_gaps(layout: Layout, embosser: Embosser, textures: [TextureId]) -> Bool {
   claim result == alike_are_apart(layout, embosser, textures)
 

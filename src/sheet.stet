@@ -43,6 +43,13 @@ pub data DoesNotFit { message: Text }
 pub fn Sheet.new(file: SheetFile, textures: [Name], min_width: Length) -> Sheet {
   claim if succeeds { result.patterns.size == textures.size }
   claim if succeeds {
+    every id, pattern in result.patterns {
+      max(pattern.dots.width, pattern.dots.height) <= min_width * file.cell
+        and result.surfaces[id] == pattern.surface()
+    }
+  }
+
+  claim if succeeds {
     (result.width, result.height, result.margin, result.dpi, result.cell)
       == (file.width, file.height, file.margin, file.dpi, file.cell)
   }
