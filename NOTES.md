@@ -93,5 +93,7 @@
   dot, and on the sheet as it's used. Pieces of one size go by their first cells in reading order.
 - The sheets are PNG files with one bit for each dot. PNG records whole dots per meter, so the
   resolution is rounded to that.
+- The line about the sheets is printed once the folder is saved. If it can't be, the run fails, but the
+  folder stays.
 - An unknown field in an input file is an error. A color's transparency is ignored.
 - The same input always gives the same output.

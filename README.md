@@ -2,6 +2,7 @@
 
 Turns a picture's labeled color regions into a few textures for a raised version. It absorbs details
 that are too small for a fingertip, widens essential thin ones, and makes neighbors feel different.
+It can also make sheets of the picture and its key, to be embossed at true size.
 
     stet build
     tmp/main examples/harbor.json --embosser examples/embosser.json --out tmp/harbor
@@ -33,6 +34,21 @@ The embosser's file gives its lengths in cells:
 Each group in `confused` lists textures that are easily taken for each other. `gap` is the width of
 the smooth strip between neighbors that feel alike, and is `min_width` if it's left out.
 
+To get sheets, add a `sheet` with all of these fields, as examples/embosser.json does:
+
+    "sheet": {
+      "width": 297, "height": 420, "margin": 10, "dpi": 100, "cell": 4,
+      "patterns": {"dots": ["#..", "...", "..."], "lines": ["#", "."]}
+    }
+
+The numbers are whole. `width` and `height` (1 to 1,000) and `margin` (0 to 1,000) are millimeters,
+`dpi` (20 to 300) is dots per 25.4 mm, and `cell` (1 to 1,000) is a cell's side in dots. Each length is
+converted between millimeters and dots separately, to the nearest, with halves up.
+
+Each texture has one pattern, in equal rows of `#` (raised) and `.`, with at least one `#`. It's no
+wider or taller than a *fingertip*, which is `min_width` × `cell` dots. Textures whose patterns repeat
+into the same surface, even shifted, count as confused, and wherever one is listed, so are the rest.
+
 ## Output
 The folder has to be new or empty, and can't be given as `.` or as a link. It gets:
 
@@ -42,12 +58,25 @@ The folder has to be new or empty, and can't be given as `.` or as a link. It ge
 | textures.txt | The same grid as textures, numbered from 1 in the embosser's order |
 | key.txt | Each raised region in exploration order, with its texture, its color and the way to it |
 | losses.txt | The regions that were removed, and then the details that the others lost: where each was, why it went, and what's there now |
+| picture.png | With a `sheet`: the whole sheet, with a black pixel for each raised dot |
+| key-1.png, key-2.png, … | With a `sheet`: a swatch and a braille number for each region, in the key's order |
+
+The picture is centered and never scaled, and each pattern repeats from its top left dot. Its sheet is
+turned if it fits within the margins only that way, and if it fits neither way it's refused.
+
+The key's sheets are never turned. A swatch is 25 mm square, or a fingertip if that's larger, and
+they're 10 mm apart, or `gap` cells if that's more. If an entry can't fit on a sheet, the picture is
+refused. Each entry in key.txt ends with the place of each piece on the sheet, from the largest to the
+smallest. The command prints one line:
+
+    Picture 244 by 142 mm, on a sheet 297 by 420 mm. Key on 1 sheet.
 
 The exit code is 0 on success, 1 if the picture is refused, 2 for a mistake in the input or the
 options, and 3 if the folder can't be written.
 
 A grid of 2,400 by 1,600 cells takes about 2 seconds at a minimum width of 3, 5 at 24, 15 at 60, and
-35 or more at 100.
+35 or more at 100. An A3 sheet at 300 dpi adds under a second, and a second for each 500 regions in
+the key.
 
 ## How sure it is
 **Checked on every run,** before anything is saved:
@@ -79,6 +108,22 @@ nothing of how far an ordinary region grows, how narrow a neck is, or how many p
   in a `confused` group count as alike. The picture has its file's regions, with no label twice.
 - The program writes only by saving one folder, after a conversion has succeeded, and never asks to
   replace what's there. That the folder appears whole or not at all is only tested.
+
+**Proved of the sheets,** as to which dots are raised:
+- The picture is centered at true size, within the margins. Its sheet is turned only if it has to be,
+  and it's refused only if it fits neither way.
+- Each dot of a region's cell follows that region's pattern. Nothing is raised in a smooth cell, or
+  outside the picture.
+- Textures that were found to have one surface are confused with each other and with the same others.
+  So by the check of gaps, regions that touch never have them. Finding them is only tested.
+- No pattern is larger than a fingertip, and a fingertip on such a pattern always covers a raised dot.
+- Each region in the key has one whole swatch, with the pattern that it has in the picture. Swatches
+  are at least a fingertip wide and a gap apart, and nothing is raised in a margin or between entries.
+- The formulas between millimeters and dots round to the nearest, with halves up.
+
+**Only tested of the sheets,** mostly by reading the PNG files back and comparing them with plain
+drawings of generated pictures: reading and repeating a pattern, the sheet's size and margins in dots,
+the key's exact lengths and when it's refused, the braille, the places in key.txt, and writing the files.
 
 **Only tested, on generated pictures,** by reading the output back and comparing it with the drawing:
 - Each group of lost cells has one line, with its size, rows, columns, cause and what's there now.
