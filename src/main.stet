@@ -87,7 +87,8 @@ fn run(options: Options) {
   files.push(("picture.png", placed.to_png()))
   for page in 0..keys.page_count() { files.push(("key-{page + 1}.png", keys.to_png(page))) }
   save(options.out, files)
-  Console.print("{placed.summary()} Key on {keys.page_count().with_noun("sheet", "sheets")}.")
+  noun = if keys.page_count() == 1 { "sheet" } else { "sheets" }
+  Console.print("{placed.summary()} Key on {keys.page_count()} {noun}.")
 }
 
 fn report(exit_code: u8, message: Str) -> u8 {

@@ -84,6 +84,17 @@ emboss(
     "Picture 381 by 254 mm, on a sheet 420 by 297 mm. Key on 55 sheets.",
 )
 
+# Each entry of the key takes a whole sheet.
+patterns = {name: noise(13, 13) for name in "abcdefgh"}
+emboss(
+    "many",
+    [[f"dot{x}-{y}" for x in range(40)] for y in range(25)],
+    1,
+    {"width": 70, "height": 30, "margin": 0, "dpi": 300, "cell": 13, "patterns": patterns},
+    (827, 354),
+    "Picture 44 by 28 mm, on a sheet 70 by 30 mm. Key on 1000 sheets.",
+)
+
 # The largest sheet. Its two patterns are as large as a cell can be, and are one surface.
 patterns = {"a": one_dot(1000, 0, 0), "b": one_dot(1000, 999, 700)}
 textures = emboss(
