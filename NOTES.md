@@ -1,14 +1,12 @@
 # Notes
 
 ## Open questions about the spec
-- **Is braille placed by its dots' edges or their centers?** By their edges: the first character's
-  left column starts 6 mm from the swatch, and its top row starts level with the swatch's top. By
-  their centers, the first number on each sheet would reach into the margin.
-- **Does a number's last character need all its 6 mm inside the margins?** Yes, since "each character
-  takes 6 mm", though its dots span only 4. So a sheet that's up to 2 mm too narrow is refused.
-- **Should patterns that are nearly the same count as confused?** No, only those that repeat into
-  exactly the same surface do. One that's turned, mirrored or a dot different has to be listed in
-  `confused`, even if a small region shows too little of it to tell.
+- **What if two smooth regions touch?** The picture is refused (exit 1), with both names and the
+  place. They'd feel alike, against rules 1 and 13, and a gap can't help, since it's as flat as they
+  are. Merging them would break rule 5, and giving one a texture rule 15. What counts is the converted
+  picture: a smooth speck that's absorbed does no harm, and a thin line that's absorbed parts nothing.
+- **Should a smooth region have an edge that can be felt all round?** It doesn't get one. It runs into
+  the margin, a gap or a cell with no label, and through those it may join another smooth region.
 
 ## Rules that must always hold
 1. Regions that touch never feel alike. If their textures are the same or easily confused, a smooth
@@ -30,8 +28,18 @@
     or a margin.
 13. Regions that touch never feel alike on the sheet.
 14. Every region in the key has exactly one swatch, which feels as the region does.
+15. Nothing is raised on a region that I marked smooth.
+16. A smooth region is in either the key or the losses, like any other.
 
 ## Other rules that a user would notice
+- A smooth region is shaped like any other, and may be essential. So where a rule says where a region
+  is *raised*, for a smooth one that's where regions.txt has its label, and rule 15 is about those
+  cells. Cells that it loses take their new region's texture, and those that it gains are flat.
+- A *smooth cell* or *smooth area* has no label. It's no part of a smooth region, even one beside it.
+- A smooth region takes no texture and needs no gap. It doesn't stand in for a gap either: regions that
+  feel alike stay a gap apart, even with a smooth one between them.
+- A picture is refused if no region in its key would have a texture, since nothing would be raised.
+  That's the reason given even if smooth regions touch too.
 - Regions touch if they meet at a side or at a corner. Distances count a diagonal step as one.
 - A neck is never too narrow. Two wide parts may meet in a single cell or at a corner, and they count
   as one piece.
@@ -52,7 +60,7 @@
 - An essential region absorbs thin details within rules 10 and 11, even just part of one. Cells that
   it may not take merge with each other or with an ordinary neighbor, or else stay smooth.
 - Pieces of one label may join when they're widened. Give them separate labels to keep them apart.
-- All of a label's pieces have one texture. Regions share one only when the textures run out or to
+- All of a label's pieces feel the same. Regions share a texture only when textures run out or to
   avoid a gap, and then close colors share where they can. Textures are chosen before gaps are cut,
   so one can go unused if the gaps then change which regions are raised, or their neighbors.
 - If the textures leave essential regions no room for their gaps, a second choice is tried before the
@@ -85,6 +93,11 @@
 - A label that has no cell in the grid is listed as removed. If it's essential, the picture is refused.
 - A grid that's narrower or shorter than the minimum width is refused.
 - Rule 3 is about regions. A pattern's own dots and lines may be as fine as the embosser's file says.
+- Only patterns that repeat into exactly the same surface count as one. One that's turned, mirrored or
+  a dot different has to be listed in `confused`, even if a small region shows too little of it to tell.
+- Braille is placed by its dots' edges: the first character's left column starts 6 mm from the swatch,
+  and its top row starts level with the swatch's top.
+- A number's last character needs its whole 6 mm inside the margins, though its dots span only 4.
 - Each length is rounded to dots before any are added or compared: the sheet's sides, the margin, and
   each of the key's lengths. So a picture fits if its dots do, whatever its millimeters round to.
 - A margin that leaves no room isn't a mistake in the embosser's file. The picture is refused.
