@@ -4,7 +4,7 @@ test "a tile gives each cell the distance that a search from it would" (seed: u3
   (picture, embosser) = (random_sketch(seed, "bbGRY"), random_embosser(seed))
   if min(picture.drawing.width, picture.drawing.height) < embosser.min_width { return }
   count = picture.regions.size
-  textures = List.filled_by(count, id => Size(id % embosser.textures.size))
+  textures = List.filled_by(count, id => some(Size(id % embosser.textures.size)))
   job = Job { picture, embosser, textures: each(some(textures), none) }
   held = picture.drawing.map(id => if picture.regions[id].essential { some(id) } else { none })
   region = Size(Int(seed) % count)

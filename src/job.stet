@@ -9,15 +9,20 @@ import ./squares { Offer, Tally }
 pub data Job {
   picture: read Picture,
   embosser: read Embosser,
-  // Each region's texture. The first layout is made before these are chosen, and has no gaps.
-  textures: List<TextureId>? = none,
+  // Each region's texture, unless it's smooth. The first layout is made before these are chosen,
+  // and has no gaps.
+  textures: List<TextureId?>? = none,
   // False only for a layout that's made to choose textures from, and is never raised.
   keeps_outlines: Bool = true,
 }
 
 // Whether two regions need a gap between them.
 pub fn Job.clash(self, a: RegionId, b: RegionId) -> Bool {
-  a != b and @textures is some(textures) and @embosser.feel_alike(textures[a], textures[b])
+  a != b
+    and @textures is some(textures)
+    and textures[a] is some(first)
+    and textures[b] is some(second)
+    and @embosser.feel_alike(first, second)
 }
 
 // Whether any two regions in the layout are too close.

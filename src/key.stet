@@ -17,10 +17,15 @@ pub fn write(relief: Relief, inventory: Inventory, placed: PictureSheet? = none)
   var text = "Key, in exploration order. Rows and columns count from 1 at the top left.\n"
   var numbers = Map<RegionId, Int>()
   for index, id in inventory.kept {
-    (region, texture, pieces) = (relief.picture.regions[id], relief.textures[id], places[id])
+    (region, pieces) = (relief.picture.regions[id], places[id])
     start = pieces[0].start
     text.add("\n{index + 1}. {region.title()}\n")
-    text.add("   Texture {texture + 1}, {relief.embosser.textures[texture]}.")
+    if relief.textures[id] is some(texture) {
+      text.add("   Texture {texture + 1}, {relief.embosser.textures[texture]}.")
+    } else {
+      text.add("   Smooth.")
+    }
+
     text.add(" Its color is {words.color_name(region.color)}.")
     if region.essential { text.add(" Essential.") }
     if widened.has(id) { text.add(" Thin parts are wider than in the original.") }

@@ -1,7 +1,7 @@
 import ./readback { Readback }
 import ./sheet { SheetFile }
 import ./sketches {
-  painting, press, random_embosser, random_picture, random_sheet, sheet_press, sketch,
+  painting, press, random_embosser, random_picture, random_sheet, sheet_press, sketch, with_smooth,
 }
 
 test "each entry says what to feel for, and how to get there" {
@@ -22,6 +22,20 @@ test "each entry says what to feel for, and how to get there" {
        From number 2, go up and right to the top right: row 1, column 6.
 
     """
+}
+
+test "a smooth region's entry differs only in how it feels" {
+  picture = sketch("bbbRbbbb bbbRbbbb gggggggg gggggggg")
+  raised = relief.convert(with_smooth(picture, "R"), press(2))
+  expect write(raised, Inventory.of(raised)).contains("""
+    1. R
+       Smooth. Its color is red. Essential. Thin parts are wider than in the original.
+       Start at the top left: row 1, column 3.
+
+    2. g
+       Texture 2, t1. Its color is dark green.
+       From number 1, go down and right to the center: row 3, column 4.
+    """)
 }
 
 test "a finger starts inside a ring, and not in its hole" {

@@ -11,7 +11,8 @@ const least_side = 25
 const least_spacing = 10
 const space_before_number = 6
 
-data Entry { texture: TextureId, number: Braille }
+// A smooth region has no texture, and its swatch is blank.
+data Entry { texture: TextureId?, number: Braille }
 
 // Pages count from 0, and lengths are in dots.
 pub type KeySheets {
@@ -95,13 +96,16 @@ fn KeySheets.is_raised(self, page: Size, dot: Cell) -> Bool {
     any slot in 0..@per_page { @is_level(page, slot, dot) }
   }
 
-  // Each swatch is whole, and has its texture's pattern, which starts at the swatch's corner.
+  // Each swatch is whole, and has its texture's pattern, which starts at the swatch's corner. With
+  // no texture, it's blank.
   claim every slot in 0..@per_page {
     if @is_level(page, slot, dot) and 0 <= dot.x - @column.left < @side {
-      result == @sheet.patterns[@entries[page * @per_page + slot].texture].is_raised(
-        dot.x - @column.left,
-        dot.y - @column.top - slot * @step,
-      )
+      result
+        == (@entries[page * @per_page + slot].texture is some(texture)
+          and @sheet.patterns[texture].is_raised(
+            dot.x - @column.left,
+            dot.y - @column.top - slot * @step,
+          ))
     }
   }
 
@@ -112,7 +116,7 @@ fn KeySheets.is_raised(self, page: Size, dot: Cell) -> Bool {
   entry = @entries.get(page * @per_page + slot) else return false
   prove @is_level(page, slot, dot)
   if x < @side {
-    @sheet.patterns[entry.texture].is_raised(x, y)
+    entry.texture is some(texture) and @sheet.patterns[texture].is_raised(x, y)
   } else {
     entry.number.is_raised(dot.x - @number_left, y)
   }

@@ -48,8 +48,8 @@ fn drawn_plainly(raised: Relief, file: SheetFile) -> List<Grid<Bool>>? {
 
     edit page = pages[pages.size - 1]
     for at in Cell { x: 0, y: 0 }.square(side).cells() {
-      page.at(Cell { x: margin + at.x, y: top + at.y }) =
-        pattern_has(file, raised.textures[id], at.x, at.y)
+      texture = raised.textures[id] else continue
+      page.at(Cell { x: margin + at.x, y: top + at.y }) = pattern_has(file, texture, at.x, at.y)
     }
 
     for place, character in characters {

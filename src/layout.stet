@@ -11,7 +11,8 @@ import ./sparing
 import ./squares { Tally }
 import ./widen { Held }
 
-// The region of each cell, or none where the surface is smooth.
+// The region of each cell, or none for a *smooth* cell. A region that's marked smooth is laid out
+// like any other, so its cells aren't among those.
 pub type Layout = Grid<RegionId?>
 
 // How many cells each region has.

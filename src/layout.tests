@@ -11,7 +11,11 @@ fn laid_out(rows: Str, min_width: Length = 2) -> Text {
 // Lays out a picture whose regions all have the same texture.
 fn with_gaps(rows: Str, gap: Length = 1, important: Str = "") -> Text {
   (picture, embosser) = (sketch(rows, important), press(2, gap))
-  show(picture, lay_out(Job { picture, embosser, textures: List.filled(picture.regions.size, 0) }))
+  show(picture, lay_out(Job {
+    picture,
+    embosser,
+    textures: List<Size?>.filled(picture.regions.size, 0),
+  }))
 }
 
 test "a picture with nothing thin is unchanged" {
@@ -134,7 +138,7 @@ fn Scene.was_at_risk(self, id: RegionId, raised: Layout) -> Bool {
 
 fn with_scene(seed: u32, check: fn(Scene, Layout)) {
   (picture, embosser) = (random_picture(seed, "bngly"), random_embosser(seed))
-  textures = List.filled_by(picture.regions.size, id => Size(id % embosser.textures.size))
+  textures = List.filled_by(picture.regions.size, id => some(Size(id % embosser.textures.size)))
   job = Job { picture, embosser, textures }
   check(Scene(job), lay_out(job))
 }

@@ -16,6 +16,8 @@ pub data Region is Json {
   color: Color,
   importance: Importance,
   essential: Bool = false,
+  // It's shaped like any other region, but gets no texture.
+  smooth: Bool = false,
 }
 
 // A position in a picture's list of regions.

@@ -15,6 +15,18 @@ test "reads the regions and the grid" {
   expect picture.regions.map(region => region.essential) == [false, true]
 }
 
+test "a region is smooth only if its file says true" {
+  (field, is_smooth) = each(("", false), (`"smooth":false,`, false), (`"smooth":true,`, true))
+  picture = parse(file(sky.replace(`"color"`, field + `"color"`), `"sky"`))
+  expect picture.regions[0].smooth == is_smooth
+}
+
+test "any other value for smooth is refused by name" {
+  value = each(`"yes"`, `"true"`, "1", "0", "null", "[]")
+  expect problem(sky.replace(`"color"`, `"smooth":` + value + `,"color"`), `"sky"`)
+    .starts_with(`"regions[0].smooth": `)
+}
+
 test "a grid has to be a rectangle of known labels" {
   expect problem(sky, "") == "the grid has no rows"
   expect problem(sky, `" "`) == "row 1 of the grid is empty"

@@ -67,23 +67,28 @@ spec fn PictureSheet.covers(self, x: Int, y: Int, dot: Cell) -> Bool {
 fn PictureSheet.is_raised(self, dot: Cell) -> Bool {
   claim if result { @frame.has(dot) and @sheet.usable().has(dot) }
 
-  // A smooth cell is flat. Any other has its region's pattern, which starts at the picture's
-  // corner.
+  // A cell with no texture is flat. Any other has its region's pattern, which starts at the
+  // picture's corner.
   claim every y in 0..@relief.layout.height, x in 0..@relief.layout.width {
     if @covers(x, y, dot) {
       result
         == (@relief.layout.at(Cell { x, y }) is some(id)
-          and @sheet.patterns[@relief.textures[id]].is_raised(
-            dot.x - @frame.left,
-            dot.y - @frame.top,
-          ))
+          and @relief.textures[id] is some(texture)
+          and @sheet.patterns[texture].is_raised(dot.x - @frame.left, dot.y - @frame.top))
+    }
+  }
+
+  // Nothing is raised on a region that the curator marked smooth.
+  claim every y in 0..@relief.layout.height, x in 0..@relief.layout.width {
+    if @covers(x, y, dot) and @relief.layout.at(Cell { x, y }) is some(id) and result {
+      not @relief.picture.regions[id].smooth
     }
   }
 
   if not @frame.has(dot) { return false }
   (x, y) = (dot.x - @frame.left, dot.y - @frame.top)
   id = @relief.layout.at(Cell { x: x / @sheet.cell, y: y / @sheet.cell }) else return false
-  @sheet.patterns[@relief.textures[id]].is_raised(x, y)
+  @relief.textures[id] is some(texture) and @sheet.patterns[texture].is_raised(x, y)
 }
 
 pub fn PictureSheet.to_png(self) -> List<u8> { @sheet.to_png(@frame, dot => @is_raised(dot)) }

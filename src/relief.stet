@@ -12,12 +12,15 @@ pub type Relief {
   pub readonly picture: Picture,
   pub readonly embosser: Embosser,
   pub readonly layout: Layout,
-  pub readonly textures: List<TextureId>,
+  pub readonly textures: List<TextureId?>,
 }
   claim @layout.width == @picture.drawing.width and @layout.height == @picture.drawing.height
-  // Each region has a texture, which is one of the embosser's.
+  // A smooth region has no texture, and any other has one of the embosser's.
   claim @textures.size == @picture.regions.size
-  claim every texture in @textures { texture < @embosser.textures.size }
+  claim every id, texture in @textures { (texture is none) == @picture.regions[id].smooth }
+  claim every texture in @textures {
+    if texture is some(id) { id < @embosser.textures.size }
+  }
   claim rules.alike_are_apart(@layout, @embosser, @textures)
   // Every essential region is raised somewhere.
   claim every id, region in @picture.regions {
@@ -128,5 +131,7 @@ pub fn Relief.region_grid(self) -> Text {
 
 // The grid of textures, which are numbered from 1 in the order of the embosser's file.
 pub fn Relief.texture_grid(self) -> Text {
-  @layout.to_text(owner => if owner is some(id) { "{@textures[id] + 1}" } else { smooth_mark })
+  @layout.to_text(owner => {
+    if owner is some(id) and @textures[id] is some(texture) { "{texture + 1}" } else { smooth_mark }
+  })
 }

@@ -3,13 +3,28 @@ import ./fingertip
 import ./grid { Area, Cell }
 import ./neighbors
 import ./picture { Importance }
-import ./sketches { enlarged, painting, press, random_embosser, random_sketch, show, sketch }
+import ./sketches {
+  enlarged, painting, press, random_embosser, random_sketch, show, sketch, with_smooth,
+}
 
 test "neighbors get different textures, and a gap only if there are too few" {
   picture = sketch("bbbggg bbbggg")
   expect convert(picture, press(2, textures: 2)).texture_grid() == "2 2 2 1 1 1\n".repeat(2)
   expect convert(picture, press(2, textures: 1)).texture_grid() == "1 1 1 . 1 1\n".repeat(2)
   expect convert(picture, press(2, textures: 1)).region_grid() == "b b b . g g\n".repeat(2)
+}
+
+test "a smooth region keeps its label, and has no texture and no gap" {
+  relief = convert(with_smooth(sketch("bbbggg bbbggg"), "g"), press(2, textures: 1))
+  expect relief.region_grid() == "b b b g g g\n".repeat(2)
+  expect relief.texture_grid() == "1 1 1 . . .\n".repeat(2)
+}
+
+test "a smooth region absorbs a speck, and is widened if it's essential" {
+  relief = convert(with_smooth(sketch("bbbbbgg bbybbgg bbbbbgg bbbbbgg bbbbbgg"), "b"), press(2))
+  expect relief.texture_grid() == ". . . . . 1 1\n".repeat(5)
+  expect convert(with_smooth(sketch("Rbbb Rbbb"), "R"), press(2)).texture_grid()
+    == ". . 1 1\n".repeat(2)
 }
 
 test "a picture that can't keep an essential region is refused" {
@@ -44,6 +59,12 @@ test "converting the result again changes nothing" (seed: u32) {
   expect show(sketch(once), convert(sketch(once), embosser).layout) == once
 }
 
+// Whether both regions have textures, which a finger could take for one.
+fn feel_alike(relief: Relief, a: RegionId, b: RegionId) -> Bool {
+  (some(first), some(second)) = (relief.textures[a], relief.textures[b]) else return false
+  relief.embosser.feel_alike(first, second)
+}
+
 // A square of the minimum width that's drawn as one ordinary region, and isn't raised as it,
 // although no essential region is on it and none that feels alike is within a gap of it.
 fn needless_loss(relief: Relief) -> Cell? {
@@ -56,7 +77,7 @@ fn needless_loss(relief: Relief) -> Cell? {
       and not square.grown(embosser.gap).overlap(drawing.area()).cells().any(cell => {
         other = raised.at(cell) else return false
         if square.has(cell) and relief.picture.regions[other].essential { return true }
-        other != id and embosser.feel_alike(relief.textures[id], relief.textures[other])
+        other != id and feel_alike(relief, id, other)
       })
   })
 }
@@ -87,9 +108,7 @@ test "a corner isn't lost to a region that's removed itself" {
 // Whether the cell is within a gap of two raised regions that feel alike.
 fn is_between_alike(relief: Relief, cell: Cell) -> Bool {
   near = neighbors.regions_near(relief.layout, cell, relief.embosser.gap)
-  near.any(a => near.any(b => {
-    a != b and relief.embosser.feel_alike(relief.textures[a], relief.textures[b])
-  }))
+  near.any(a => near.any(b => { a != b and feel_alike(relief, a, b) }))
 }
 
 // Whether the region could be raised on this whole square without harming another.
@@ -109,7 +128,7 @@ fn has_room(relief: Relief, id: RegionId, square: Area) -> Bool {
 
   is_free and square.grown(embosser.gap).overlap(raised.area()).cells().all(cell => {
     other = raised.at(cell) else return true
-    other == id or not embosser.feel_alike(relief.textures[id], relief.textures[other])
+    other == id or not feel_alike(relief, id, other)
   })
 }
 
@@ -184,8 +203,7 @@ test "a region stays within a fingertip of its own ground, and out of the gaps" 
 
     is_by_its_own = kept.near(cell, embosser.gap).any(own => kept.at(own) == drawing.at(cell))
     is_by_a_rival = neighbors.regions_near(kept, cell, embosser.gap).any(other => {
-      other != drawing.at(cell)
-        and embosser.feel_alike(relief.textures[other], relief.textures[drawing.at(cell)])
+      other != drawing.at(cell) and feel_alike(relief, other, drawing.at(cell))
     })
 
     expect not (is_by_its_own and is_by_a_rival)

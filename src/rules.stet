@@ -17,19 +17,26 @@ spec fn is_within(distance: Int, dx: Int, dy: Int) -> Bool {
   -distance <= dx <= distance and -distance <= dy <= distance
 }
 
-// Whether these are two different regions that a finger could take for one.
-fn are_confusable(embosser: Embosser, textures: [TextureId], a: RegionId?, b: RegionId?) -> Bool {
+// Whether these are two different regions whose textures a finger could take for one.
+fn are_confusable(embosser: Embosser, textures: [TextureId?], a: RegionId?, b: RegionId?) -> Bool {
   (some(first), some(second)) = (a, b) else return false
-  (some(p), some(q)) = (textures.get(first), textures.get(second)) else return true
+  if max(first, second) >= textures.size { return true }
+  (some(p), some(q)) = (textures[first], textures[second]) else return false
   first != second and (p == q or embosser.confused.has((p, q)) or embosser.confused.has((q, p)))
 }
 
 // No two regions that feel alike come within the gap's width of each other, even diagonally.
-pub spec fn alike_are_apart(layout: Layout, embosser: Embosser, textures: [TextureId]) -> Bool {
+pub spec fn alike_are_apart(layout: Layout, embosser: Embosser, textures: [TextureId?]) -> Bool {
   every y in 0..layout.height, x in 0..layout.width { has_gap(layout, embosser, textures, x, y) }
 }
 
-spec fn has_gap(layout: Layout, embosser: Embosser, textures: [TextureId], x: Int, y: Int) -> Bool {
+spec fn has_gap(
+  layout: Layout,
+  embosser: Embosser,
+  textures: [TextureId?],
+  x: Int,
+  y: Int,
+) -> Bool {
   every v in 0..layout.height, u in 0..layout.width {
     if is_within(embosser.gap, u - x, v - y) {
       not are_confusable(embosser, textures, raised(layout, x, y), raised(layout, u, v))
@@ -37,24 +44,28 @@ spec fn has_gap(layout: Layout, embosser: Embosser, textures: [TextureId], x: In
   }
 }
 
-// So on a sheet, two regions that come that near each other never have the same surface.
+// So on a sheet, two textured regions that come that near each other never have the same surface.
 pub proof fn neighbors_differ(
   layout: Layout,
   embosser: Embosser,
-  textures: [TextureId],
+  textures: [TextureId?],
   here: Cell,
   there: Cell,
 ) {
   require alike_are_apart(layout, embosser, textures)
-  require every texture in textures { texture < embosser.textures.size }
+  require every texture in textures {
+    if texture is some(id) { id < embosser.textures.size }
+  }
+
   require is_within(embosser.gap, there.x - here.x, there.y - here.y)
   claim if embosser.sheet is some(sheet)
       and raised(layout, here.x, here.y) is some(a)
       and raised(layout, there.x, there.y) is some(b)
       and a != b {
-    textures.get(a) is some(p)
-      and textures.get(b) is some(q)
-      and sheet.surfaces[p] != sheet.surfaces[q]
+    max(a, b) < textures.size
+      and if textures[a] is some(p) and textures[b] is some(q) {
+        sheet.surfaces[p] != sheet.surfaces[q]
+      }
   }
 
   if layout.area().has(here) and layout.area().has(there) {
@@ -68,7 +79,7 @@ pub proof fn neighbors_differ(
   }
 }
 
-pub fn check_gaps(layout: Layout, embosser: Embosser, textures: [TextureId]) -> Bool {
+pub fn check_gaps(layout: Layout, embosser: Embosser, textures: [TextureId?]) -> Bool {
   claim result == alike_are_apart(layout, embosser, textures)
 
   for y in 0..layout.height {
@@ -83,7 +94,7 @@ pub fn check_gaps(layout: Layout, embosser: Embosser, textures: [TextureId]) -> 
 fn check_gap_at(
   layout: Layout,
   embosser: Embosser,
-  textures: [TextureId],
+  textures: [TextureId?],
   x: Size,
   y: Size,
 ) -> Bool {

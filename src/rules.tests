@@ -17,13 +17,21 @@ test "textures that feel alike need the whole gap, at corners too" {
     Embosser.new(EmbosserFile { min_width: 2, textures: ["p", "q", "r"], confused: [["p", "q"]] })
   expect check_gaps(picture.layout("bbgg bbgg"), embosser, [0, 2])
 
-  alike: List<TextureId> = each([0, 0], [0, 1], [1, 0])
+  alike: List<TextureId?> = each([0, 0], [0, 1], [1, 0])
   expect check_gaps(picture.layout("b..g b..g"), embosser, alike)
   expect not check_gaps(
     picture.layout(each("bbgg bbgg", "b.gg b.gg", "b... ..g.")),
     embosser,
     alike,
   )
+}
+
+test "a smooth region needs no gap, and is no excuse for one" {
+  (picture, embosser) = (sketch("bbg"), press(1))
+  textures: List<TextureId?> = each([some(0), none], [none, some(0)])
+  expect check_gaps(picture.layout("bbg"), embosser, textures)
+  layout = picture.layout("b.g")
+  expect not Comparison { picture, layout, embosser, textures }.check_wide_parts()
 }
 
 test "a stray cell is thin, and so is a line along the edge" {
@@ -42,7 +50,8 @@ test "an essential region may move a little, but not vanish or yield to an ordin
 fn keeps_wide_parts(drawn: Str, rows: Str, embosser: Embosser, are_alike: Bool = false) -> Bool {
   picture = sketch(drawn)
   layout = picture.layout(rows)
-  textures = List.filled_by(picture.regions.size, id => TextureId(if are_alike { 0 } else { id }))
+  textures =
+    List.filled_by(picture.regions.size, id => some(TextureId(if are_alike { 0 } else { id })))
   Comparison { picture, layout, embosser, textures }.check_wide_parts()
 }
 

@@ -30,6 +30,14 @@ pub fn sketch(rows: Str, important: Str = "") -> Picture {
   Picture.new(regions, spaced(rows))
 }
 
+// The same picture, with the regions that have these letters marked smooth.
+pub fn with_smooth(picture: Picture, letters: Str) -> Picture {
+  regions =
+    picture.regions.map(region => Region { ..region, smooth: letters.contains(region.label) })
+  rows = picture.drawing.to_text(id => regions[id].label).lines().map(line => Text(line))
+  Picture.new(regions, rows)
+}
+
 // A sketch that lists each region's letter, color and importance.
 pub fn painting(listed: [(Char, Str, Importance)], rows: Str) -> Picture {
   regions = listed.map(((letter, color, importance)) => Region {

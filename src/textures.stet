@@ -1,4 +1,5 @@
-// Gives each region a texture. Two neighbors *clash* if theirs feel alike, and then need a gap.
+// Gives a texture to each region that isn't smooth. Two neighbors *clash* if theirs feel alike, and
+// then need a gap.
 import random
 import ./color { Palette }
 import ./embosser { Embosser, TextureId }
@@ -14,11 +15,14 @@ type Search { neighbors: List<List<Neighbor>>, alike: List<List<Bool>>, chosen: 
 
 const cooling_stages = 40
 
-// Returns a texture for each region, with no clash if the search finds such a choice, and otherwise
+// Returns each region's texture, with no clash if the search finds such a choice, and otherwise
 // with the least harmful clashes that it found. The same input always gives the same answer.
-pub fn assign(picture: Picture, embosser: Embosser, layout: Layout) -> List<TextureId> {
+pub fn assign(picture: Picture, embosser: Embosser, layout: Layout) -> List<TextureId?> {
   claim result.size == picture.regions.size
-  claim every texture in result { texture < embosser.textures.size }
+  claim every id, texture in result { (texture is none) == picture.regions[id].smooth }
+  claim every texture in result {
+    if texture is some(id) { id < embosser.textures.size }
+  }
 
   count = embosser.textures.size
   sizes = cell_counts(layout, picture.regions.size)
@@ -28,7 +32,9 @@ pub fn assign(picture: Picture, embosser: Embosser, layout: Layout) -> List<Text
     chosen: List.filled(picture.regions.size, 0),
   }
 
-  var present = List.filled_by(sizes.size, id => RegionId(id)).filter(id => sizes[id] > 0)
+  var present = List
+    .filled_by(sizes.size, id => RegionId(id))
+    .filter(id => sizes[id] > 0 and not picture.regions[id].smooth)
   present.sort_by(id => picture.rank(id))
 
   palette = Palette(picture.regions)
@@ -36,7 +42,11 @@ pub fn assign(picture: Picture, embosser: Embosser, layout: Layout) -> List<Text
   search.anneal(present)
   search.improve_each(present, palette)
   while search.use_a_spare(present) {}
-  take search.chosen
+  List.filled_by(sizes.size, id => if picture.regions[id].smooth {
+    none
+  } else {
+    some(search.chosen[id])
+  })
 }
 
 // A gap does more harm the longer it is, and the larger a share it takes of the region that gives
@@ -50,6 +60,7 @@ fn weigh_borders(
   var weighed = List.filled(sizes.size, List<Neighbor>())
   for region, borders in neighbors.borders(layout, sizes.size, embosser.gap) {
     for other, length in borders {
+      if picture.regions[region].smooth or picture.regions[other].smooth { continue }
       if not picture.gives_way(region, other) { continue }
       factor = if picture.regions[region].essential { 100 } else { 1 }
       harm = factor * (length + 1000 * length / sizes[region])

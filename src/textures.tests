@@ -1,14 +1,25 @@
 import ./embosser { EmbosserFile }
 import ./picture { Name }
-import ./sketches { press, random_sketch, sketch }
+import ./sketches { press, random_sketch, sketch, with_smooth }
 
 fn assigned(rows: Str, embosser: Embosser, important: Str = "") -> List<TextureId> {
-  picture = sketch(rows, important)
+  textures_of(sketch(rows, important), embosser)
+}
+
+// For a picture with no smooth region.
+fn textures_of(picture: Picture, embosser: Embosser) -> List<TextureId> {
   assign(picture, embosser, picture.drawing.map(id => some(id)))
+    .map(texture => texture else panic("each region has a texture"))
 }
 
 test "each region has a texture of its own while there are enough" {
   expect assigned("bgry", press(1, textures: 4)).sorted() == [0, 1, 2, 3]
+}
+
+test "a smooth region leaves every texture for the others, even if it matters most" {
+  picture = with_smooth(sketch("bgry", important: "g"), "g")
+  expect assign(picture, press(1, textures: 3), picture.drawing.map(id => some(id)))
+    == [some(0), none, some(1), some(2)]
 }
 
 test "when they run out, close colors share" {
@@ -55,7 +66,7 @@ test "a small picture has no clash if any choice of textures avoids one" (seed: 
   choices =
     List.filled_by(4.pow(count), n => List.filled_by(count, id => TextureId(n / 4.pow(id) % 4)))
   can_avoid = choices.any(choice => not has_clash(picture, embosser, choice))
-  textures = assign(picture, embosser, picture.drawing.map(id => some(id)))
+  textures = textures_of(picture, embosser)
   expect has_clash(picture, embosser, textures) == not can_avoid
 }
 
@@ -77,7 +88,7 @@ test "no region shares a texture while a spare one would suit it" (seed: u32) {
   embosser = Embosser.new(EmbosserFile { min_width: 1, textures: names, confused })
 
   drawing = picture.drawing
-  textures = assign(picture, embosser, drawing.map(id => some(id)))
+  textures = textures_of(picture, embosser)
   for id, texture in textures {
     if textures.count(other => other == texture) == 1 { continue }
     for spare in 0..names.size {

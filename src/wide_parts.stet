@@ -7,7 +7,7 @@ pub data Comparison {
   picture: read Picture,
   layout: read Layout,
   embosser: read Embosser,
-  textures: [TextureId],
+  textures: [TextureId?],
 }
 
 // The region that's drawn at a place, or none if it's outside the picture.
