@@ -23,6 +23,9 @@ pub fn Inventory.of(relief: Relief) -> Inventory {
     if region.essential { result.kept.has(id) }
   }
 
+  // Some region in the key has a texture.
+  claim result.kept.any(id => relief.textures[id] is not none)
+
   count = relief.picture.regions.size
   sizes = layout.cell_counts(relief.layout, count)
   var present = List<RegionId>(), removed = List<RegionId>()

@@ -49,12 +49,14 @@ pub type Relief {
     textures: @textures,
   }.removals_are_fair()
   claim rules.nothing_is_thin(@layout, @embosser)
+  claim rules.something_is_raised(@picture, @layout)
 
 pub type Refusal =
   | smaller_than_fingertip
   | not_drawn(RegionId)
   | no_room(NoRoom)
   | no_room_for_gap(NoRoom)
+  | nothing_raised
 
 pub fn convert(picture: Picture, embosser: Embosser) -> Relief {
   claim if succeeds {
@@ -94,6 +96,7 @@ pub fn convert(picture: Picture, embosser: Embosser) -> Relief {
   if not comparison.check_wide_parts() { panic("a region lost cells for no reason") }
   if not comparison.check_removals() { panic("a region was removed for a lesser one") }
   if not rules.check_widths(raised, embosser) { panic("a thin part was left") }
+  if not rules.something_is_raised(picture, raised) { fail Refusal.nothing_raised }
   prove every id, region in picture.regions {
     if region.essential { raised.has(id) }
   } by {
@@ -117,6 +120,8 @@ pub fn Refusal.explain(self, picture: Picture, embosser: Embosser) -> Text {
       + "Draw the picture larger, or mark fewer regions as essential"
     :no_room_for_gap(at) => "found no room to keep {place_of(at, picture)} apart from an essential "
       + "neighbor that feels alike. Draw the picture larger, or add a texture"
+    :nothing_raised => "nothing would be raised, since every region that's left is smooth. "
+      + "Mark fewer regions as smooth, or mark a thin one as essential"
   }
 }
 

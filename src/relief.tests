@@ -34,6 +34,20 @@ test "a picture that can't keep an essential region is refused" {
   expect convert(Picture.new(sketch("bR").regions, ["b"]), press(1)) fails :not_drawn(1)
 }
 
+test "a picture is refused if only smooth regions would be left" {
+  picture = each(sketch("bb bb"), sketch("bbgg bbgg"), sketch("bbbb bbyb bbbb"))
+  expect convert(with_smooth(picture, "bg"), press(2)) fails :nothing_raised
+  expect convert(
+    with_smooth(Picture.new(sketch("by").regions, ["b"]), "b"),
+    press(1),
+  ) fails :nothing_raised
+}
+
+test "one essential speck is enough to raise" {
+  expect convert(with_smooth(sketch("Rbbb bbbb"), "b"), press(2)).texture_grid()
+    == "1 1 . .\n".repeat(2)
+}
+
 test "the largest lengths don't overflow" {
   expect convert(sketch("bR"), press(1_000_000_000)) fails :smaller_than_fingertip
   expect convert(sketch("bR"), press(1, 1_000_000_000, textures: 1)).region_grid() == "R R\n"
