@@ -67,6 +67,27 @@ test "a refusal says why, and writes nothing" with scenarios {
   })
 }
 
+test "smooth regions that would touch are named, and nothing is written" with scenarios {
+  with_tool(() => {
+    write_file(
+      "shore.json",
+      """
+        \{"regions": [
+          \{"label": "s", "name": "sky", "color": "skyblue", "importance": 1, "smooth": true},
+          \{"label": "w", "name": "water", "color": "navy", "importance": 2, "smooth": true},
+          \{"label": "c", "name": "cliff", "color": "gray", "importance": 3}
+        ], "grid": ["c c s s", "c c s s", "c c w w", "c c w w"]}
+        """,
+    )
+    expect run_command(convert_shore) == failure(
+      1,
+      "refused: water (w) would touch sky (s) near row 2, column 3, and both are smooth, so "
+        + "they'd feel alike. Give them one label, or leave only one of them smooth",
+    )
+    expect read_file("out/regions.txt") is none
+  })
+}
+
 test "a mistake in the input names its file" with scenarios {
   with_tool(() => {
     expect run_command("x -e press.json -o out") == failure(2, "x: no such file or folder")

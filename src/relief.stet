@@ -1,9 +1,10 @@
 // Converts a picture into its raised version, or refuses it.
 import ./embosser { Embosser, TextureId }
+import ./grid { Cell }
 import ./job { Job }
 import ./layout { Layout }
 import ./picture { Picture, RegionId, smooth_mark }
-import ./rules { Comparison }
+import ./rules { Comparison, Contact }
 import ./textures
 import ./widen { NoRoom }
 
@@ -22,6 +23,7 @@ pub type Relief {
     if texture is some(id) { id < @embosser.textures.size }
   }
   claim rules.alike_are_apart(@layout, @embosser, @textures)
+  claim rules.smooth_are_apart(@picture, @layout)
   // Every essential region is raised somewhere.
   claim every id, region in @picture.regions {
     if region.essential { @layout.has(id) }
@@ -57,6 +59,8 @@ pub type Refusal =
   | no_room(NoRoom)
   | no_room_for_gap(NoRoom)
   | nothing_raised
+  // No gap could part them, since a gap is smooth too.
+  | smooth_regions_touch(Contact)
 
 pub fn convert(picture: Picture, embosser: Embosser) -> Relief {
   claim if succeeds {
@@ -97,6 +101,10 @@ pub fn convert(picture: Picture, embosser: Embosser) -> Relief {
   if not comparison.check_removals() { panic("a region was removed for a lesser one") }
   if not rules.check_widths(raised, embosser) { panic("a thin part was left") }
   if not rules.something_is_raised(picture, raised) { fail Refusal.nothing_raised }
+  if rules.find_smooth_contact(picture, raised) is some(contact) {
+    fail Refusal.smooth_regions_touch(contact)
+  }
+
   prove every id, region in picture.regions {
     if region.essential { raised.has(id) }
   } by {
@@ -116,17 +124,22 @@ pub fn Refusal.explain(self, picture: Picture, embosser: Embosser) -> Text {
       "the grid has {picture.drawing.width} by {picture.drawing.height} cells, "
         + "and the minimum width is {embosser.min_width}"
     :not_drawn(id) => "{picture.regions[id].title()} is essential, but has no cell in the grid"
-    :no_room(at) => "found no room to keep {place_of(at, picture)} at the minimum width. "
-      + "Draw the picture larger, or mark fewer regions as essential"
-    :no_room_for_gap(at) => "found no room to keep {place_of(at, picture)} apart from an essential "
-      + "neighbor that feels alike. Draw the picture larger, or add a texture"
+    :no_room(at) =>
+      "found no room to keep {place_of(at.region, at.cell, picture)} at the minimum width. "
+        + "Draw the picture larger, or mark fewer regions as essential"
+    :no_room_for_gap(at) =>
+      "found no room to keep {place_of(at.region, at.cell, picture)} apart from an essential "
+        + "neighbor that feels alike. Draw the picture larger, or add a texture"
     :nothing_raised => "nothing would be raised, since every region that's left is smooth. "
       + "Mark fewer regions as smooth, or mark a thin one as essential"
+    :smooth_regions_touch(at) => "{picture.regions[at.other].title()} would touch "
+      + "{place_of(at.region, at.cell, picture)}, and both are smooth, so they'd feel alike. "
+      + "Give them one label, or leave only one of them smooth"
   }
 }
 
-fn place_of(at: NoRoom, picture: Picture) -> Text {
-  "{picture.regions[at.region].title()} near row {at.cell.y + 1}, column {at.cell.x + 1}"
+fn place_of(region: RegionId, cell: Cell, picture: Picture) -> Text {
+  "{picture.regions[region].title()} near row {cell.y + 1}, column {cell.x + 1}"
 }
 
 // The grid of labels, with rows as in the picture's file.

@@ -48,6 +48,28 @@ test "one essential speck is enough to raise" {
     == "1 1 . .\n".repeat(2)
 }
 
+test "smooth regions may not touch, even at a corner or where a thin line was absorbed" {
+  rows = each(
+    "bbbgggyy bbbgggyy",
+    "bbyy bbyy yygg yygg",
+    "yybb yybb ggyy ggyy",
+    "bbnggyy bbnggyy",
+    "bbRRyy bbRRyy",
+  )
+  picture = with_smooth(sketch(rows), "bgR")
+  expect convert(picture, press(2)) fails :smooth_regions_touch(_)
+}
+
+test "smooth regions may lie either side of a textured one, even if it's narrower than a gap" {
+  picture = with_smooth(sketch(each("bbyygg bbyygg", "bbbYggg bbbYggg")), "bg")
+  expect convert(picture, press(2, gap: 3, textures: 1)).texture_grid().contains(". . 1 1 . .")
+}
+
+test "a smooth speck in a smooth region is absorbed, and isn't a reason to refuse" {
+  picture = with_smooth(sketch("bbbbbyy bbgbbyy bbbbbyy"), "bg")
+  expect convert(picture, press(2)).region_grid() == "b b b b b y y\n".repeat(3)
+}
+
 test "the largest lengths don't overflow" {
   expect convert(sketch("bR"), press(1_000_000_000)) fails :smaller_than_fingertip
   expect convert(sketch("bR"), press(1, 1_000_000_000, textures: 1)).region_grid() == "R R\n"
