@@ -379,3 +379,147 @@ test "whatever fails, the sheets are saved with the rest or not at all" with sce
       == failure(3, "taken already exists, and isn't an empty folder")
   })
 }
+
+fn picture_with(regions: [Text], rows: Str) -> Text {
+  "\{\"regions\": [{regions.join(", ")}], \"grid\": {as_grid(rows)}}"
+}
+
+// `more` is any further fields, each with a comma before it.
+fn region_with(label: Str, name: Str, color: Str, importance: Int, more: Str = "") -> Text {
+  "\{\"label\": \"{label}\", \"name\": \"{name}\", \"color\": \"{color}\", \"importance\": {importance}{more}}"
+}
+
+const is_smooth = `, "smooth": true`
+const sun_rows = "bbbbbbbbb ".repeat(3) + "bbbyyybbb ".repeat(3) + "bbbbbbbbb ".repeat(3)
+
+fn sun_in_sky(more: Str) -> Text {
+  picture_with(
+    [region_with("b", "sky", "skyblue", 1, more), region_with("y", "sun", "gold", 2)],
+    sun_rows,
+  )
+}
+
+fn boat_on_water(more: Str) -> Text {
+  picture_with(
+    [
+      region_with("B", "boat", "red", 9, `, "essential": true`),
+      region_with("w", "water", "navy", 1, more),
+    ],
+    "BBBwww ".repeat(3),
+  )
+}
+
+// An embosser whose dots are 2 square in every 4. Any lines are 1 thick in every 3.
+fn fine_embosser(
+  width: Int = 100,
+  height: Int = 60,
+  cell: Int = 25,
+  has_lines: Bool = false,
+) -> Text {
+  (names, lines) = if has_lines { (`, "lines"`, `, "lines": ["#", ".", "."]`) } else { ("", "") }
+  """
+    \{"min_width": 3, "gap": 1, "textures": ["dots"{names}], "sheet": \{
+      "width": {width}, "height": {height}, "margin": 10, "dpi": 127, "cell": {cell},
+      "patterns": \{"dots": ["##..", "##..", "....", "...."]{lines}}}}
+    """
+}
+
+fn read_text(name: Str) -> Text { read_file("out/{name}") else panic("{name} wasn't written") }
+
+// A saved grid, with a space after each row and none between its cells.
+fn read_rows(name: Str) -> Text { read_text(name).replace(" ", "").replace("\n", " ") }
+
+fn raised_in(sheet: Embossed, area: Area) -> Int {
+  area.cells().filter(dot => sheet.dots.at(dot)).size
+}
+
+test "a smooth sky is flat, and has a blank swatch beside its number" with scenarios {
+  with_tool(() => {
+    expect emboss(sun_in_sky(is_smooth), fine_embosser(210, 297, 10, has_lines: true))
+      == printed("Picture 18 by 18 mm, on a sheet 210 by 297 mm. Key on 1 sheet.")
+    expect read_rows("regions.txt") == sun_rows
+    expect read_rows("textures.txt") == sun_rows.replace("b", ".").replace("y", "1")
+    expect read_text("key.txt").contains("\n1. sun (y)\n   Texture 1, dots.")
+    expect read_text("key.txt")
+      .contains("\n2. sky (b)\n   Smooth. Its color is light blue.\n   From number 1, ")
+
+    // The pattern starts 30 dots above and left of the sun, so 14 of its rows and columns have
+    // dots.
+    sheet = read_sheet("picture.png")
+    expect raised_in(sheet, Cell { x: 510, y: 727 }.square(30)) == 14 * 14
+    expect sheet.dots.values.count(dot => dot) == 14 * 14
+
+    key_sheet = read_sheet("key-1.png")
+    expect raised_in(key_sheet, Cell { x: 50, y: 50 }.square(125)) == 63 * 63
+    expect raised_in(key_sheet, Cell { x: 50, y: 225 }.square(125)) == 0
+    expect raised_in(key_sheet, Cell { x: 205, y: each(50, 225) }.square(60)) > 0
+  })
+}
+
+test "smooth water needs no gap from a boat, so nothing is lost" with scenarios {
+  with_tool(() => {
+    expect emboss(boat_on_water(is_smooth), fine_embosser())
+      == printed("Picture 30 by 15 mm, on a sheet 100 by 60 mm. Key on 2 sheets.")
+    expect read_rows("regions.txt") == "BBBwww ".repeat(3)
+    expect read_text("textures.txt") == "1 1 1 . . .\n".repeat(3)
+    expect read_text("losses.txt").count(": none\n") == 2
+  })
+}
+
+test "water that isn't smooth is still removed for the gap" with scenarios {
+  with_tool(() => {
+    expect emboss(boat_on_water(`, "smooth": false`), fine_embosser())
+      == printed("Picture 30 by 15 mm, on a sheet 100 by 60 mm. Key on 1 sheet.")
+    expect read_text("losses.txt").contains("Regions removed:\n\n* water (w)")
+  })
+}
+
+test "a smooth glint that's too narrow is removed" with scenarios {
+  glint = picture_with(
+    [region_with("w", "water", "navy", 5), region_with("g", "glint", "white", 1, is_smooth)],
+    "wwwwwwww ".repeat(3) + "wwwggwww " + "wwwwwwww ".repeat(3),
+  )
+  with_tool(() => {
+    expect emboss(glint, fine_embosser(has_lines: true))
+      == printed("Picture 40 by 35 mm, on a sheet 100 by 60 mm. Key on 1 sheet.")
+    expect read_rows("regions.txt") == "wwwwwwww ".repeat(7)
+    expect read_text("losses.txt").contains("Regions removed:\n\n* glint (g)")
+    expect read_text("losses.txt").contains("too narrow to feel. Now water (w).")
+  })
+}
+
+test "a hedge parts a smooth sky from a smooth path" with scenarios {
+  garden = picture_with(
+    [
+      region_with("s", "sky", "skyblue", 1, is_smooth),
+      region_with("h", "hedge", "green", 5),
+      region_with("p", "path", "tan", 2, is_smooth),
+    ],
+    "ssshhhhppp ".repeat(3),
+  )
+  with_tool(() => {
+    expect emboss(garden, fine_embosser())
+      == printed("Picture 50 by 15 mm, on a sheet 100 by 60 mm. Key on 3 sheets.")
+    expect read_rows("regions.txt") == "ssshhhhppp ".repeat(3)
+    expect read_text("textures.txt") == ". . . 1 1 1 1 . . .\n".repeat(3)
+  })
+}
+
+test "a smooth wall that absorbs its nail is refused, and so is a bad value for smooth"
+    with scenarios {
+  wall = picture_with(
+    [region_with("a", "wall", "ivory", 1, is_smooth), region_with("n", "nail", "black", 2)],
+    "aaaaaaa ".repeat(3) + "aaanaaa " + "aaaaaaa ".repeat(3),
+  )
+  with_tool(() => {
+    for (picture_text, names, exit_code, reason) in [
+      (wall, `"dots"`, 1, "nothing would be raised"),
+      (sun_in_sky(`, "smooth": "yes"`), `"dots", "lines"`, 2, "regions[0].smooth"),
+    ] {
+      outcome = emboss(picture_text, "\{\"min_width\": 3, \"gap\": 1, \"textures\": [{names}]}")
+      expect Int(outcome.exit_code) == exit_code and outcome.stdout == ""
+      expect outcome.stderr.contains(reason)
+      expect read_file("out/regions.txt") is none
+    }
+  })
+}
