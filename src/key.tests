@@ -1,7 +1,9 @@
+import ./losses
 import ./readback { Readback }
 import ./sheet { SheetFile }
 import ./sketches {
-  painting, press, random_embosser, random_picture, random_sheet, sheet_press, sketch, with_smooth,
+  painting, press, random_embosser, random_picture, random_sheet, random_smooth_picture,
+  sheet_press, sketch, with_smooth,
 }
 
 test "each entry says what to feel for, and how to get there" {
@@ -67,6 +69,17 @@ test "the order, the pieces and the way to each region match the new grid" (seed
   raised = relief.convert(picture, embosser) catch :no_room(_) | :no_room_for_gap(_) { return }
   readback = Readback(picture, embosser, raised.region_grid())
   readback.check_key(write(raised, Inventory.of(raised)), raised.texture_grid())
+}
+
+test "a smooth region is in the key or the losses, and is described like any other" (seed: u32) {
+  (picture, embosser) = (random_smooth_picture(seed, each("bngly", "bnglR")), random_embosser(seed))
+  raised = relief.convert(picture, embosser) catch :nothing_raised | :smooth_regions_touch(_) {
+    return
+  }
+
+  readback = Readback(picture, embosser, raised.region_grid())
+  readback.check_key(write(raised, Inventory.of(raised)), raised.texture_grid())
+  readback.check_losses(losses.write(raised, Inventory.of(raised)))
 }
 
 test "a thin part that was only removed isn't said to be wider" {

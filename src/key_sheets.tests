@@ -1,7 +1,7 @@
 import ./embossed { Embossed, pattern_has, to_dots }
 import ./grid { Grid }
 import ./sheet { SheetFile, Side }
-import ./sketches { enlarged, random_sheet, random_sketch, sheet_press, sketch }
+import ./sketches { enlarged, random_sheet, random_sketch, sheet_press, sketch, with_smooth }
 import ./inventory
 
 fn key_of(raised: Relief) -> KeySheets {
@@ -48,7 +48,8 @@ fn drawn_plainly(raised: Relief, file: SheetFile) -> List<Grid<Bool>>? {
 
     edit page = pages[pages.size - 1]
     for at in Cell { x: 0, y: 0 }.square(side).cells() {
-      texture = raised.textures[id] else continue
+      if raised.picture.regions[id].smooth { break }
+      texture = raised.textures[id] else panic("it isn't smooth")
       page.at(Cell { x: margin + at.x, y: top + at.y }) = pattern_has(file, texture, at.x, at.y)
     }
 
@@ -74,7 +75,15 @@ test "the key's sheets match a plain drawing of them" (seed: u32) {
   (min_width, gap) = (1 + Int(seed % 3) * 4, 1 + Int(seed / 3 % 4))
   file = random_sheet(seed, 4, min_width)
   picture = if seed % 5 == 0 { sketch("abcdefghijkl") } else { random_sketch(seed, "bnglR") }
-  raised = relief.convert(enlarged(picture, min_width), sheet_press(min_width, gap, file))
+  smooth = each("", "b")
+  raised = relief.convert(
+    enlarged(with_smooth(picture, smooth), min_width),
+    sheet_press(min_width, gap, file),
+  ) catch :nothing_raised {
+    expect smooth != ""
+    return
+  }
+
   expected = drawn_plainly(raised, file)
   key = key_of(raised) catch _ {
     expect expected is none

@@ -1,6 +1,6 @@
 import ./embossed { Embossed, pattern_has, to_dots }
 import ./sheet { Margin, SheetFile, Side }
-import ./sketches { random_sheet, random_sketch, sheet_press, sketch }
+import ./sketches { random_sheet, random_sketch, sheet_press, sketch, with_smooth }
 
 // At 25 dpi, a length of up to 30 mm has as many dots as millimeters.
 fn embossed_on(width: Side, height: Side, margin: Margin) -> Text {
@@ -34,7 +34,15 @@ test "the sheet shows the grid of textures, and nothing else" (seed: u32) {
   min_width = 1 + Int(seed % 3)
   file = random_sheet(seed, 3, min_width)
   press = sheet_press(min_width, 1, file)
-  raised = relief.convert(random_sketch(seed, "bnglR"), press)
+  smooth = each("", "b", "R")
+  raised = relief.convert(
+    with_smooth(random_sketch(seed, "bnglR"), smooth),
+    press,
+  ) catch :nothing_raised {
+    expect smooth != ""
+    return
+  }
+
   textures = raised.texture_grid().lines().map(line => line.words().map(word => word.to_int()))
 
   (across, down) = (textures[0].size * file.cell, textures.size * file.cell)

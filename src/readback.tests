@@ -180,7 +180,7 @@ pub fn Readback.check_key(self, text: Str, texture_grid: Str) {
     cells = cells_of(@raised, region.label)
     texture = textures[cells[0].y][cells[0].x]
     expect cells.all(cell => textures[cell.y][cell.x] == texture)
-    @check_description(description, region, texture.to_int() else panic("a texture is a number"))
+    @check_description(description, region, texture)
 
     start = cells.first_where(cell => {
       way.ends_with(" the {@ninth(cell)}: row {cell.y + 1}, column {cell.x + 1}.")
@@ -214,9 +214,14 @@ fn Readback.exploration_order(self) -> List<Region> {
   order
 }
 
-fn Readback.check_description(self, line: Str, region: Region, texture: Int) {
+fn Readback.check_description(self, line: Str, region: Region, texture: Str) {
   (before, some(after)) = line.cut_text(" Its color is ") else panic("there's no color: {line}")
-  expect before == "   Texture {texture}, {@embosser.textures[texture - 1]}."
+  if region.smooth {
+    expect before == "   Smooth." and texture == "."
+  } else {
+    number = texture.to_int() else panic("a texture is a number")
+    expect before == "   Texture {number}, {@embosser.textures[number - 1]}."
+  }
 
   var remarks = ""
   if region.essential {

@@ -4,7 +4,8 @@ import ./grid { Area, Cell }
 import ./neighbors
 import ./picture { Importance }
 import ./sketches {
-  enlarged, painting, press, random_embosser, random_sketch, show, sketch, with_smooth,
+  enlarged, painting, press, random_embosser, random_picture, random_sketch, random_smooth_picture,
+  show, sketch, with_smooth,
 }
 
 test "neighbors get different textures, and a gap only if there are too few" {
@@ -370,4 +371,36 @@ test "a crowded picture isn't refused for the textures that its kept outlines su
   })
 
   expect show(picture, convert(picture, embosser).layout) == "YYRR YYRR YY.. BBGG BBGG"
+}
+
+// With a texture for every region there are no gaps, so smoothness has no say in any shape.
+test "smooth regions are shaped like others, and refused only if they touch or are all that's left" (
+  seed: u32,
+) {
+  (letters, embosser) =
+    (each("bng", "bnglyR"), press(1 + Int(seed % 4), 1 + Int(seed / 4 % 3), textures: 7))
+  (picture, plain) =
+    (random_smooth_picture(seed, letters), convert(random_picture(seed, letters), embosser).layout)
+  smooth =
+    plain.map(owner => if owner is some(id) and picture.regions[id].smooth { owner } else { none })
+  if smooth == plain {
+    expect convert(picture, embosser) fails :nothing_raised
+  } else if smooth.cells().any(
+    cell => smooth.at(cell) is not none and neighbors.regions_near(smooth, cell, 1).size > 1
+  ) {
+    expect convert(picture, embosser) fails :smooth_regions_touch(_)
+  } else {
+    expect convert(picture, embosser).layout == plain
+  }
+}
+
+test "no cell is lost or left out for a gap beside a smooth region" (seed: u32) {
+  picture = random_smooth_picture(seed, each("bngly", "bnglyR"))
+  relief = convert(picture, random_embosser(seed)) catch :nothing_raised
+      | :smooth_regions_touch(_) {
+    return
+  }
+
+  expect needless_loss(relief) is none
+  check_smooth_cells(relief)
 }

@@ -98,6 +98,13 @@ pub fn random_picture(seed: u32, letters: Str) -> Picture {
   Picture.new(regions, rows)
 }
 
+// A random picture in which about a third of the regions are smooth.
+pub fn random_smooth_picture(seed: u32, letters: Str) -> Picture {
+  var rng = random.stream(seed, 4)
+  smooth = letters.char_list().filter(_ => rng.chance(0.35)).map(letter => "{letter}")
+  with_smooth(random_picture(seed, letters), smooth.join(""))
+}
+
 // The same picture with a square of this width for each cell, so that nothing in it is thinner.
 pub fn enlarged(picture: Picture, width: Length) -> Picture {
   text = picture.drawing.to_text(id => "{picture.regions[id].label} ".repeat(width))
