@@ -39,7 +39,14 @@ pub fn Inventory.of(relief: Relief) -> Inventory {
 
   present.sort_by(id => relief.picture.rank(id))
   nearby = neighbors.borders(relief.layout, count, relief.embosser.gap + 1).map(row => row.keys())
+  proof has_a_textured_region(relief)
   Inventory { kept: exploration_order(present, nearby), removed, nearby }
+}
+
+proof fn has_a_textured_region(relief: Relief) {
+  claim any id in 0..relief.picture.regions.size {
+    relief.layout.has(id) and relief.textures[id] is not none
+  }
 }
 
 // Starts at the first of the ranked regions, and always goes on to the first that's next to one
