@@ -10,7 +10,7 @@ import time
 random.seed(1)
 
 
-def convert(name, rows, essential, min_width, texture_count=4):
+def convert(name, rows, essential, min_width, texture_count=4, smooth=()):
     labels = sorted({label for row in rows for label in row})
     regions = [
         {
@@ -18,6 +18,7 @@ def convert(name, rows, essential, min_width, texture_count=4):
             "color": "#%06x" % random.randrange(1 << 24),
             "importance": random.randint(1, 5),
             "essential": label in essential,
+            "smooth": label in smooth,
         }
         for label in labels
     ]
@@ -38,6 +39,11 @@ def convert(name, rows, essential, min_width, texture_count=4):
     raised = [line.split() for line in read("regions.txt").splitlines()]
     feels = [line.replace("2", "1").split() for line in read("textures.txt").splitlines()]
     assert [len(row) for row in raised] == [len(row) for row in feels] == [len(row) for row in rows]
+
+    # A smooth region has no texture, and feels like any other smooth one.
+    for row, feel in zip(raised, feels):
+        assert [each == "." for each in feel] == [label == "." or label in smooth for label in row]
+        feel[:] = ["flat" if label in smooth else each for label, each in zip(row, feel)]
 
     for dy, dx in [(0, 1), (1, 0), (1, 1), (1, -1)]:
         for y in range(len(rows) - dy):
@@ -71,3 +77,7 @@ convert("confetti", grid(300, 300, lambda x, y: f"c{x}-{y}"), {"c0-0", "c1-1"}, 
 
 # All the rings feel alike, and sparing one puts the next at risk.
 convert("rings", grid(1200, 1200, lambda x, y: f"ring{min(x, y, 1199 - x, 1199 - y) // 4}"), set(), 3, 2)
+
+# Every other tile of every other row is smooth, so none of those touch.
+smooth = {f"tile{x}-{y}" for x in range(0, 100, 2) for y in range(0, 100, 2)}
+convert("lattice", grid(800, 800, lambda x, y: f"tile{x // 8}-{y // 8}"), {"tile4-4"}, 2, smooth=smooth)

@@ -30,9 +30,9 @@ def read_png(path):
     return struct.unpack(">IIB", chunks[b"pHYs"]), [f"{row:0{8 * size}b}"[8 : 8 + width] for row in rows]
 
 
-def emboss(name, rows, min_width, sheet, dots, summary):
+def emboss(name, rows, min_width, sheet, dots, summary, smooth=()):
     labels = sorted({label for row in rows for label in row})
-    regions = [{"label": label, "color": "red", "importance": 1} for label in labels]
+    regions = [{"label": label, "color": "red", "importance": 1, "smooth": label in smooth} for label in labels]
     with open("picture.json", "w") as file:
         json.dump({"regions": regions, "grid": [" ".join(row) for row in rows]}, file)
     with open("press.json", "w") as file:
@@ -106,3 +106,15 @@ textures = emboss(
     "Picture 931 by 931 mm, on a sheet 1000 by 1000 mm. Key on 1 sheet.",
 )
 assert all("." in row for row in textures)
+
+# A figure on a smooth background, on the largest sheet.
+textures = emboss(
+    "figure",
+    [["figure" if 300 <= x < 800 and y >= 200 else "wall" for x in range(1100)] for y in range(1100)],
+    3,
+    {"width": 1000, "height": 1000, "margin": 0, "dpi": 300, "cell": 10, "patterns": {"a": noise(29, 23)}},
+    (11811, 11811),
+    "Picture 931 by 931 mm, on a sheet 1000 by 1000 mm. Key on 1 sheet.",
+    smooth={"wall"},
+)
+assert textures == [["."] * 1100] * 200 + [["."] * 300 + ["1"] * 500 + ["."] * 300] * 900
