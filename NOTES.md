@@ -7,6 +7,7 @@
   picture: a smooth speck that's absorbed does no harm, and a thin line that's absorbed parts nothing.
 - **Should a smooth region have an edge that can be felt all round?** It doesn't get one. It runs into
   the margin, a gap or a cell with no label, and through those it may join another smooth region.
+  A small one that lies wholly in the gap between two others is in the key, but can't be felt.
 
 ## Rules that must always hold
 1. Regions that touch never feel alike. If their textures are the same or easily confused, a smooth

@@ -20,7 +20,11 @@ The picture lists its regions, and has a row of labels for each row of cells:
     }
 
 A label is any one word but `.`, a color is a CSS color that needs no calculating, and importance runs
-from 1 (least) to 100. `name` and `essential` are optional. A region may have several pieces.
+from 1 (least) to 100. `name`, `essential` and `smooth` are optional. A region may have several pieces.
+
+A region with `"smooth": true` is left flat. It's shaped like any other, but it uses no texture, and
+its neighbors need no gap from it. A picture is refused if only smooth regions would be left, or if two
+of them would touch, since no finger could tell them apart. Give such regions one label.
 
 The embosser's file gives its lengths in cells:
 
@@ -54,12 +58,12 @@ The folder has to be new or empty, and can't be given as `.` or as a link. It ge
 
 | File | What it holds |
 |-|-|
-| regions.txt | The new grid of labels, with `.` for a smooth cell |
-| textures.txt | The same grid as textures, numbered from 1 in the embosser's order |
-| key.txt | Each raised region in exploration order, with its texture, its color and the way to it |
+| regions.txt | The new grid of labels, with `.` for a smooth cell that's in no region |
+| textures.txt | The same grid as textures, numbered from 1 in the embosser's order, with `.` for those cells and for a smooth region's |
+| key.txt | Each region that's left, in exploration order, with its texture or `Smooth.`, its color and the way to it |
 | losses.txt | The regions that were removed, and then the details that the others lost: where each was, why it went, and what's there now |
 | picture.png | With a `sheet`: the whole sheet, with a black pixel for each raised dot |
-| key-1.png, key-2.png, … | With a `sheet`: a swatch and a braille number for each region, in the key's order |
+| key-1.png, key-2.png, … | With a `sheet`: a swatch and a braille number for each region, in the key's order. A smooth region's swatch is blank |
 
 The picture is centered and never scaled, and each pattern repeats from its top left dot. Its sheet is
 turned if it fits within the margins only that way, and if it fits neither way it's refused.
@@ -79,8 +83,12 @@ A grid of 2,400 by 1,600 cells takes about 2 seconds at a minimum width of 3, 5 
 the key.
 
 ## How sure it is
+Where these rules say that a region is *raised*, a smooth one counts wherever it has its label.
+
 **Checked on every run,** before anything is saved:
 - Regions whose textures are the same or confused are at least `gap` cells apart, diagonals included.
+- No two smooth regions touch, even at a corner, and some region in the key has a texture. A picture
+  that fails either of these is refused.
 - Every raised cell lies in a square of `min_width` that's all one region.
 - Every essential region is raised. No ordinary region is raised where an essential one was drawn,
   and the essential one is raised within `min_width` + `gap` cells of each cell that it was drawn on.
@@ -94,14 +102,15 @@ the key.
   alike and matters more within `gap` cells.
 
 It's proved that these checks match the rules in src/rules.stet and its parts, and that a
-conversion can't return a result that fails them. That the steps always produce one that passes is
-only tested. So are the few small helpers that the rules and their checks share. The checks say
-nothing of how far an ordinary region grows, how narrow a neck is, or how many pieces a region has.
+conversion can't return a result that fails them. That the steps always pass all but the check of smooth
+regions is only tested. So are the few small helpers that the rules and their checks share. The checks
+say nothing of how far an ordinary region grows, how narrow a neck is, or how many pieces a region has.
 
 **Proved:**
-- The new layout has the drawing's size, and each region's texture is one of the embosser's.
-- A label goes on the key's list if it's raised, and otherwise on that of removed regions. An
-  essential one is always on the key's. Printing the layout and the lists is only tested.
+- The new layout has the drawing's size. A smooth region has no texture, and any other has one of the
+  embosser's.
+- A label, smooth or not, goes on the key's list if it's raised, and otherwise on that of removed
+  regions. An essential one is always on the key's. Printing the layout and the lists is only tested.
 - The cell that's chosen for the key is as far from other surfaces and from the border as any in its
   piece. Finding the largest piece, breaking ties and printing the place are only tested.
 - Once the JSON is decoded, the embosser has its file's lengths and textures, and every two textures
@@ -112,13 +121,14 @@ nothing of how far an ordinary region grows, how narrow a neck is, or how many p
 **Proved of the sheets,** as to which dots are raised:
 - The picture is centered at true size, within the margins. Its sheet is turned only if it has to be,
   and it's refused only if it fits neither way.
-- Each dot of a region's cell follows that region's pattern. Nothing is raised in a smooth cell, or
-  outside the picture.
+- Each dot of a textured region's cell follows that region's pattern. No dot is raised in a smooth
+  cell, in a cell that has a smooth region's label, or outside the picture.
 - Textures that were found to have one surface are confused with each other and with the same others.
   So by the check of gaps, regions that touch never have them. Finding them is only tested.
 - No pattern is larger than a fingertip, and a fingertip on such a pattern always covers a raised dot.
-- Each region in the key has one whole swatch, with the pattern that it has in the picture. Swatches
-  are at least a fingertip wide and a gap apart, and nothing is raised in a margin or between entries.
+- Each region in the key has one whole swatch, with the pattern that it has in the picture, or blank if
+  it's smooth. Swatches are at least a fingertip wide and a gap apart, and nothing is raised in a margin
+  or between entries.
 - The formulas between millimeters and dots round to the nearest, with halves up.
 
 **Only tested of the sheets,** mostly by reading the PNG files back and comparing them with plain
@@ -134,6 +144,8 @@ the key's exact lengths and when it's refused, the braille, the places in key.tx
   to be widened or if it's pushed. It goes beyond `min_width` only if another essential one is near.
 - Among ordinary regions, a gap removes none for a lesser one, even if it was made of merged details.
   A gap changes sides only beside a region that would otherwise be removed.
+- With a texture for every region, marking some as smooth changes no shape, and gets a picture refused
+  only if they touch or are all that's left. With fewer, no gap is cut for a smooth region.
 - A picture with at most one essential region is never refused for want of room.
 - On very small pictures, the textures need no gap if any choice avoids one.
 - When textures are chosen, no region shares one while an unused one would need no gap.
