@@ -31,6 +31,8 @@ pub fn Inventory.of(relief: Relief) -> Inventory {
   var present = List<RegionId>(), removed = List<RegionId>()
   for id in 0..count {
     invariant every each in 0..id { present.has(each) != removed.has(each) }
+
+    // This is why the key has just the labels that are in the layout.
     invariant every each in 0..id { present.has(each) == (sizes[each] > 0) }
     invariant present.all(each => each < id) and removed.all(each => each < id)
 
