@@ -83,12 +83,14 @@ A grid of 2,400 by 1,600 cells takes about 2 seconds at a minimum width of 3, 5 
 the key.
 
 ## How sure it is
-Where these rules say that a region is *raised*, a smooth one counts wherever it has its label.
+A region is *raised* wherever regions.txt has its label. That goes for a smooth region too, so these
+rules don't promise that a finger can find one. Even an essential one may lie wholly in a gap.
 
 **Checked on every run,** before anything is saved:
 - Regions whose textures are the same or confused are at least `gap` cells apart, diagonals included.
-- No two smooth regions touch, even at a corner, and some region in the key has a texture. A picture
-  that fails either of these is refused.
+- No two smooth regions touch, even at a corner. But all that parts them may be cells that are in no
+  region, and then they feel like one.
+- Some region in the key has a texture.
 - Every raised cell lies in a square of `min_width` that's all one region.
 - Every essential region is raised. No ordinary region is raised where an essential one was drawn,
   and the essential one is raised within `min_width` + `gap` cells of each cell that it was drawn on.
@@ -101,35 +103,41 @@ Where these rules say that a region is *raised*, a smooth one counts wherever it
 - If a region is removed, each such square of it has an essential region on it, or one that feels
   alike and matters more within `gap` cells.
 
-It's proved that these checks match the rules in src/rules.stet and its parts, and that a
-conversion can't return a result that fails them. That the steps always pass all but the check of smooth
-regions is only tested. So are the few small helpers that the rules and their checks share. The checks
-say nothing of how far an ordinary region grows, how narrow a neck is, or how many pieces a region has.
+It's proved that these checks match the rules in src/rules.stet and its parts, and that a picture that
+fails one isn't converted. It's refused if smooth regions touch or nothing has a texture. Failing any
+other check would crash the program, and that this never happens is only tested. So are the few small
+helpers that the rules and their checks share. The checks say nothing of how far an ordinary region
+grows, how narrow a neck is, how many pieces a region has, or whether a refused picture could have
+been kept.
 
 **Proved:**
 - The new layout has the drawing's size. A smooth region has no texture, and any other has one of the
   embosser's.
-- A label, smooth or not, goes on the key's list if it's raised, and otherwise on that of removed
-  regions. An essential one is always on the key's. Printing the layout and the lists is only tested.
-- The cell that's chosen for the key is as far from other surfaces and from the border as any in its
-  piece. Finding the largest piece, breaking ties and printing the place are only tested.
-- Once the JSON is decoded, the embosser has its file's lengths and textures, and every two textures
-  in a `confused` group count as alike. The picture has its file's regions, with no label twice.
+- Every region is listed for the key if it's raised, and otherwise as removed. An essential one is
+  always listed for the key.
+- The key's place is as deep inside its piece as any cell. Finding the largest piece and breaking ties
+  are only tested.
+- Once the JSON is decoded, the embosser has its file's `min_width`, `gap` and textures, and every two
+  textures in a `confused` group count as alike. The picture has its file's regions, with no label twice.
 - The program writes only by saving one folder, after a conversion has succeeded, and never asks to
   replace what's there. That the folder appears whole or not at all is only tested.
 
 **Proved of the sheets,** as to which dots are raised:
-- The picture is centered at true size, within the margins. Its sheet is turned only if it has to be,
-  and it's refused only if it fits neither way.
-- Each dot of a textured region's cell follows that region's pattern. No dot is raised in a smooth
-  cell, in a cell that has a smooth region's label, or outside the picture.
-- Textures that were found to have one surface are confused with each other and with the same others.
-  So by the check of gaps, regions that touch never have them. Finding them is only tested.
+- The picture is centered at true size, within the margins. Its sheet is turned, or it's refused for
+  its size, only if it was found not to fit. That it's found to fit whenever it does is only tested.
+- Wherever a textured region is raised, the dots follow its pattern. No dot is raised anywhere else.
+  So a smooth region is flat, but cells that it loses to a neighbor take that neighbor's texture.
+- Textures whose patterns were found to repeat into the same surface count as one, so regions that
+  touch never have them. Finding them is only tested.
 - No pattern is larger than a fingertip, and a fingertip on such a pattern always covers a raised dot.
 - Each region in the key has one whole swatch, with the pattern that it has in the picture, or blank if
   it's smooth. Swatches are at least a fingertip wide and a gap apart, and nothing is raised in a margin
   or between entries.
 - The formulas between millimeters and dots round to the nearest, with halves up.
+
+Each of those proofs is about one step. Handing the right values from step to step, and printing the
+results, are only tested. That includes which fingertip the patterns are measured against, and that
+every sheet of the key is saved.
 
 **Only tested of the sheets,** mostly by reading the PNG files back and comparing them with plain
 drawings of generated pictures: reading and repeating a pattern, the sheet's size and margins in dots,
