@@ -52,3 +52,57 @@ NOTES.md or README.md allows each of these, but they could hurt a user. Rows are
 In a scratch copy, two slips left the changed functions' claims proved: a test of fit that refuses a
 picture with room to spare, and measuring patterns against the wrong fingertip. So README.md calls
 both only tested. It also says that the rules on smooth regions don't mean that one can be felt.
+
+## 2027-01-09, a second look
+I found two bugs, both against rules in NOTES.md, and no lost file or panic. The code is the same as in
+the review above, so its two bugs are still open.
+
+**What I tried,** all through the built program:
+- The notes on which choice is made: the side that widening takes from, and who shares a texture.
+- 200,000 random pictures, for crashes: bricks, rings and blobs, with gaps of up to three fingertips.
+- 60,000 more against the same picture with 32 textures, and the refused ones mirrored and with a
+  texture fewer. Stripes, bricks and checkerboards for which a choice of textures needs no gap.
+- Large grids with up to 960,000 labels, long labels, a gap of 100, and patterns 1,000 dots square.
+  The slowest took 66 seconds, for 153,600 regions in the key.
+- Names in other scripts, a file size limit, a full standard output, and 30 runs killed while saving.
+
+### Bugs
+x and y count from 0, and rows are shown without spaces. Regions are gray with importance 1 unless
+it says otherwise, and the embosser has no `gap`, `confused` or `sheet`.
+
+1. **A slanted essential line is widened into its more important neighbor, and can remove it.**
+   - Input: 600 by 500 cells, with d = 150 + x // 3 - y. A cell is `L` if d is 0, `b` if
+     0 < d ≤ 32 and x ≥ 100, and otherwise `a`. That's a rope with a sail along it, in an empty sky.
+     `L` is essential, and `b` has importance 10. `min_width` is 24, and there are three textures.
+   - Right: `L` grows into `a`, and `b` stays. NOTES.md says "Widening takes from the less important
+     side, unless the picture is so crowded that it can't", and there's only `a` below the line. With
+     an importance of 100, `b` does keep 15,816 of its 16,000 cells.
+   - Seen: exit 0, and `b` is removed altogether. `L` takes 11,584 cells from it, and 6,694 from `a`.
+     losses.txt says that `b` "made room for an essential region or a gap".
+   - A small case: 15 by 14 cells, d = 5 + x // 3 - y, and `b` where 0 < d ≤ 3 and x ≥ 3. With
+     importance 2 for `b` and a `min_width` of 3, all 36 cells of `b` go, though none is thin.
+   - Rings and other slopes take from the wrong side too. Level and upright lines didn't.
+2. **Red shares a texture with blue, while two regions of the same blue feel different.**
+   - Input: three rows of `wwwaaawwwbbbwwwcccwww`, with three rows of `w` above and below. `a` and `b`
+     are `blue` with importance 3, `c` is `red` with importance 2, and `w` is `white`. `min_width` is
+     3, and there are three textures. Think of two eyes and a mouth.
+   - Right: `a` and `b` share a texture, and `c` has its own, which needs no gap. NOTES.md says that
+     when textures run out, "close colors share where they can".
+   - Seen: `a` and `c` have texture 2, and `b` has 3.
+
+### For the owner to decide
+NOTES.md or README.md allows each of these, or doesn't clearly rule it out.
+- **A tiled floor can lose a tile or be refused, though there are enough textures.** Label each cell
+  `s{x // 3}-{y // 3}`, with `min_width` 3 and four textures. At 18 by 18 cells, `s3-3` is removed. At
+  24 by 24 with every tile essential, it's refused for want of room for a gap. Repeating the four
+  textures in blocks of 2 by 2 tiles would keep both pictures as they're drawn.
+- **A picture can be refused although its mirror image is converted.** Take the rows `00000000000011`,
+  `00000000001111` and `01000000000000`, both labels essential, with `min_width` 2, `gap` 1 and one
+  texture. That happened to 25 of the 60,000 pictures, and two were converted with a texture fewer.
+- **The key doesn't say that an ordinary region got wider.** Six rows of `wwwabcwww`, with `w` white,
+  the rest red, `min_width` 3 and three textures, become `wwwbbbwww`. `b` is three times as wide, and
+  only losses.txt shows it. The note on "thin parts are wider" doesn't limit it to essential regions.
+- **The key calls `transparent` black,** which may be how a drawing's empty background arrives. It also
+  calls `mediumpurple` blue.
+- **An empty output folder that's shared with a group stops being shared.** With a umask of 022, one
+  of mode 2775 had mode 755 afterward.
