@@ -523,3 +523,28 @@ test "a smooth wall that absorbs its nail is refused, and so is a bad value for 
     }
   })
 }
+
+const is_essential = `, "essential": true`
+const three_textures = `{"min_width": 3, "textures": ["dots", "lines", "crosshatch"]}`
+
+test "a slanted rope is widened into the sky, and its sail keeps every cell" with scenarios {
+  (sky, sail) = (region_with("a", "sky", "skyblue", 1), region_with("s", "sail", "white", 2))
+  rope = region_with("R", "rope", "brown", 5, is_essential)
+  shallow = "aaaaaaaaaaaaaaa ".repeat(3)
+    + "aaasssaaaaaaaaa aaassssssaaaaaa RRRsssssssssaaa aaaRRRsssssssss "
+    + "aaaaaaRRRssssss aaaaaaaaaRRRsss aaaaaaaaaaaaRRR "
+    + "aaaaaaaaaaaaaaa ".repeat(5)
+  steep = [
+    "aaaaaaaaaRaaaaa ", "aaaaaaaaRsssaaa ", "aaaaaaaRsssaaaa ", "aaaaaaRsssaaaaa ",
+    "aaaaaRsssaaaaaa ",
+  ]
+    .map(row => row.repeat(3))
+    .join("")
+  (regions, rows) = each(([sky, sail, rope], shallow), ([sky, rope, sail], steep))
+  with_tool(() => {
+    expect emboss(picture_with(regions, rows), three_textures) == CommandResult {}
+    expect read_rows("regions.txt").count("s") == 36
+    expect read_rows("regions.txt").replace("R", "a") == rows.replace("R", "a")
+    expect not read_text("losses.txt").contains("sail")
+  })
+}
