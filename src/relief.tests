@@ -4,8 +4,8 @@ import ./grid { Area, Cell }
 import ./neighbors
 import ./picture { Importance }
 import ./sketches {
-  enlarged, painting, press, random_embosser, random_picture, random_sketch, random_smooth_picture,
-  show, sketch, with_smooth,
+  enlarged, painting, press, random_embosser, random_picture, random_rope, random_sketch,
+  random_smooth_picture, show, sketch, with_smooth,
 }
 
 test "neighbors get different textures, and a gap only if there are too few" {
@@ -348,6 +348,33 @@ test "an essential region takes only what it may absorb, unless it's widened or 
     id = relief.layout.at(cell) else continue
     if not picture.regions[id].essential { continue }
     expect may_absorb(relief, id, cell) or widens(relief, id, cell) or was_pushed(relief, id, cell)
+  }
+}
+
+// Whether the thin cell can't be widened without a cell of a region that's at least this important.
+fn has_to_take(relief: Relief, cell: Cell, importance: Int) -> Bool {
+  squares_on(relief, cell).all(square => square.cells().any(at => {
+    region = relief.picture.region_at(at)
+    not region.essential and region.importance >= importance
+  }))
+}
+
+// There's one essential region and no gap, so nothing is crowded and only widening takes wide
+// cells.
+test "a neighbor loses nothing to a thin part that can be widened into lesser ones" (seed: u32) {
+  picture = if each(true, false) { random_rope(seed) } else { random_picture(seed, "bnglR") }
+  width = 2 + Int(seed % 3)
+  relief = convert(picture, press(width, textures: 6))
+  thin = picture.drawing.cells()
+    .filter(cell => picture.region_at(cell).essential and was_thin(relief, cell))
+  for cell in picture.drawing.cells() {
+    if relief.layout.at(cell) == picture.drawing.at(cell) or was_thin(relief, cell) { continue }
+
+    // A square that's laid on one cell can leave too little of another square beside it.
+    expect thin.any(at => {
+      cell.around(2 * (width - 1)).has(at)
+        and has_to_take(relief, at, picture.region_at(cell).importance)
+    })
   }
 }
 

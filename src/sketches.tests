@@ -1,5 +1,6 @@
 // Helpers for tests, which write a grid as one letter for each cell, with spaces between the rows.
 import colors
+import math { tau }
 import random
 import ./embosser { Embosser, EmbosserFile, Length }
 import ./grid { Area, Grid }
@@ -103,6 +104,24 @@ pub fn random_smooth_picture(seed: u32, letters: Str) -> Picture {
   var rng = random.stream(seed, 4)
   smooth = letters.char_list().filter(_ => rng.chance(0.35)).map(letter => "{letter}")
   with_smooth(random_picture(seed, letters), smooth.join(""))
+}
+
+// An essential rope R at any slope or curve, with a sail s along one side and a lesser sky a.
+pub fn random_rope(seed: u32) -> Picture {
+  var rng = random.stream(seed, 5)
+  (angle, bend) = (tau * rng.float(), if rng.chance(0.5) { 0.0 } else { 0.2 * rng.float() - 0.1 })
+  (rope, sail) = (F64(rng.between(1, 2)), F64(rng.between(3, 9)))
+  letters = Area { left: -10, top: -10, right: 10, bottom: 10 }.cells().map(cell => {
+    (x, y) = (F64(cell.x), F64(cell.y))
+    across = x * angle.cos() + y * angle.sin() + bend * (x * x + y * y)
+    if across < 0.0 or across >= rope + sail { "a" } else if across < rope { "R" } else { "s" }
+  })
+
+  sky = rng.between(1, 99)
+  painting(
+    [('a', "skyblue", sky), ('s', "white", rng.between(sky + 1, 100)), ('R', "brown", 5)],
+    letters.chunks(20).map(row => row.join("")).join(" "),
+  )
 }
 
 // The same picture with a square of this width for each cell, so that nothing in it is thinner.
