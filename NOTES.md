@@ -31,6 +31,7 @@
 14. Every region in the key has exactly one swatch, which feels as the region does.
 15. Nothing is raised on a region that I marked smooth.
 16. A smooth region is in either the key or the losses, like any other.
+17. Widening takes from the less important side, unless the picture is so crowded that it can't.
 
 ## Other rules that a user would notice
 - A smooth region is shaped like any other, and may be essential. So where a rule says where a region
@@ -57,7 +58,12 @@
 - Only essential regions are widened on purpose. A high importance alone doesn't save a thin one.
 - A region loses wide parts only at its outskirts: within a gap of another region in the drawing, or
   within 2 × (minimum width + gap) of an essential one.
-- Widening takes from the less important side, unless the picture is so crowded that it can't.
+- At any slope or curve, a thin part takes no cell of a neighbor if it can be widened into less
+  important ones alone. Where it can't, as inside a tight bend, each square takes as few as it can of
+  the most important, and then of the next. An essential neighbor ranks above any ordinary one, and
+  one that's mostly thin above any other. A neighbor's own thin parts may still be absorbed.
+- For rule 17, a picture is crowded where another essential region or its gap is in the way. If
+  sparing the neighbors leaves an essential region no room, that's given up for the whole picture.
 - An essential region absorbs thin details within rules 10 and 11, even just part of one. Cells that
   it may not take merge with each other or with an ordinary neighbor, or else stay smooth.
 - Pieces of one label may join when they're widened. Give them separate labels to keep them apart.

@@ -150,6 +150,8 @@ the key's exact lengths and when it's refused, the braille, the places in key.tx
   cell stays smooth only if no neighbor that may take it has room to cover it.
 - An essential region takes cells of a square that was all thin, ordinary details (such as hair) only
   to be widened or if it's pushed. It goes beyond `min_width` only if another essential one is near.
+- With one essential region and no gaps, a neighbor loses no wide cell to a thin part that can be
+  widened into less important regions, at any slope or curve.
 - Among ordinary regions, a gap removes none for a lesser one, even if it was made of merged details.
   A gap changes sides only beside a region that would otherwise be removed.
 - With a texture for every region, marking some as smooth changes no shape, and gets a picture refused

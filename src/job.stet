@@ -4,7 +4,7 @@ import ./grid { Area, Cell }
 import ./layout { Layout }
 import ./neighbors
 import ./picture { Picture, RegionId }
-import ./squares { Offer, Tally }
+import ./squares { Measure, Offer, Tally }
 
 pub data Job {
   picture: read Picture,
@@ -50,13 +50,16 @@ pub fn Job.best_square(
   target: Cell,
   distance: Int,
   cost: fn(Cell) -> Int?,
+  measure: Measure = :total,
 ) -> Offer? {
   (width, gap) = (@embosser.min_width, @embosser.gap)
   window = target.around(distance + width - 1).overlap(layout.area())
-  if @textures is none { return squares.cheapest(window, width, target, cost) }
+  if @textures is none {
+    return squares.cheapest(window, width, target, cost, measure)
+  }
 
   clashes = @clashes(layout, region, window)
   squares.cheapest(window, width, target, cell => {
     if clashes.total(cell.around(gap)) == 0 { cost(cell) } else { none }
-  })
+  }, measure)
 }

@@ -27,16 +27,39 @@ fn Tally.before(self, x: Int, y: Int) -> Int {
 
 pub data Offer { square: Area, cost: Int }
 
-// Finds the square inside the window whose cells cost the least, and among those the one that's
-// best centered on `target`. A cell whose cost is none can't be covered.
-pub fn cheapest(window: Area, width: Int, target: Cell, cost: fn(Cell) -> Int?) -> Offer? {
+// What makes one square cheaper than another.
+pub type Measure =
+  // Its cells cost less in all.
+  | total
+  // It has fewer cells of the highest cost, or else of the next highest, and so on.
+  | dearest_first
+
+// Finds the cheapest square inside the window, and among those the one that's best centered on
+// `target`. A cell whose cost is none can't be covered.
+pub fn cheapest(
+  window: Area,
+  width: Int,
+  target: Cell,
+  cost: fn(Cell) -> Int?,
+  measure: Measure = :total,
+) -> Offer? {
   costs = Tally(window, cell => cost(cell) else 0)
   blocked = Tally(window, cell => if cost(cell) is none { 1 } else { 0 })
   corners = Area { ..window, right: window.right - width + 1, bottom: window.bottom - width + 1 }
-  offers = corners.cells().filter_map(corner => {
+  var offers = corners.cells().filter_map(corner => {
     square = corner.square(width)
     if blocked.total(square) == 0 { Offer { square, cost: costs.total(square) } } else { none }
   })
+
+  if measure is :dearest_first {
+    prices = Set.of(window.cells().filter_map(cell => cost(cell))).keys().sorted()
+    for price in reverse prices {
+      if offers.size <= 1 or price == 0 { break }
+      counts = Tally(window, cell => if cost(cell) == price { 1 } else { 0 })
+      fewest = offers.map(offer => counts.total(offer.square)).min()
+      offers.retain(offer => counts.total(offer.square) == fewest)
+    }
+  }
 
   offers.min_by(offer => (offer.cost, distance_from_center(offer.square, target)))
 }

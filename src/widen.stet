@@ -7,7 +7,7 @@ import ./fingertip
 import ./grid { Cell, Grid }
 import ./job { Job }
 import ./picture { Picture, RegionId }
-import ./squares { Offer }
+import ./squares { Measure, Offer }
 
 // No square of this essential region fits on the cell or near it.
 pub data NoRoom { region: RegionId, cell: Cell }
@@ -26,11 +26,37 @@ const extra_cost_if_all_thin = 100_000
 // All the thin cells of an essential region, or all its wide ones.
 data Part { region: RegionId, is_wide: Bool, cells: List<Cell> }
 
+// A way of choosing squares. The first two say what it costs to cover a cell of each region.
+type Way =
+  // Takes any number of a lesser neighbor's cells before one of a greater's. A total wouldn't do,
+  // since on a slanted line the square toward one side adds far fewer cells than the other.
+  | sparing(List<Int>)
+  // For a crowded picture. It takes the least in all, which leaves more room for other regions.
+  | thrifty(List<Int>)
+  // For a very crowded one. It packs the squares toward this corner, and spares no neighbor.
+  | packed(Cell)
+
+fn Way.measure(self) -> Measure {
+  if self is :sparing(_) { :dearest_first } else { :total }
+}
+
+fn Way.cost(self, picture: Picture, cell: Cell) -> Int {
+  match self {
+    :sparing(costs) | :thrifty(costs) => costs[picture.drawing.at(cell)]
+    :packed(corner) => 1 + cell.walk_to(corner)
+  }
+}
+
 pub fn hold_essentials(job: Job) -> Held {
   parts = essential_parts(job)
-  costs = costs_of_covering(job.picture, parts)
-  hold_in_some_order(job, parts, cell => costs[job.picture.drawing.at(cell)]) catch no_room {
-    pack_into_a_corner(job, parts) else hold_without_gaps(job) else fail no_room
+
+  // A few thin tips mustn't put a region above one that's more important.
+  mostly_thin =
+    parts.filter(part => not part.is_wide and 2 * part.cells.size > job.picture.sizes[part.region])
+  hold_in_some_order(job, parts, :sparing(costs_of_covering(job.picture, mostly_thin))) catch _ {
+    hold_in_some_order(job, parts, :thrifty(costs_of_covering(job.picture, parts))) catch no_room {
+      pack_into_a_corner(job, parts) else hold_without_gaps(job) else fail no_room
+    }
   }
 }
 
@@ -42,7 +68,6 @@ fn hold_without_gaps(job: Job) -> Held? {
   if job.needs_gaps(held) { none } else { held }
 }
 
-// For a crowded picture. It wastes less room, but spares no neighbor.
 fn pack_into_a_corner(job: Job, parts: [Part]) -> Held? {
   (right, bottom) = (job.picture.drawing.width - 1, job.picture.drawing.height - 1)
   for (x, y) in [(0, 0), (right, 0), (0, bottom), (right, bottom)] {
@@ -51,9 +76,7 @@ fn pack_into_a_corner(job: Job, parts: [Part]) -> Held? {
       (part.is_wide, distance else panic("a part has cells"))
     })
 
-    return hold_in_some_order(job, nearest_first, cell => 1 + cell.walk_to(Cell { x, y })) catch _ {
-      continue
-    }
+    return hold_in_some_order(job, nearest_first, :packed(Cell { x, y })) catch _ { continue }
   }
 
   none
@@ -61,10 +84,10 @@ fn pack_into_a_corner(job: Job, parts: [Part]) -> Held? {
 
 // A part that's crowded out gets the first choice in the next order. If no order works, this
 // reports the first failure, since the later orders are less natural.
-fn hold_in_some_order(job: Job, parts: [Part], cost: fn(Cell) -> Int) -> Held {
+fn hold_in_some_order(job: Job, parts: [Part], way: Way) -> Held {
   var order = copy parts, failures = List<NoRoom>()
   while failures.size < orders_to_try {
-    return hold_in_order(job, order, cost) catch no_room {
+    return hold_in_order(job, order, way) catch no_room {
       order.sort_by(part => not part.cells.has(no_room.cell))
       failures.push(no_room)
       continue
@@ -91,7 +114,7 @@ fn essential_parts(job: Job) -> List<Part> {
   parts
 }
 
-// What it costs to cover one cell of each region.
+// What it costs to cover one cell of each region. Only the thinness of these parts counts.
 fn costs_of_covering(picture: Picture, parts: [Part]) -> List<Int> {
   var costs = picture.regions.map(
     region => region.importance + if region.essential { cost_of_essential } else { 0 }
@@ -105,7 +128,7 @@ fn costs_of_covering(picture: Picture, parts: [Part]) -> List<Int> {
   costs
 }
 
-fn hold_in_order(job: Job, parts: [Part], cost: fn(Cell) -> Int) -> Held {
+fn hold_in_order(job: Job, parts: [Part], way: Way) -> Held {
   var held: Held = job.picture.drawing.map(_ => none)
   for part in parts {
     region = part.region
@@ -114,11 +137,11 @@ fn hold_in_order(job: Job, parts: [Part], cost: fn(Cell) -> Int) -> Held {
       if held.at(cell) == region { continue }
 
       // If earlier regions leave no square on the cell itself, one nearby will do.
-      on_cell = if crowding.knows_of(cell) { none } else { square_for(job, cost, held, cell, 0) }
+      on_cell = if crowding.knows_of(cell) { none } else { square_for(job, way, held, cell, 0) }
       offer = on_cell else {
         distance = crowding.distance_to_room(held, cell) else fail NoRoom { region, cell }
         if distance > 0 and crowding.is_held_near(held, cell, distance) { continue }
-        square_for(job, cost, held, cell, distance) else panic("there's room at that distance")
+        square_for(job, way, held, cell, distance) else panic("there's room at that distance")
       }
 
       for covered in offer.square.cells() { held.at(covered) = region }
@@ -129,13 +152,13 @@ fn hold_in_order(job: Job, parts: [Part], cost: fn(Cell) -> Int) -> Held {
 }
 
 // The cheapest square for the region that's drawn at `target`, at most `distance` steps from it.
-fn square_for(job: Job, cost: fn(Cell) -> Int, held: Held, target: Cell, distance: Int) -> Offer? {
+fn square_for(job: Job, way: Way, held: Held, target: Cell, distance: Int) -> Offer? {
   region = job.picture.drawing.at(target)
   job.best_square(held, region, target, distance, cell => {
     if held.at(cell) is some(holder) {
       return if holder == region { 0 } else { none }
     }
 
-    if job.picture.drawing.at(cell) == region { 0 } else { cost(cell) }
-  })
+    if job.picture.drawing.at(cell) == region { 0 } else { way.cost(job.picture, cell) }
+  }, way.measure())
 }

@@ -1,5 +1,5 @@
 import ./embosser { Length }
-import ./sketches { press, show, sketch }
+import ./sketches { painting, press, show, sketch }
 
 fn widened(rows: Str, min_width: Length = 3, important: Str = "") -> Text {
   picture = sketch(rows, important)
@@ -18,6 +18,15 @@ test "a thin line is widened on both sides" {
 test "widening spares the more important neighbor" {
   expect widened("bbRgg bbRgg bbRgg", important: "b") == "..RRR ..RRR ..RRR"
   expect widened("bbRgg bbRgg bbRgg", important: "g") == "RRR.. RRR.. RRR.."
+}
+
+test "a slanted line spares an essential neighbor, or the more important of two" {
+  rows = "bbbbbbbbbbbb ".repeat(2)
+    + "bbbbbbbbbbbb RRRbbbbbbbbb gggRRRbbbbbb ggggggRRRbbb gggggggggRRR "
+    + "gggggggggggg ".repeat(6)
+  (sail, sky, important) = each(("B", "g", "g"), ("B", "G", "B"))
+  held = widened(rows.replace("b", sail).replace("g", sky), important: important)
+  expect held.count(sail) == rows.count("b")
 }
 
 test "every piece of a region is widened, even in a corner" {
@@ -53,6 +62,17 @@ test "a region that's crowded out goes first in the next attempt" {
 
 test "regions that can't both be centered are packed side by side" {
   expect widened("bbRbbb bbbbbb bbbbbb bbbbbb bbbGbb") == "RRR... RRR... RRRGGG ...GGG ...GGG"
+}
+
+test "a picture that's too crowded to spare the neighbors is still kept" {
+  picture = painting(
+    [('G', "green", 9), ('R', "red", 1), ('Y', "yellow", 3), ('b', "blue", 1)],
+    "bbGbRRRRRRRRbYYbbbbbbbb bbbGRRRRRRRRbYYbbbbbbbb bbbbRRRRRRRRbbbbbbbbbbb "
+      + "bbbbRRRRRRRGGbbbbbbbbbb ".repeat(2)
+      + "bbbbRRRbbRRGGbbbbbbbbbb",
+  )
+  embosser = press(5)
+  expect show(picture, hold_essentials(Job { picture, embosser })).contains(each("G", "R", "Y"))
 }
 
 test "it fails if there's no room for both" {
