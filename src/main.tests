@@ -548,3 +548,39 @@ test "a slanted rope is widened into the sky, and its sail keeps every cell" wit
     expect not read_text("losses.txt").contains("sail")
   })
 }
+
+fn brooch_on(rows: Str) -> Text {
+  picture_with(
+    [
+      region_with("a", "coat", "navy", 5),
+      region_with("b", "wall", "gray", 1),
+      region_with("f", "brooch", "gold", 9, is_essential + is_smooth),
+    ],
+    rows,
+  )
+}
+
+fn only_dots(min_width: Int, gap: Int) -> Text {
+  "\{\"min_width\": {min_width}, \"textures\": [\"dots\"], \"gap\": {gap}}"
+}
+
+test "an essential smooth brooch that would be lost in a gap is refused" with scenarios {
+  (plain, pinned, gap, column) =
+    each(("aaaaaabbbbbbbb ", "aaaaaaffbbbbbb ", 2, 7), ("aaaaaaabbbbbbb ", "aaaaaaaffbbbbb ", 4, 8))
+  brooch = brooch_on(plain.repeat(3) + pinned.repeat(2) + plain.repeat(3))
+  with_tool(() => {
+    expect emboss(brooch, only_dots(2, gap)) == failure(
+      1,
+      "refused: brooch (f) near row 4, column {column} is smooth, and would be lost in a gap between "
+        + "regions that feel alike. Add a texture, draw it larger, or don't mark it smooth",
+    )
+    expect read_file("out/regions.txt") is none
+  })
+}
+
+test "a smooth brooch that fills its whole gap is kept as it was drawn" with scenarios {
+  with_tool(() => {
+    expect emboss(brooch_on("aaaaaaffbbbbbb ".repeat(8)), only_dots(2, 2)) == CommandResult {}
+    expect read_rows("regions.txt") == "aaaaaaffbbbbbb ".repeat(8)
+  })
+}
