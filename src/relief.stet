@@ -50,6 +50,13 @@ pub type Relief {
     embosser: @embosser,
     textures: @textures,
   }.removals_are_fair()
+  // An essential smooth region is never lost in a gap.
+  claim Comparison {
+    picture: @picture,
+    layout: @layout,
+    embosser: @embosser,
+    textures: @textures,
+  }.none_is_lost_in_a_gap()
   claim rules.nothing_is_thin(@layout, @embosser)
   claim rules.something_is_raised(@picture, @layout)
 

@@ -1,7 +1,7 @@
 // The rules that a raised picture has to meet, and a check of each. A check looks only near each
 // cell, and is proved to agree with its rule, which speaks of the whole picture. Nothing here calls
 // the code that makes a layout.
-part removals, smoothness, spreading, wide_parts
+part lost_in_gaps, removals, smoothness, spreading, wide_parts
 
 import ./embosser { Embosser, Length, TextureId }
 import ./grid { Cell }
