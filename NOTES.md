@@ -8,6 +8,8 @@
 - **Should a smooth region have an edge that can be felt all round?** It doesn't get one. It runs into
   the margin, a gap or a cell with no label, and through those it may join another smooth region.
   A small one that lies wholly in the gap between two others is in the key, but can't be felt.
+- **Do the same two regions have to flank all of a piece that's lost in a gap?** I took it that they
+  don't. Each cell may have its own two, so a piece where several gaps meet is lost too.
 
 ## Rules that must always hold
 1. Regions that touch never feel alike. If their textures are the same or easily confused, a smooth
@@ -32,6 +34,7 @@
 15. Nothing is raised on a region that I marked smooth.
 16. A smooth region is in either the key or the losses, like any other.
 17. Widening takes from the less important side, unless the picture is so crowded that it can't.
+18. An essential smooth region is never lost in a gap. The picture is refused instead.
 
 ## Other rules that a user would notice
 - A smooth region is shaped like any other, and may be essential. So where a rule says where a region
@@ -40,6 +43,9 @@
 - A *smooth cell* or *smooth area* has no label. It's no part of a smooth region, even one beside it.
 - A smooth region takes no texture and needs no gap. It doesn't stand in for a gap either: regions that
   feel alike stay a gap apart, even with a smooth one between them.
+- For rule 18, only regions with textures feel alike, and what's beyond the border isn't a cell with
+  no label. Any other reason to refuse is given first. The place is the first cell that the region
+  would have had, and no other textures or layout are tried.
 - A picture is refused if no region in its key would have a texture, since nothing would be raised.
   That's the reason given even if smooth regions touch too.
 - Regions touch if they meet at a side or at a corner. Distances count a diagonal step as one.

@@ -26,6 +26,11 @@ A region with `"smooth": true` is left flat. It's shaped like any other, but it 
 its neighbors need no gap from it. A picture is refused if only smooth regions would be left, or if two
 of them would touch, since no finger could tell them apart. Give such regions one label.
 
+A picture is also refused if every piece of an essential smooth region would be *lost in a gap*. That's
+a piece that touches a cell with no label, and whose cells are each within `gap` cells of two regions
+that feel alike. The rule goes no further. One piece that fills its whole gap, or has a single cell
+outside it, is enough, though it may feel just like a gap. An ordinary smooth region isn't covered.
+
 The embosser's file gives its lengths in cells:
 
     {
@@ -84,12 +89,13 @@ the key.
 
 ## How sure it is
 A region is *raised* wherever regions.txt has its label. That goes for a smooth region too, so these
-rules don't promise that a finger can find one. Even an essential one may lie wholly in a gap.
+rules don't promise that a finger can find one. Even an essential one may fill a gap, and feel like one.
 
 **Checked on every run,** before anything is saved:
 - Regions whose textures are the same or confused are at least `gap` cells apart, diagonals included.
 - No two smooth regions touch, even at a corner. But all that parts them may be cells that are in no
   region, and then they feel like one.
+- Every essential smooth region has a piece that isn't lost in a gap.
 - Some region in the key has a texture.
 - Every raised cell lies in a square of `min_width` that's all one region.
 - Every essential region is raised. No ordinary region is raised where an essential one was drawn,
@@ -104,9 +110,10 @@ rules don't promise that a finger can find one. Even an essential one may lie wh
   alike and matters more within `gap` cells.
 
 It's proved that these checks match the rules in src/rules.stet and its parts, and that a picture that
-fails one isn't converted. It's refused if smooth regions touch or nothing has a texture. Failing any
-other check would crash the program, and that this never happens is only tested. So are the few small
-helpers that the rules and their checks share. The checks say nothing of how far an ordinary region
+fails one isn't converted. It's refused if smooth regions touch, one is lost in a gap, or nothing has
+a texture. Failing any other check would crash the program, and that this never happens is only tested.
+So are the few small helpers that the rules and their checks share, and that a region is called lost in
+a gap only if it is. The checks say nothing of how far an ordinary region
 grows, how narrow a neck is, how many pieces a region has, or whether a refused picture could have
 been kept.
 

@@ -73,7 +73,9 @@ test "the order, the pieces and the way to each region match the new grid" (seed
 
 test "a smooth region is in the key or the losses, and is described like any other" (seed: u32) {
   (picture, embosser) = (random_smooth_picture(seed, each("bngly", "bnglR")), random_embosser(seed))
-  raised = relief.convert(picture, embosser) catch :nothing_raised | :smooth_regions_touch(_) {
+  raised = relief.convert(picture, embosser) catch :nothing_raised
+      | :smooth_regions_touch(_)
+      | :lost_in_a_gap(_, _) {
     return
   }
 

@@ -1,4 +1,4 @@
-// The rule that an essential smooth region is never lost in a gap.
+// The rule that an essential smooth region is never lost in a gap, and its check.
 //
 // A piece is *lost in a gap* if it touches a cell with no label, and each of its cells is within a
 // gap of two regions that feel alike.
@@ -48,4 +48,91 @@ fn is_sealed(layout: Layout, id: RegionId, cells: Set<Cell>) -> Bool {
         cells.has(Cell { x, y }) or (raised(layout, x, y) is some(other) and other != id)
       }
   })
+}
+
+// An essential smooth region whose pieces are all lost in a gap.
+pub fn Comparison.find_lost_in_a_gap(self) -> RegionId? {
+  claim if result is none { @none_is_lost_in_a_gap() }
+
+  var is_at_risk = @picture.regions.map(region => region.essential and region.smooth)
+  var between = (Cell { x: 0, y: 0 }, Cell { x: 0, y: 0 })
+  for y in 0..@layout.height {
+    for x in 0..@layout.width {
+      invariant @vouches_for_others(is_at_risk)
+
+      id = raised(@layout, x, y) else continue
+
+      // Two cells that feel alike usually do for many in a row.
+      if not is_at_risk[id] or @lies_between(x, y, between.0, between.1) { continue }
+      if @find_alike_near(x, y) is some(pair) { between = pair } else { is_at_risk[id] = false }
+    }
+  }
+
+  if not is_at_risk.has(true) { return none }
+  for piece in @layout.pieces() {
+    invariant @vouches_for_others(is_at_risk)
+
+    id = @layout.at(piece[0]) else continue
+    if is_at_risk[id] and is_sealed(@layout, id, Set.of(piece)) { is_at_risk[id] = false }
+  }
+
+  is_at_risk.find(true)
+}
+
+spec fn Comparison.vouches_for_others(self, is_at_risk: [Bool]) -> Bool {
+  is_at_risk.size == @picture.regions.size and every id, region in @picture.regions {
+    if region.essential and region.smooth { is_at_risk[id] or @escapes_gaps(id) }
+  }
+}
+
+fn Comparison.find_alike_near(self, x: Size, y: Size) -> (Cell, Cell)? {
+  claim if result is none { not @is_in_gap(x, y) }
+
+  near = Cell { x, y }.around(@embosser.gap)
+  cells = cell_of_each_region(@layout, near)
+  for id, cell in cells {
+    for other, other_cell in cells {
+      if are_confusable(@embosser, @textures, id, other) { return (cell, other_cell) }
+    }
+  }
+
+  prove every id, _ in cells {
+    every other, _ in cells { not are_confusable(@embosser, @textures, id, other) }
+  }
+
+  prove every a: Cell, b: Cell { not @lies_between(x, y, a, b) } by {
+    prove if near.has(a) { is_listed(@layout, cells, a.x, a.y) }
+    prove if near.has(b) { is_listed(@layout, cells, b.x, b.y) }
+  }
+
+  none
+}
+
+spec fn is_listed(layout: Layout, cells: Map<RegionId, Cell>, x: Int, y: Int) -> Bool {
+  if raised(layout, x, y) is some(id) { cells.has(id) }
+}
+
+// Searches from the right, since a cell there lasts longest.
+fn cell_of_each_region(layout: Layout, area: Area) -> Map<RegionId, Cell> {
+  claim every y in area.top..area.bottom, x in area.left..area.right {
+    is_listed(layout, result, x, y)
+  }
+
+  inside = area.overlap(layout.area())
+  var cells = Map<RegionId, Cell>()
+  for x in reverse inside.left..inside.right {
+    invariant every v in inside.top..inside.bottom, u in x..inside.right {
+      is_listed(layout, cells, u, v)
+    }
+
+    for y in inside.top..inside.bottom {
+      invariant every v in inside.top..inside.bottom, u in x..inside.right {
+        if u > x or v < y { is_listed(layout, cells, u, v) }
+      }
+
+      if raised(layout, x, y) is some(id) and not cells.has(id) { cells[id] = Cell { x, y } }
+    }
+  }
+
+  cells
 }

@@ -68,6 +68,8 @@ pub type Refusal =
   | nothing_raised
   // No gap could part them, since a gap is smooth too.
   | smooth_regions_touch(Contact)
+  // The cell is the first that the region would have.
+  | lost_in_a_gap(region: RegionId, cell: Cell)
 
 pub fn convert(picture: Picture, embosser: Embosser) -> Relief {
   claim if succeeds {
@@ -112,6 +114,12 @@ pub fn convert(picture: Picture, embosser: Embosser) -> Relief {
     fail Refusal.smooth_regions_touch(contact)
   }
 
+  if comparison.find_lost_in_a_gap() is some(id) {
+    cell = raised.cells().first_where(cell => raised.at(cell) == id)
+      else panic("it's essential, so it was kept")
+    fail Refusal.lost_in_a_gap(id, cell)
+  }
+
   prove every id, region in picture.regions {
     if region.essential { raised.has(id) }
   } by {
@@ -142,6 +150,9 @@ pub fn Refusal.explain(self, picture: Picture, embosser: Embosser) -> Text {
     :smooth_regions_touch(at) => "{picture.regions[at.other].title()} would touch "
       + "{place_of(at.region, at.cell, picture)}, and both are smooth, so they'd feel alike. "
       + "Give them one label, or leave only one of them smooth"
+    :lost_in_a_gap(id, cell) =>
+      "{place_of(id, cell, picture)} is smooth, and would be lost in a gap "
+        + "between regions that feel alike. Add a texture, draw it larger, or don't mark it smooth"
   }
 }
 

@@ -4,7 +4,7 @@
 part lost_in_gaps, removals, smoothness, spreading, wide_parts
 
 import ./embosser { Embosser, Length, TextureId }
-import ./grid { Cell }
+import ./grid { Area, Cell }
 import ./layout { Layout, cell_counts }
 import ./picture { Picture, RegionId }
 

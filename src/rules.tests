@@ -1,6 +1,7 @@
 import ./embosser { EmbosserFile }
 import ./grid { Grid }
-import ./sketches { press, sketch }
+import ./neighbors
+import ./sketches { press, random_embosser, random_sketch, sketch, with_smooth }
 
 // A layout for the picture, in which "." is smooth.
 fn Picture.layout(self, rows: Str) -> Layout {
@@ -85,4 +86,47 @@ test "an essential region gives up wide parts only for another essential one" {
   expect not keeps_wide_parts("RRRg", "RR.g", press(1), are_alike: true)
   expect not keeps_wide_parts("RRRG", each("RR.G", "R.RG"), press(1))
   expect not keeps_wide_parts("RRRRRG", "GGGGGG", press(1))
+}
+
+// Whether an essential smooth F is lost in a gap of 2, if all the other regions feel alike.
+fn is_lost(rows: Str, smooth: Str = "F") -> Bool {
+  (picture, embosser) = (with_smooth(sketch(rows.replace(".", "b")), smooth), press(1, gap: 2))
+  layout = picture.layout(rows)
+  textures = picture.regions.map(region => if region.smooth { none } else { some(TextureId(0)) })
+  Comparison { picture, layout, embosser, textures }.find_lost_in_a_gap() is not none
+}
+
+test "a smooth region is lost if each piece lies in a gap, and touches a cell with no label" {
+  expect is_lost(each("bF.g", "bFFg b..g", "bF.gF.b", "bFg bb."))
+}
+
+test "one piece that fills its gap, or one cell outside it, is enough" {
+  expect not is_lost(each("bFFg", "bF.gFFb", "bF.ggFgg", "bF.g bF.. bF.. bF.."))
+}
+
+test "one region on both sides makes no gap, and nor does a smooth one" {
+  expect not is_lost("bF.b")
+    and not is_lost("bF.g", smooth: "Fg")
+    and not is_lost("bF.g", smooth: "Fbg")
+}
+
+test "a region is found lost in a gap just when all of its pieces are" (seed: u32) {
+  (picture, embosser) = (with_smooth(random_sketch(seed, "bgzFFGy"), "FGy"), random_embosser(seed))
+  layout = picture.drawing.map(id => if picture.regions[id].label == "z" { none } else { some(id) })
+  textures = List.filled_by(picture.regions.size, id => {
+    if picture.regions[id].smooth { none } else { some(TextureId(id % embosser.textures.size)) }
+  })
+
+  kept = layout.pieces().filter(piece => {
+    not piece.any(cell => layout.near(cell, 1).any(other => layout.at(other) is none))
+      or piece.any(cell => {
+        near = neighbors.regions_near(layout, cell, embosser.gap).filter_map(id => textures[id])
+        every j in 0..near.size, i in 0..j { not embosser.feel_alike(near[i], near[j]) }
+      })
+  })
+
+  expect Comparison { picture, layout, embosser, textures }.find_lost_in_a_gap()
+    == List.filled_by(textures.size, id => id).find_where(id => {
+      picture.regions[id].essential and not kept.any(piece => layout.at(piece[0]) == id)
+    })
 }
