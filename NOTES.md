@@ -1,13 +1,6 @@
 # Notes
 
 ## Open questions about the spec
-- **What if two smooth regions touch?** The picture is refused (exit 1), with both names and the
-  place. They'd feel alike, against rules 1 and 13, and a gap can't help, since it's as flat as they
-  are. Merging them would break rule 5, and giving one a texture rule 15. What counts is the converted
-  picture: a smooth speck that's absorbed does no harm, and a thin line that's absorbed parts nothing.
-- **Should a smooth region have an edge that can be felt all round?** It doesn't get one. It runs into
-  the margin, a gap or a cell with no label, and through those it may join another smooth region.
-  A small one that lies wholly in the gap between two others is in the key, but can't be felt.
 - **Do the same two regions have to flank all of a piece that's lost in a gap?** I took it that they
   don't. Each cell may have its own two, so a piece where several gaps meet is lost too.
 
@@ -43,6 +36,11 @@
 - A *smooth cell* or *smooth area* has no label. It's no part of a smooth region, even one beside it.
 - A smooth region takes no texture and needs no gap. It doesn't stand in for a gap either: regions that
   feel alike stay a gap apart, even with a smooth one between them.
+- Smooth regions that would touch are refused, with both names and the place. What counts is the
+  converted picture: a smooth speck that's absorbed does no harm, and a thin line that's absorbed
+  parts nothing.
+- Apart from rule 18, a smooth region needs no edge. It may run into the margin, a gap, or another
+  smooth region beyond that gap.
 - For rule 18, only regions with textures feel alike, and what's beyond the border isn't a cell with
   no label. Any other reason to refuse is given first. The place is the first cell that the region
   would have had, and no other textures or layout are tried.
