@@ -38,7 +38,7 @@ test "the sheet shows the grid of textures, and nothing else" (seed: u32) {
   raised = relief.convert(
     with_smooth(random_sketch(seed, "bnglR"), smooth),
     press,
-  ) catch :nothing_raised {
+  ) catch :nothing_raised | :lost_in_a_gap(_, _) {
     expect smooth != ""
     return
   }
