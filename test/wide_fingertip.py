@@ -10,18 +10,19 @@ import subprocess
 width, height, wide_fingertip, most_slowdown = 900, 600, 60, 25
 
 
-def seconds(name, min_width, textures):
+def seconds(name, min_width, textures, exit_code=0):
     with open("press.json", "w") as file:
         json.dump({"min_width": min_width, "textures": list("pqrs"[:textures])}, file)
     before = resource.getrusage(resource.RUSAGE_CHILDREN)
     out = f"{name}-{min_width}"
-    subprocess.run([os.environ["PROGRAM"], "picture.json", "-e", "press.json", "-o", out], check=True)
+    run = subprocess.run([os.environ["PROGRAM"], "picture.json", "-e", "press.json", "-o", out])
+    assert run.returncode == exit_code, f"{out} exited with {run.returncode}"
     after = resource.getrusage(resource.RUSAGE_CHILDREN)
     return after.ru_utime + after.ru_stime - before.ru_utime - before.ru_stime
 
 
-# A label that begins with a capital is essential.
-def is_fast(name, textures, label_at):
+# A label that begins with a capital is essential. The exit code is for the wide fingertip.
+def is_fast(name, textures, label_at, exit_code=0):
     rows = [[label_at(x, y) for x in range(width)] for y in range(height)]
     regions = [
         {"label": label, "color": "gray", "importance": 1, "essential": label[0].isupper()}
@@ -29,7 +30,7 @@ def is_fast(name, textures, label_at):
     ]
     with open("picture.json", "w") as file:
         json.dump({"regions": regions, "grid": [" ".join(row) for row in rows]}, file)
-    slowdown = seconds(name, wide_fingertip, textures) / seconds(name, 3, textures)
+    slowdown = seconds(name, wide_fingertip, textures, exit_code) / seconds(name, 3, textures)
     print(f"{name}: {slowdown:.0f} times as long")
     return slowdown <= most_slowdown
 
@@ -55,5 +56,13 @@ results = [
     is_fast("rays", 4, lambda x, y: f"ray{int(math.atan2(y, x) * 6)}"),
     is_fast("bubbles", 4, lambda x, y: "bubble" if math.hypot(x % 300 - 150, y % 300 - 150) < 145 else "sea"),
     is_fast("fields", 1, lambda x, y: f"field{(x + y // 3) // 300}-{y // 300}"),
+    # Borders everywhere, with some gaps, with many, and with so many that most regions are removed.
+    is_fast("tiles", 4, lambda x, y: f"t{x // 70}-{y // 70}"),
+    is_fast("bricks", 2, lambda x, y: f"t{(x + y // 65 * 45) // 90}-{y // 65}"),
+    is_fast("diamonds", 1, lambda x, y: f"t{(x + y) // 140}-{(x - y) // 140}"),
+    # Thin essential parts everywhere, which are kept, kept with a gap, or crowd each other out.
+    is_fast("hatching", 4, lambda x, y: "Ink" if x > 450 and (x + y) % 12 < 2 else "paper"),
+    is_fast("netting", 1, lambda x, y: "Net" if x > 450 and (x - y) % 16 * ((x + y) % 16) == 0 else "sea"),
+    is_fast("shading", 4, lambda x, y: "Ink" if x > 450 and (x + y) % 12 < 2 else "Face", exit_code=1),
 ]
 assert all(results)
