@@ -40,7 +40,12 @@ pub fn Inventory.of(relief: Relief) -> Inventory {
   }
 
   present.sort_by(id => relief.picture.rank(id))
-  nearby = neighbors.borders(relief.layout, count, relief.embosser.gap + 1).map(row => row.keys())
+  nearby = neighbors.borders(
+    relief.layout,
+    count,
+    relief.embosser.gap + 1,
+    relief.embosser.min_width,
+  ).map(row => row.keys())
   proof has_a_textured_region(relief)
   Inventory { kept: exploration_order(present, nearby), removed, nearby }
 }

@@ -27,7 +27,9 @@ pub fn Job.clash(self, a: RegionId, b: RegionId) -> Bool {
 
 // Whether any two regions in the layout are too close.
 pub fn Job.needs_gaps(self, layout: Layout) -> Bool {
-  for region, borders in neighbors.borders(layout, @picture.regions.size, @embosser.gap) {
+  for region, borders in neighbors.borders(
+    layout, @picture.regions.size, @embosser.gap, @embosser.min_width,
+  ) {
     if borders.any((other, _) => @clash(region, other)) { return true }
   }
 

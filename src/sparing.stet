@@ -6,6 +6,7 @@ import ./fingertip
 import ./grid { Area, Cell }
 import ./job { Job }
 import ./layout { Layout, cell_counts }
+import ./neighbors
 import ./picture { RegionId }
 
 type Sparing {
@@ -96,20 +97,10 @@ fn Sparing.lesser_rivals(self, region: RegionId, square: Area) -> List<RegionId>
   @rivals(@uncut, region, square).filter(other => @weights[other] < @weights[region])
 }
 
-// The regions within a gap of the square that clash with its own. Nothing in the layout is thin, so
-// it's enough to look at cells that are a minimum width apart.
+// The regions within a gap of the square that clash with its own.
 fn Sparing.rivals(self, layout: Layout, region: RegionId, square: Area) -> List<RegionId> {
-  (near, width) = (square.grown(@job.embosser.gap).overlap(layout.area()), @job.embosser.min_width)
-  var rivals = List<RegionId>()
-  for y in near.top..near.bottom + width - 1 by width {
-    for x in near.left..near.right + width - 1 by width {
-      other =
-        layout.at(Cell { x: min(x, near.right - 1), y: min(y, near.bottom - 1) }) else continue
-      if @job.clash(region, other) { _ = rivals.push_unique(other) }
-    }
-  }
-
-  rivals
+  neighbors.regions_in(layout, square.grown(@job.embosser.gap), @job.embosser.min_width)
+    .filter(other => @job.clash(region, other))
 }
 
 // Each region's squares of the minimum width, in reading order.

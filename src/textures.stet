@@ -58,7 +58,7 @@ fn weigh_borders(
   sizes: [Int],
 ) -> List<List<Neighbor>> {
   var weighed = List.filled(sizes.size, List<Neighbor>())
-  for region, borders in neighbors.borders(layout, sizes.size, embosser.gap) {
+  for region, borders in neighbors.borders(layout, sizes.size, embosser.gap, embosser.min_width) {
     for other, length in borders {
       if picture.regions[region].smooth or picture.regions[other].smooth { continue }
       if not picture.gives_way(region, other) { continue }
