@@ -74,19 +74,16 @@ fn Draft.make_gaps(edit self, held: Held) {
 // Wherever regions that clash are too close, makes one side smooth. Held cells are never cut, and
 // needn't be, since they already keep their distance from each other.
 fn Draft.cut_gaps(edit self, uncut: Layout, held: Held) {
-  for cell in uncut.cells() {
-    region = uncut.at(cell) else continue
+  neighbors.for_each_near(held, @job.embosser.gap, (region, near) => {
+    other = uncut.at(near) else return
+    if @job.clash(region, other) and held.at(near) is none { @layout.at(near) = none }
+  })
 
-    // Whatever is near a cell inside a region is at least as near to one on its edge.
-    if not uncut.is_on_edge(cell) and not held.is_on_edge(cell) { continue }
-    for near in uncut.near(cell, @job.embosser.gap) {
-      other = uncut.at(near) else continue
-      if not @job.clash(region, other) or held.at(near) is not none { continue }
-      if held.at(cell) is not none or @job.picture.gives_way(other, region) {
-        @layout.at(near) = none
-      }
-    }
-  }
+  neighbors.for_each_near(uncut, @job.embosser.gap, (region, near) => {
+    other = uncut.at(near) else return
+    if not @job.clash(region, other) or held.at(near) is not none { return }
+    if @job.picture.gives_way(other, region) { @layout.at(near) = none }
+  })
 }
 
 // A gap may have been cut for a neighbor that was then removed itself. This gives a region back
@@ -112,14 +109,13 @@ fn Draft.unneeded_cells(self) -> Layout {
   drawing = @job.picture.drawing
   var unneeded = drawing.map(id => some(id))
   for cell in drawing.cells() {
-    region = @layout.at(cell) else continue
-    if region != drawing.at(cell) { unneeded.at(cell) = none }
-    if not @layout.is_on_edge(cell) { continue }
-    for near in drawing.near(cell, @job.embosser.gap) {
-      if @layout.at(near) is not none or unneeded.at(near) is none { continue }
-      if @job.clash(region, drawing.at(near)) { unneeded.at(near) = none }
-    }
+    if @layout.at(cell) is some(region) and region != drawing.at(cell) { unneeded.at(cell) = none }
   }
+
+  neighbors.for_each_near(@layout, @job.embosser.gap, (region, near) => {
+    if @layout.at(near) is not none or unneeded.at(near) is none { return }
+    if @job.clash(region, drawing.at(near)) { unneeded.at(near) = none }
+  })
 
   unneeded
 }
@@ -137,16 +133,12 @@ fn Draft.survey(self, merged: Grid<RegionId>) -> Grid<Ground> {
   if @job.textures is none { return grounds }
 
   var is_by_owner = merged.map(_ => false), is_by_rival = merged.map(_ => false)
-  for cell in @layout.cells() {
-    region = @layout.at(cell) else continue
-    if not @layout.is_on_edge(cell) { continue }
-    for near in @layout.near(cell, @job.embosser.gap) {
-      if @layout.at(near) is not none { continue }
-      if merged.at(near) == region { is_by_owner.at(near) = true }
-      if @job.clash(region, merged.at(near)) { is_by_rival.at(near) = true }
-      if is_by_owner.at(near) and is_by_rival.at(near) { grounds.at(near) = :gap }
-    }
-  }
+  neighbors.for_each_near(@layout, @job.embosser.gap, (region, near) => {
+    if @layout.at(near) is not none { return }
+    if merged.at(near) == region { is_by_owner.at(near) = true }
+    if @job.clash(region, merged.at(near)) { is_by_rival.at(near) = true }
+    if is_by_owner.at(near) and is_by_rival.at(near) { grounds.at(near) = :gap }
+  })
 
   grounds
 }

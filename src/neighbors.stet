@@ -42,3 +42,23 @@ pub fn regions_in(layout: Layout, area: Area, min_width: Length) -> List<RegionI
 
   regions
 }
+
+// Visits each region with each cell that's at most `distance` steps from it, at least once.
+pub fn for_each_near(layout: Layout, distance: Int, visit: fn(RegionId, Cell)) {
+  for cell in layout.cells() {
+    region = layout.at(cell) else continue
+
+    // The same region to the left has seen to all but the last column, and above to all but the
+    // last row.
+    var unseen = cell.around(distance)
+    if cell.x > 0 and layout.at(Cell { ..cell, x: cell.x - 1 }) == region {
+      unseen.left = unseen.right - 1
+    }
+
+    if cell.y > 0 and layout.at(Cell { ..cell, y: cell.y - 1 }) == region {
+      unseen.top = unseen.bottom - 1
+    }
+
+    for near in unseen.overlap(layout.area()).cells() { visit(region, near) }
+  }
+}

@@ -18,3 +18,12 @@ test "cells that are a minimum width apart show every region in an area" (seed: 
       == Set.of(layout.near(cell, distance).filter_map(near => layout.at(near)))
   }
 }
+
+test "each region is visited with just the cells that are near it" (seed: u32) {
+  (layout, distance) = (random_layout(seed, random_embosser(seed)), Int(seed % 7))
+  var visited = Set<(RegionId, Cell)>()
+  for_each_near(layout, distance, (region, cell) => { _ = visited.add((region, cell)) })
+  expect visited == Set.of(layout.cells().list().flat_map(cell => {
+    layout.near(cell, distance).filter_map(near => layout.at(near)).map(region => (region, cell))
+  }))
+}
