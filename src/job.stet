@@ -4,7 +4,7 @@ import ./grid { Area, Cell }
 import ./layout { Layout }
 import ./neighbors
 import ./picture { Picture, RegionId }
-import ./squares { Measure, Offer, Tally }
+import ./squares { Costs, Measure, Tally }
 
 pub data Job {
   picture: read Picture,
@@ -53,15 +53,26 @@ pub fn Job.best_square(
   distance: Int,
   cost: fn(Cell) -> Int?,
   measure: Measure = :total,
-) -> Offer? {
-  (width, gap) = (@embosser.min_width, @embosser.gap)
-  window = target.around(distance + width - 1).overlap(layout.area())
-  if @textures is none {
-    return squares.cheapest(window, width, target, cost, measure)
-  }
+) -> Area? {
+  window = target.around(distance + @embosser.min_width - 1).overlap(layout.area())
+  @costs(layout, region, window, cost).cheapest(window, @embosser.min_width, target, measure)
+}
+
+// The costs in the window, with no cover for a cell that's within a gap of what the region clashes
+// with in `layout`.
+pub fn Job.costs(
+  self,
+  layout: Layout,
+  region: RegionId,
+  window: Area,
+  cost: fn(Cell) -> Int?,
+) -> Costs {
+  if @textures is none { return Costs(window, cost) }
 
   clashes = @clashes(layout, region, window)
-  squares.cheapest(window, width, target, cell => {
-    if clashes.total(cell.around(gap)) == 0 { cost(cell) } else { none }
-  }, measure)
+  Costs(window, cell => if clashes.total(cell.around(@embosser.gap)) == 0 {
+    cost(cell)
+  } else {
+    none
+  })
 }

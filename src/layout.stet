@@ -2,7 +2,7 @@
 import ./absorb
 import ./color { Palette }
 import ./fingertip
-import ./grid { Cell, Grid }
+import ./grid { Area, Cell, Grid }
 import ./job { Job }
 import ./neighbors
 import ./outlines { Outlines }
@@ -96,11 +96,11 @@ fn Draft.restore(edit self) {
     if @layout.at(target) == region or not is_wide.at(target) { continue }
 
     // Two regions that come back may clash with each other, and then the first one stays.
-    offer = @job.best_square(@layout, region, target, 0, cell => {
+    square = @job.best_square(@layout, region, target, 0, cell => {
       if unneeded.at(cell) == region { 0 } else { none }
     }) else continue
 
-    for cell in offer.square.cells() { @layout.at(cell) = region }
+    for cell in square.cells() { @layout.at(cell) = region }
   }
 }
 
@@ -176,9 +176,9 @@ fn Draft.fill(edit self, merged: Grid<RegionId>) {
 
   while frontier.openings.pop(comes_first) is some(opening) {
     if not @is_open(opening.region, opening.cell, grounds) { continue }
-    offer = @offer(opening, grounds, before) else continue
-    for cell in offer.square.cells() { @layout.at(cell) = opening.region }
-    for cell in offer.square.grown(1).overlap(@layout.area()).cells() {
+    square = @offer(opening, grounds, before) else continue
+    for cell in square.cells() { @layout.at(cell) = opening.region }
+    for cell in square.grown(1).overlap(@layout.area()).cells() {
       if @layout.at(cell) is none { frontier.add(cell, opening.region) }
     }
   }
@@ -187,7 +187,7 @@ fn Draft.fill(edit self, merged: Grid<RegionId>) {
 // The square on the opening that covers the fewest cells of other details, and then the most of its
 // own detail. Those would be next in line anyway, and a search for each of them takes minutes.
 // `before` is the layout before anything grew.
-fn Draft.offer(self, opening: Opening, grounds: Grid<Ground>, before: Layout) -> squares.Offer? {
+fn Draft.offer(self, opening: Opening, grounds: Grid<Ground>, before: Layout) -> Area? {
   (drawing, width, region) = (@job.picture.drawing, @job.embosser.min_width, opening.region)
   detail = drawing.at(opening.cell)
 

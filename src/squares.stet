@@ -1,4 +1,5 @@
 // Choosing where to lay a square of the minimum width.
+import ./embosser { Length }
 import ./grid { Area, Cell }
 
 // Adds up a number for each cell over any rectangle, in constant time (a summed-area table).
@@ -25,8 +26,6 @@ fn Tally.before(self, x: Int, y: Int) -> Int {
   @sums[(y - @area.top) * (@area.width() + 1) + x - @area.left]
 }
 
-pub data Offer { square: Area, cost: Int }
-
 // What makes one square cheaper than another.
 pub type Measure =
   // Its cells cost less in all.
@@ -34,34 +33,99 @@ pub type Measure =
   // It has fewer cells of the highest cost, or else of the next highest, and so on.
   | dearest_first
 
-// Finds the cheapest square inside the window, and among those the one that's best centered on
-// `target`. A cell whose cost is none can't be covered.
-pub fn cheapest(
-  window: Area,
-  width: Int,
-  target: Cell,
-  cost: fn(Cell) -> Int?,
-  measure: Measure = :total,
-) -> Offer? {
-  costs = Tally(window, cell => cost(cell) else 0)
-  blocked = Tally(window, cell => if cost(cell) is none { 1 } else { 0 })
-  corners = Area { ..window, right: window.right - width + 1, bottom: window.bottom - width + 1 }
-  var offers = corners.cells().filter_map(corner => {
-    square = corner.square(width)
-    if blocked.total(square) == 0 { Offer { square, cost: costs.total(square) } } else { none }
-  })
+// What it costs to cover each cell of an area.
+pub type Costs { area: Area, values: List<Int> }
 
-  if measure is :dearest_first {
-    prices = Set.of(window.cells().filter_map(cell => cost(cell))).keys().sorted()
-    for price in reverse prices {
-      if offers.size <= 1 or price == 0 { break }
-      counts = Tally(window, cell => if cost(cell) == price { 1 } else { 0 })
-      fewest = offers.map(offer => counts.total(offer.square)).min()
-      offers.retain(offer => counts.total(offer.square) == fewest)
+const blocked = Int.max_value()
+
+// A cell whose cost is none can't be covered.
+pub fn Costs.new(area: Area, cost: fn(Cell) -> Int?) -> Costs {
+  Costs { area, values: area.cells().map(cell => cost(cell) else blocked) }
+}
+
+// The part of a row that's in the window.
+fn Costs.row(self, window: Area, y: Int) -> [Int] {
+  start = (y - @area.top) * @area.width() + window.left - @area.left
+  @values[start..start + window.width()]
+}
+
+// Finds the cheapest square inside the window, and among those the one that's best centered on
+// `target`.
+pub fn Costs.cheapest(
+  self,
+  window: Area,
+  width: Length,
+  target: Cell,
+  measure: Measure = :total,
+) -> Area? {
+  if min(window.width(), window.height()) < width { return none }
+
+  // A square goes by the position of its top left corner, in reading order.
+  across = window.width() - width + 1
+  var best = List.filled_by(across * (window.height() - width + 1), position => position)
+  var dearest = @dearest(window, blocked)
+  if dearest == blocked {
+    counts = @totals(window, width, cost => Int(cost == blocked))
+    best.retain(position => counts[position] == 0)
+  }
+
+  match measure {
+    :total =>
+      keep_least(edit best, @totals(window, width, cost => if cost == blocked { 0 } else { cost }))
+    :dearest_first => {
+      if dearest == blocked { dearest = @dearest(window, blocked - 1) }
+      while dearest > 0 and best.size > 1 {
+        keep_least(edit best, @totals(window, width, cost => Int(cost == dearest)))
+        dearest = @dearest(window, dearest - 1)
+      }
     }
   }
 
-  offers.min_by(offer => (offer.cost, distance_from_center(offer.square, target)))
+  best
+    .map(
+      position => Cell {
+        x: window.left + position % across,
+        y: window.top + position / across,
+      }.square(width)
+    )
+    .min_by(square => distance_from_center(square, target))
+}
+
+// The highest cost in the window that's at most `limit`, or 0 if none is higher.
+simd fn Costs.dearest(self, window: Area, limit: Int) -> Int {
+  var dearest = 0
+  for y in window.top..window.bottom {
+    for cost in @row(window, y) {
+      dearest = max(dearest, if cost <= limit { cost } else { 0 })
+    }
+  }
+
+  dearest
+}
+
+// Adds up an amount for each cell's cost over each square in the window, in reading order.
+simd fn Costs.totals(self, window: Area, width: Length, amount: fn(Int) -> Int) -> List<Int> {
+  var columns = List.filled(window.width(), 0), totals = List<Int>()
+  for y in window.top..window.bottom {
+    for x, cost in @row(window, y) { columns[x] += amount(cost) }
+    if y - width + 1 < window.top { continue }
+
+    var total = columns[..width - 1].sum()
+    for x in 0..columns.size - width + 1 {
+      total += columns[x + width - 1]
+      totals.push(total)
+      total -= columns[x]
+    }
+
+    for x, cost in @row(window, y - width + 1) { columns[x] -= amount(cost) }
+  }
+
+  totals
+}
+
+fn keep_least(edit positions: List<Int>, totals: [Int]) {
+  least = positions.min_by(position => totals[position]) else return
+  positions.retain(position => totals[position] == totals[least])
 }
 
 // In half cells, so that it's exact for an even width.

@@ -4,10 +4,10 @@
 // under such a square is *held*, and no later step changes it.
 import ./crowding { Crowding }
 import ./fingertip
-import ./grid { Cell, Grid }
+import ./grid { Area, Cell, Grid }
 import ./job { Job }
 import ./picture { Picture, RegionId }
-import ./squares { Measure, Offer }
+import ./squares { Measure }
 
 // No square of this essential region fits on the cell or near it.
 pub data NoRoom { region: RegionId, cell: Cell }
@@ -138,13 +138,13 @@ fn hold_in_order(job: Job, parts: [Part], way: Way) -> Held {
 
       // If earlier regions leave no square on the cell itself, one nearby will do.
       on_cell = if crowding.knows_of(cell) { none } else { square_for(job, way, held, cell, 0) }
-      offer = on_cell else {
+      square = on_cell else {
         distance = crowding.distance_to_room(held, cell) else fail NoRoom { region, cell }
         if distance > 0 and crowding.is_held_near(held, cell, distance) { continue }
         square_for(job, way, held, cell, distance) else panic("there's room at that distance")
       }
 
-      for covered in offer.square.cells() { held.at(covered) = region }
+      for covered in square.cells() { held.at(covered) = region }
     }
   }
 
@@ -152,7 +152,7 @@ fn hold_in_order(job: Job, parts: [Part], way: Way) -> Held {
 }
 
 // The cheapest square for the region that's drawn at `target`, at most `distance` steps from it.
-fn square_for(job: Job, way: Way, held: Held, target: Cell, distance: Int) -> Offer? {
+fn square_for(job: Job, way: Way, held: Held, target: Cell, distance: Int) -> Area? {
   region = job.picture.drawing.at(target)
   job.best_square(held, region, target, distance, cell => {
     if held.at(cell) is some(holder) {
