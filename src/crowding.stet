@@ -24,9 +24,7 @@ pub fn Crowding.new(job: Job, region: RegionId) -> Crowding {
 // How far a region may move, which also serves as the side of a tile.
 fn Crowding.reach(self) -> Int { @job.embosser.min_width + @job.embosser.gap }
 
-fn Crowding.tile_of(self, cell: Cell) -> Cell {
-  Cell { x: cell.x - cell.x % @reach(), y: cell.y - cell.y % @reach() }
-}
+fn Crowding.tile_of(self, cell: Cell) -> Cell { cell.tile(@reach()) }
 
 // Whether the cell's tile has been looked at, so that `distance_to_room` is quick.
 pub fn Crowding.knows_of(self, cell: Cell) -> Bool { @corners.has(@tile_of(cell)) }

@@ -1,6 +1,7 @@
 // Decides which region each cell of the raised picture belongs to.
 import ./absorb
 import ./color { Palette }
+import ./dead_ends { DeadEnds }
 import ./fingertip
 import ./grid { Area, Cell, Grid }
 import ./job { Job }
@@ -8,7 +9,7 @@ import ./neighbors
 import ./outlines { Outlines }
 import ./picture { RegionId }
 import ./sparing
-import ./squares { Tally }
+import ./squares { Costs, Tally }
 import ./widen { Held }
 
 // The region of each cell, or none for a *smooth* cell. A region that's marked smooth is laid out
@@ -91,13 +92,18 @@ fn Draft.cut_gaps(edit self, uncut: Layout, held: Held) {
 fn Draft.restore(edit self) {
   unneeded = @unneeded_cells()
   is_wide = fingertip.wide_cells(unneeded, @job.embosser.min_width)
+  var dead_ends = DeadEnds(@layout.area(), @job.embosser.min_width)
   for target in unneeded.cells() {
     region = unneeded.at(target) else continue
     if @layout.at(target) == region or not is_wide.at(target) { continue }
 
     // Two regions that come back may clash with each other, and then the first one stays.
-    square = @job.best_square(@layout, region, target, 0, cell => {
-      if unneeded.at(cell) == region { 0 } else { none }
+    square = dead_ends.search(region, target, window => {
+      @job.costs(@layout, region, window, cell => if unneeded.at(cell) == region {
+        0
+      } else {
+        none
+      })
     }) else continue
 
     for cell in square.cells() { @layout.at(cell) = region }
@@ -174,9 +180,13 @@ fn Draft.fill(edit self, merged: Grid<RegionId>) {
     for region in neighbors.regions_near(@layout, cell, 1) { frontier.add(cell, region) }
   }
 
+  var dead_ends = DeadEnds(@layout.area(), @job.embosser.min_width)
   while frontier.openings.pop(comes_first) is some(opening) {
     if not @is_open(opening.region, opening.cell, grounds) { continue }
-    square = @offer(opening, grounds, before) else continue
+    square = dead_ends.search(opening.region, opening.cell, window => {
+      @costs(opening, window, grounds, before)
+    }) else continue
+
     for cell in square.cells() { @layout.at(cell) = opening.region }
     for cell in square.grown(1).overlap(@layout.area()).cells() {
       if @layout.at(cell) is none { frontier.add(cell, opening.region) }
@@ -184,24 +194,30 @@ fn Draft.fill(edit self, merged: Grid<RegionId>) {
   }
 }
 
-// The square on the opening that covers the fewest cells of other details, and then the most of its
+// These favor the square that covers the fewest cells of other details, and then the most of its
 // own detail. Those would be next in line anyway, and a search for each of them takes minutes.
 // `before` is the layout before anything grew.
-fn Draft.offer(self, opening: Opening, grounds: Grid<Ground>, before: Layout) -> Area? {
+fn Draft.costs(
+  self,
+  opening: Opening,
+  window: Area,
+  grounds: Grid<Ground>,
+  before: Layout,
+) -> Costs {
   (drawing, width, region) = (@job.picture.drawing, @job.embosser.min_width, opening.region)
   detail = drawing.at(opening.cell)
 
   // Most openings have no hole in reach, and are spared the larger part of this work.
-  is_by_a_hole = @layout.near(opening.cell, width - 1).any(cell => {
+  is_by_a_hole = window.cells().any(cell => {
     @layout.at(cell) is none and grounds.at(cell) is :wide and drawing.at(cell) != region
   })
 
-  reach = if is_by_a_hole { 2 * width - 1 } else { 0 }
-  own_ground = Tally(opening.cell.around(reach).overlap(before.area()), cell => {
+  reach = if is_by_a_hole { window.grown(width) } else { opening.cell.square(1) }
+  own_ground = Tally(reach.overlap(before.area()), cell => {
     if before.at(cell) == region { 1 } else { 0 }
   })
 
-  @job.best_square(@layout, region, opening.cell, 0, cell => {
+  @job.costs(@layout, region, window, cell => {
     if @layout.at(cell) == region { return 0 }
     if not @is_open(region, cell, grounds) { return none }
     was_anothers = grounds.at(cell) is :wide and drawing.at(cell) != region

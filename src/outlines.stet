@@ -35,9 +35,7 @@ pub fn Outlines.new(job: Job) -> Outlines {
 // A tile is wider than the cells around one cell, so those have no tile that their corners lack.
 fn tile_side(min_width: Length) -> Int { 4 * min_width }
 
-fn tile_of(cell: Cell, min_width: Length) -> Cell {
-  Cell { x: cell.x - cell.x % tile_side(min_width), y: cell.y - cell.y % tile_side(min_width) }
-}
+fn tile_of(cell: Cell, min_width: Length) -> Cell { cell.tile(tile_side(min_width)) }
 
 // A *patch* is a square of the minimum width that was all drawn as thin parts of ordinary regions.
 fn find_patches(picture: Picture, min_width: Length) -> Grid<Bool> {

@@ -1,6 +1,7 @@
 // Choosing where to lay a square of the minimum width.
 import ./embosser { Length }
-import ./grid { Area, Cell }
+import ./fingertip
+import ./grid { Area, Cell, Grid }
 
 // Adds up a number for each cell over any rectangle, in constant time (a summed-area table).
 pub type Tally { area: Area, sums: List<Int> }
@@ -89,6 +90,16 @@ pub fn Costs.cheapest(
       }.square(width)
     )
     .min_by(square => distance_from_center(square, target))
+}
+
+// For each cell of the part in reading order, whether any square that isn't blocked has it.
+pub fn Costs.can_cover(self, part: Area, width: Length) -> List<Bool> {
+  is_free = Grid.new(@area.width(), @area.height(), @values.map(cost => cost != blocked))
+  is_wide = fingertip.wide_cells(is_free, width)
+  part.cells().map(cell => {
+    at = Cell { x: cell.x - @area.left, y: cell.y - @area.top }
+    is_free.at(at) and is_wide.at(at)
+  })
 }
 
 // The highest cost in the window that's at most `limit`, or 0 if none is higher.
