@@ -12,9 +12,12 @@ test "a tile gives each cell the distance that a search from it would" (seed: u3
   for cell in held.cells() {
     distances: List<Int> = [0, embosser.min_width, embosser.min_width + embosser.gap]
     expect crowding.distance_to_room(held, cell) == distances.first_where(distance => {
-      job.best_square(held, region, cell, distance, at => {
+      window = cell.around(distance + embosser.min_width - 1).overlap(held.area())
+      costs = job.costs(held, region, window, at => {
         if held.at(at) is none or held.at(at) == region { 0 } else { none }
-      }) is not none
+      })
+
+      costs.cheapest(window, embosser.min_width, cell) is not none
     })
 
     for distance in distances {

@@ -4,7 +4,7 @@ import ./grid { Area, Cell }
 import ./layout { Layout }
 import ./neighbors
 import ./picture { Picture, RegionId }
-import ./squares { Costs, Measure, Tally }
+import ./squares { Costs, Tally }
 
 pub data Job {
   picture: read Picture,
@@ -41,21 +41,6 @@ pub fn Job.clashes(self, layout: Layout, region: RegionId, window: Area) -> Tall
   Tally(window.grown(@embosser.gap).overlap(layout.area()), cell => {
     if layout.at(cell) is some(other) and @clash(region, other) { 1 } else { 0 }
   })
-}
-
-// The cheapest square for the region that comes within `distance` steps of `target`, and leaves a
-// gap to all that the region clashes with in `layout`. A cell whose cost is none can't be covered.
-pub fn Job.best_square(
-  self,
-  layout: Layout,
-  region: RegionId,
-  target: Cell,
-  distance: Int,
-  cost: fn(Cell) -> Int?,
-  measure: Measure = :total,
-) -> Area? {
-  window = target.around(distance + @embosser.min_width - 1).overlap(layout.area())
-  @costs(layout, region, window, cost).cheapest(window, @embosser.min_width, target, measure)
 }
 
 // The costs in the window, with no cover for a cell that's within a gap of what the region clashes

@@ -44,8 +44,20 @@ pub fn Costs.new(area: Area, cost: fn(Cell) -> Int?) -> Costs {
   Costs { area, values: area.cells().map(cell => cost(cell) else blocked) }
 }
 
+pub fn Costs.free(area: Area) -> Costs {
+  Costs { area, values: List.filled(area.width() * area.height(), 0) }
+}
+
+pub fn Costs.make_free(edit self, part: Area) {
+  for y in part.top..part.bottom { @row(part, y).fill(0) }
+}
+
+pub fn Costs.paste(edit self, part: Costs) {
+  for y in part.area.top..part.area.bottom { @row(part.area, y).copy_from(part.row(part.area, y)) }
+}
+
 // The part of a row that's in the window.
-fn Costs.row(self, window: Area, y: Int) -> [Int] {
+fn Costs.row(self, window: Area, y: Int) -> edit [Int] {
   start = (y - @area.top) * @area.width() + window.left - @area.left
   @values[start..start + window.width()]
 }

@@ -4,10 +4,10 @@
 // under such a square is *held*, and no later step changes it.
 import ./crowding { Crowding }
 import ./fingertip
-import ./grid { Area, Cell, Grid }
+import ./grid { Cell, Grid }
 import ./job { Job }
 import ./picture { Picture, RegionId }
-import ./squares { Measure }
+import ./prices { Prices, Way }
 
 // No square of this essential region fits on the cell or near it.
 pub data NoRoom { region: RegionId, cell: Cell }
@@ -25,27 +25,6 @@ const extra_cost_if_all_thin = 100_000
 
 // All the thin cells of an essential region, or all its wide ones.
 data Part { region: RegionId, is_wide: Bool, cells: List<Cell> }
-
-// A way of choosing squares. The first two say what it costs to cover a cell of each region.
-type Way =
-  // Takes any number of a lesser neighbor's cells before one of a greater's. A total wouldn't do,
-  // since on a slanted line the square toward one side adds far fewer cells than the other.
-  | sparing(List<Int>)
-  // For a crowded picture. It takes the least in all, which leaves more room for other regions.
-  | thrifty(List<Int>)
-  // For a very crowded one. It packs the squares toward this corner, and spares no neighbor.
-  | packed(Cell)
-
-fn Way.measure(self) -> Measure {
-  if self is :sparing(_) { :dearest_first } else { :total }
-}
-
-fn Way.cost(self, picture: Picture, cell: Cell) -> Int {
-  match self {
-    :sparing(costs) | :thrifty(costs) => costs[picture.drawing.at(cell)]
-    :packed(corner) => 1 + cell.walk_to(corner)
-  }
-}
 
 pub fn hold_essentials(job: Job) -> Held {
   parts = essential_parts(job)
@@ -129,36 +108,24 @@ fn costs_of_covering(picture: Picture, parts: [Part]) -> List<Int> {
 }
 
 fn hold_in_order(job: Job, parts: [Part], way: Way) -> Held {
-  var held: Held = job.picture.drawing.map(_ => none)
+  var held: Held = job.picture.drawing.map(_ => none), prices = Prices(job, way)
   for part in parts {
     region = part.region
     var crowding = Crowding(job, region)
     for cell in part.cells {
       if held.at(cell) == region { continue }
+      if not crowding.knows_of(cell) and prices.hold_square(edit held, cell, 0) { continue }
 
       // If earlier regions leave no square on the cell itself, one nearby will do.
-      on_cell = if crowding.knows_of(cell) { none } else { square_for(job, way, held, cell, 0) }
-      square = on_cell else {
-        distance = crowding.distance_to_room(held, cell) else fail NoRoom { region, cell }
-        if distance > 0 and crowding.is_held_near(held, cell, distance) { continue }
-        square_for(job, way, held, cell, distance) else panic("there's room at that distance")
+      distance = crowding.distance_to_room(held, cell) else fail NoRoom { region, cell }
+      if distance > 0 and crowding.is_held_near(held, cell, distance) { continue }
+      if not prices.hold_square(edit held, cell, distance) {
+        panic("there's room at that distance")
       }
-
-      for covered in square.cells() { held.at(covered) = region }
     }
+
+    prices.end_turn()
   }
 
   held
-}
-
-// The cheapest square for the region that's drawn at `target`, at most `distance` steps from it.
-fn square_for(job: Job, way: Way, held: Held, target: Cell, distance: Int) -> Area? {
-  region = job.picture.drawing.at(target)
-  job.best_square(held, region, target, distance, cell => {
-    if held.at(cell) is some(holder) {
-      return if holder == region { 0 } else { none }
-    }
-
-    if job.picture.drawing.at(cell) == region { 0 } else { way.cost(job.picture, cell) }
-  }, way.measure())
 }

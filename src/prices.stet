@@ -1,0 +1,79 @@
+// What it costs an essential region to cover each cell, as the essential parts take their turns.
+//
+// Hatching takes a square for every few cells, and each search looks at four fingertips' worth. So
+// the costs are worked out a tile at a time, and kept until the turn ends.
+import ./grid { Area, Cell, Grid }
+import ./job { Job }
+import ./picture { Picture, RegionId }
+import ./squares { Costs, Measure }
+import ./widen { Held }
+
+// A way of choosing squares. The first two say what it costs to cover a cell of each region.
+pub type Way =
+  // Takes any number of a lesser neighbor's cells before one of a greater's. A total wouldn't do,
+  // since on a slanted line the square toward one side adds far fewer cells than the other.
+  | sparing(List<Int>)
+  // For a crowded picture. It takes the least in all, which leaves more room for other regions.
+  | thrifty(List<Int>)
+  // For a very crowded one. It packs the squares toward this corner, and spares no neighbor.
+  | packed(Cell)
+
+fn Way.measure(self) -> Measure {
+  if self is :sparing(_) { :dearest_first } else { :total }
+}
+
+fn Way.cost(self, picture: Picture, cell: Cell) -> Int {
+  match self {
+    :sparing(costs) | :thrifty(costs) => costs[picture.drawing.at(cell)]
+    :packed(corner) => 1 + cell.walk_to(corner)
+  }
+}
+
+pub type Prices {
+  job: read Job,
+  way: read Way,
+  costs: Costs,
+  // For each tile of the minimum width, the last turn in which its costs were worked out.
+  priced_in: Grid<Int>,
+  turn: Int,
+}
+
+pub fn Prices.new(job: Job, way: Way) -> Prices {
+  (drawing, width) = (job.picture.drawing, job.embosser.min_width)
+  (across, down) = (drawing.width.ceil_div(width), drawing.height.ceil_div(width))
+  priced_in = Grid.new(across, down, List.filled(across * down, 0))
+  Prices { job, way, costs: Costs.free(drawing.area()), priced_in, turn: 1 }
+}
+
+// A turn is one region's, and no other may take a cell during it.
+pub fn Prices.end_turn(edit self) { @turn += 1 }
+
+// Holds the cheapest square for the region that's drawn at `target`, at most `distance` steps from
+// it. Returns false if there's none.
+pub fn Prices.hold_square(edit self, edit held: Held, target: Cell, distance: Int) -> Bool {
+  (region, width) = (@job.picture.drawing.at(target), @job.embosser.min_width)
+  window = target.around(distance + width - 1).overlap(held.area())
+  for y in window.top / width..window.bottom.ceil_div(width) {
+    for x in window.left / width..window.right.ceil_div(width) {
+      if @priced_in.at(Cell { x, y }) == @turn { continue }
+      @priced_in.at(Cell { x, y }) = @turn
+      tile = Cell { x: x * width, y: y * width }.square(width).overlap(held.area())
+      @costs.paste(@work_out(held, region, tile))
+    }
+  }
+
+  square = @costs.cheapest(window, width, target, @way.measure()) else return false
+  @costs.make_free(square)
+  for cell in square.cells() { held.at(cell) = region }
+  true
+}
+
+fn Prices.work_out(self, held: Held, region: RegionId, tile: Area) -> Costs {
+  @job.costs(held, region, tile, cell => {
+    if held.at(cell) is some(holder) {
+      return if holder == region { 0 } else { none }
+    }
+
+    if @job.picture.drawing.at(cell) == region { 0 } else { @way.cost(@job.picture, cell) }
+  })
+}
