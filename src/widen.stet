@@ -64,8 +64,11 @@ fn pack_into_a_corner(job: Job, parts: [Part]) -> Held? {
 // A part that's crowded out gets the first choice in the next order. If no order works, this
 // reports the first failure, since the later orders are less natural.
 fn hold_in_some_order(job: Job, parts: [Part], way: Way) -> Held {
-  var order = copy parts, failures = List<NoRoom>()
-  while failures.size < orders_to_try {
+  var order = copy parts, failures = List<NoRoom>(), tried = Set<List<(RegionId, Bool)>>()
+
+  // From an order that was tried already, the same failures would come round again.
+  while failures.size < orders_to_try
+      and tried.add(order.map(part => (part.region, part.is_wide))) {
     return hold_in_order(job, order, way) catch no_room {
       order.sort_by(part => not part.cells.has(no_room.cell))
       failures.push(no_room)
