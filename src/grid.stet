@@ -106,6 +106,14 @@ pub fn Grid.at(self, cell: Cell) -> edit T {
   @values[cell.y * @width + cell.x]
 }
 
+pub fn Grid.fill<T: Copy + Owned>(edit self, area: Area, value: T) {
+  require 0 <= area.left <= area.right <= @width
+
+  for y in area.top..area.bottom {
+    @values[y * @width + area.left..y * @width + area.right].fill(value)
+  }
+}
+
 // Whether any cell has this value.
 pub spec fn Grid.has<T: Equal>(self, value: T) -> Bool {
   claim result == any y in 0..@height, x in 0..@width { @at(Cell { x, y }) == value }

@@ -38,8 +38,15 @@ pub fn Job.needs_gaps(self, layout: Layout) -> Bool {
 
 // Counts the cells that the region clashes with, as far as a gap beyond the window.
 pub fn Job.clashes(self, layout: Layout, region: RegionId, window: Area) -> Tally {
+  // Most cells have the same region as the one before.
+  var last: RegionId? = none, last_clashes = false
   Tally(window.grown(@embosser.gap).overlap(layout.area()), cell => {
-    if layout.at(cell) is some(other) and @clash(region, other) { 1 } else { 0 }
+    if layout.at(cell) != last {
+      last = layout.at(cell)
+      last_clashes = last is some(other) and @clash(region, other)
+    }
+
+    Int(last_clashes)
   })
 }
 

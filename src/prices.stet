@@ -64,7 +64,7 @@ pub fn Prices.hold_square(edit self, edit held: Held, target: Cell, distance: In
 
   square = @costs.cheapest(window, width, target, @way.measure()) else return false
   @costs.make_free(square)
-  for cell in square.cells() { held.at(cell) = region }
+  held.fill(square, region)
   true
 }
 

@@ -9,9 +9,13 @@ pub type Tally { area: Area, sums: List<Int> }
 pub fn Tally.new(area: Area, amount: fn(Cell) -> Int) -> Tally {
   stride = area.width() + 1
   var sums = List.filled(stride * (area.height() + 1), 0)
-  for cell in area.cells() {
-    at = (cell.y - area.top + 1) * stride + cell.x - area.left + 1
-    sums[at] = amount(cell) + sums[at - 1] + sums[at - stride] - sums[at - stride - 1]
+  for y in area.top..area.bottom {
+    var at = (y - area.top + 1) * stride, in_row = 0
+    for x in area.left..area.right {
+      at += 1
+      in_row += amount(Cell { x, y })
+      sums[at] = sums[at - stride] + in_row
+    }
   }
 
   Tally { area, sums }
@@ -35,17 +39,23 @@ pub type Measure =
   | dearest_first
 
 // What it costs to cover each cell of an area.
-pub type Costs { area: Area, values: List<Int> }
+pub type Costs {
+  area: Area,
+  values: List<Int>,
+  // While it's false, a search needn't look for cells that can't be covered.
+  may_be_blocked: Bool,
+}
 
 const blocked = Int.max_value()
 
 // A cell whose cost is none can't be covered.
 pub fn Costs.new(area: Area, cost: fn(Cell) -> Int?) -> Costs {
-  Costs { area, values: area.cells().map(cell => cost(cell) else blocked) }
+  values = area.cells().map(cell => cost(cell) else blocked)
+  Costs { area, values, may_be_blocked: values.has(blocked) }
 }
 
 pub fn Costs.free(area: Area) -> Costs {
-  Costs { area, values: List.filled(area.width() * area.height(), 0) }
+  Costs { area, values: List.filled(area.width() * area.height(), 0), may_be_blocked: false }
 }
 
 pub fn Costs.make_free(edit self, part: Area) {
@@ -53,6 +63,7 @@ pub fn Costs.make_free(edit self, part: Area) {
 }
 
 pub fn Costs.paste(edit self, part: Costs) {
+  if part.may_be_blocked { @may_be_blocked = true }
   for y in part.area.top..part.area.bottom { @row(part.area, y).copy_from(part.row(part.area, y)) }
 }
 
@@ -76,8 +87,7 @@ pub fn Costs.cheapest(
   // A square goes by the position of its top left corner, in reading order.
   across = window.width() - width + 1
   var best = List.filled_by(across * (window.height() - width + 1), position => position)
-  var dearest = @dearest(window, blocked)
-  if dearest == blocked {
+  if @may_be_blocked {
     counts = @totals(window, width, cost => Int(cost == blocked))
     best.retain(position => counts[position] == 0)
   }
@@ -86,10 +96,10 @@ pub fn Costs.cheapest(
     :total =>
       keep_least(edit best, @totals(window, width, cost => if cost == blocked { 0 } else { cost }))
     :dearest_first => {
-      if dearest == blocked { dearest = @dearest(window, blocked - 1) }
+      var dearest = @dearest_below(window, blocked)
       while dearest > 0 and best.size > 1 {
         keep_least(edit best, @totals(window, width, cost => Int(cost == dearest)))
-        dearest = @dearest(window, dearest - 1)
+        dearest = @dearest_below(window, dearest)
       }
     }
   }
@@ -114,12 +124,12 @@ pub fn Costs.can_cover(self, part: Area, width: Length) -> List<Bool> {
   })
 }
 
-// The highest cost in the window that's at most `limit`, or 0 if none is higher.
-simd fn Costs.dearest(self, window: Area, limit: Int) -> Int {
+// The highest cost in the window that's less than `limit`, or 0 if none is higher.
+simd fn Costs.dearest_below(self, window: Area, limit: Int) -> Int {
   var dearest = 0
   for y in window.top..window.bottom {
     for cost in @row(window, y) {
-      dearest = max(dearest, if cost <= limit { cost } else { 0 })
+      dearest = max(dearest, if cost < limit { cost } else { 0 })
     }
   }
 
@@ -129,6 +139,7 @@ simd fn Costs.dearest(self, window: Area, limit: Int) -> Int {
 // Adds up an amount for each cell's cost over each square in the window, in reading order.
 simd fn Costs.totals(self, window: Area, width: Length, amount: fn(Int) -> Int) -> List<Int> {
   var columns = List.filled(window.width(), 0), totals = List<Int>()
+  totals.reserve((window.width() - width + 1) * (window.height() - width + 1))
   for y in window.top..window.bottom {
     for x, cost in @row(window, y) { columns[x] += amount(cost) }
     if y - width + 1 < window.top { continue }
@@ -147,8 +158,9 @@ simd fn Costs.totals(self, window: Area, width: Length, amount: fn(Int) -> Int) 
 }
 
 fn keep_least(edit positions: List<Int>, totals: [Int]) {
-  least = positions.min_by(position => totals[position]) else return
-  positions.retain(position => totals[position] == totals[least])
+  var least = blocked
+  for position in positions { least = min(least, totals[position]) }
+  positions.retain(position => totals[position] == least)
 }
 
 // In half cells, so that it's exact for an even width.
