@@ -584,3 +584,24 @@ test "a smooth brooch that fills its whole gap is kept as it was drawn" with sce
     expect read_rows("regions.txt") == "aaaaaaffbbbbbb ".repeat(8)
   })
 }
+
+test "two blue eyes share a texture, and the mouth and the face have their own" with scenarios {
+  (second_blue, left, right, mouth) = each(("blue", 3, 3, 2), ("mediumblue", 9, 8, 1))
+  portrait = picture_with(
+    [
+      region_with("w", "face", "white", 1),
+      region_with("a", "left eye", "blue", left),
+      region_with("b", "right eye", second_blue, right),
+      region_with("c", "mouth", "red", mouth),
+    ],
+    "wwwwwwwwwwwwwwwwwwwww ".repeat(3)
+      + "wwwaaawwwbbbwwwcccwww ".repeat(3)
+      + "wwwwwwwwwwwwwwwwwwwww ".repeat(3),
+  )
+  with_tool(() => {
+    expect emboss(portrait, three_textures) == CommandResult {}
+    expect read_text("losses.txt").count(": none\n") == 2
+    row = read_grid("textures.txt")[4]
+    expect row[4] == row[10] and Set.of([row[0], row[4], row[16]]).size == 3
+  })
+}
