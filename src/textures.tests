@@ -1,6 +1,6 @@
 import ./embosser { EmbosserFile }
-import ./picture { Name }
-import ./sketches { press, random_sketch, sketch, with_smooth }
+import ./picture { Importance, Name }
+import ./sketches { painting, press, random_sketch, sketch, with_smooth }
 
 fn assigned(rows: Str, embosser: Embosser, important: Str = "") -> List<TextureId> {
   textures_of(sketch(rows, important), embosser)
@@ -99,4 +99,47 @@ test "no region shares a texture while a spare one would suit it" (seed: u32) {
       }))
     }
   }
+}
+
+// No other choice may let two regions share, unless it needs another gap, uses fewer textures, or
+// parts two colors that are at least as close.
+test "the closest colors share first, on any small picture" (seed: u32) {
+  var rng = random.new(seed)
+  letters = ['a', 'b', 'c', 'd', 'E', 'f'][..rng.between(4, 6)]
+  colors = ["blue", "mediumblue", "navy", "red", "crimson", "white", "gold"]
+  listed =
+    letters.map(letter => (letter, colors[rng.below(colors.size)], Importance(rng.between(1, 9))))
+  var row = letters + List.filled_by(rng.below(4), _ => letters[rng.below(letters.size)])
+  rng.shuffle(edit row)
+  picture = painting(listed, row.map(letter => "{letter}").join(""))
+  count = rng.between(2, 4)
+  names = List.filled_by(count, id => Name("t{id}"))
+  confused = List.filled_by(rng.below(2), _ => rng.sample(names, 2))
+  embosser = Embosser.new(EmbosserFile { min_width: 1, textures: names, confused })
+
+  (chosen, palette, drawn) =
+    (textures_of(picture, embosser), Palette(picture.regions), picture.drawing.values)
+  for n in 0..count.pow(letters.size) {
+    other = List.filled_by(letters.size, id => TextureId(n / count.pow(id) % count))
+    needs_another_gap = any x in 1..drawn.size {
+      embosser.feel_alike(other[drawn[x - 1]], other[drawn[x]])
+        and not embosser.feel_alike(chosen[drawn[x - 1]], chosen[drawn[x]])
+    }
+
+    if needs_another_gap or Set.of(other).size < Set.of(chosen).size { continue }
+    joined = closest_parted(palette, other, chosen) else continue
+    expect closest_parted(palette, chosen, other) is some(parted) and parted <= joined
+  }
+}
+
+// The least difference between two regions that share a texture in one choice, and not in the next.
+fn closest_parted(palette: Palette, one: [TextureId], next: [TextureId]) -> Int? {
+  var differences = List<Int>()
+  for a in 0..one.size {
+    for b in 0..a {
+      if one[a] == one[b] and next[a] != next[b] { differences.push(palette.difference(a, b)) }
+    }
+  }
+
+  differences.min()
 }
