@@ -72,8 +72,11 @@
   it may not take merge with each other or with an ordinary neighbor, or else stay smooth.
 - Pieces of one label may join when they're widened. Give them separate labels to keep them apart.
 - All of a label's pieces feel the same. Regions share a texture only when textures run out or to
-  avoid a gap, and then close colors share where they can. Textures are chosen before gaps are cut,
-  so one can go unused if the gaps then change which regions are raised, or their neighbors.
+  avoid a gap. Textures are chosen before gaps are cut, so one can go unused if the gaps then change
+  which regions are raised, or their neighbors.
+- Colors are compared by how different they look (in Oklab). Two regions are made to share only if no
+  texture falls out of use, and no neighbors need a gap that the least harmful choice doesn't give
+  them. So a gap that can't be avoided stays where it is, even if it could go between closer colors.
 - If the textures leave essential regions no room for their gaps, a second choice is tried before the
   picture is refused. It's made as if they'd absorbed every thin neighbor that they could, so such a
   neighbor may then get the first texture, and a gap.

@@ -43,6 +43,12 @@ The embosser's file gives its lengths in cells:
 Each group in `confused` lists textures that are easily taken for each other. `gap` is the width of
 the smooth strip between neighbors that feel alike, and is `min_width` if it's left out.
 
+When textures run out, the closest colors share first, whatever their importance, so long as that needs
+no more gaps. That search has limits. It tries up to 10,000 changes of texture to make way for one pair
+and 1,000,000 in all, so on a crowded map it can miss a pair. With over 1,000 textured regions it's
+skipped, and each shares with the closest color among the first to take each texture. It goes by the
+neighbors before any gap is cut, so where gaps reshape the picture, new neighbors may need another.
+
 To get sheets, add a `sheet` with all of these fields, as examples/embosser.json does:
 
     "sheet": {
@@ -165,6 +171,7 @@ the key's exact lengths and when it's refused, the braille, the places in key.tx
   only if they touch or are all that's left. With fewer, no gap is cut for a smooth region.
 - A picture with at most one essential region is never refused for want of room.
 - On very small pictures, the textures need no gap if any choice avoids one.
+- On very small pictures, no choice of textures lets closer colors share without another gap.
 - When textures are chosen, no region shares one while an unused one would need no gap.
 
 **Only tested, on examples:** decoding the JSON and the rows of labels, the names of colors, which

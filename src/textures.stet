@@ -6,6 +6,7 @@ import ./embosser { Embosser, TextureId }
 import ./layout { Layout, cell_counts }
 import ./neighbors
 import ./picture { Picture, RegionId }
+import ./sharing
 
 // `harm` says how much a gap toward this neighbor would spoil the picture.
 data Neighbor { region: RegionId, harm: Int }
@@ -42,6 +43,10 @@ pub fn assign(picture: Picture, embosser: Embosser, layout: Layout) -> List<Text
   search.anneal(present)
   search.improve_each(present, palette)
   while search.use_a_spare(present) {}
+
+  // Moving regions can leave one of them free to take a texture that none could before.
+  search.share_closest(present, palette)
+  while search.use_a_spare(present) { search.share_closest(present, palette) }
   List.filled_by(sizes.size, id => if picture.regions[id].smooth {
     none
   } else {
@@ -111,6 +116,19 @@ fn Search.use_a_spare(edit self, regions: [RegionId]) -> Bool {
   }
 
   false
+}
+
+// Lets the closest colors share, with no clash between neighbors that don't have one already.
+fn Search.share_closest(edit self, regions: [RegionId], palette: Palette) {
+  apart = List.filled_by(@neighbors.size, region => {
+    Set.of(
+      @neighbors[region]
+        .map(other => other.region)
+        .filter(other => not @alike[@chosen[region]][@chosen[other]])
+    )
+  })
+
+  @chosen = sharing.share_closest(regions, palette, @alike, apart, @chosen)
 }
 
 // Simulated annealing, for the clashes that no change to a single region removes.

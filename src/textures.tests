@@ -1,5 +1,6 @@
+import colors
 import ./embosser { EmbosserFile }
-import ./picture { Importance, Name }
+import ./picture { Importance, Name, Region }
 import ./sketches { painting, press, random_sketch, sketch, with_smooth }
 
 fn assigned(rows: Str, embosser: Embosser, important: Str = "") -> List<TextureId> {
@@ -25,6 +26,34 @@ test "a smooth region leaves every texture for the others, even if it matters mo
 test "when they run out, close colors share" {
   [blue, yellow, red, navy] = assigned("bbyyrrn", press(1, textures: 3)) else panic("four regions")
   expect navy == blue and blue != yellow and blue != red and yellow != red
+}
+
+test "close colors don't share if they'd need a gap" {
+  [blue, navy, red] = assigned("bnr", press(1, textures: 2)) else panic("three regions")
+  expect blue != navy and blue == red
+}
+
+test "neighbors move to let close colors share" {
+  [blue, yellow, red, navy] = assigned(
+    "byrn",
+    press(1, textures: 3),
+    important: each("", "bn", "yr"),
+  ) else panic("four regions")
+  expect navy == blue and Set.of([blue, yellow, red]).size == 3
+}
+
+test "hundreds of spots share by their colors, though the blue ones all matter most" {
+  shades = ["#0000f0", "#f00000", "#00f000", "#0000ff", "#ff0000", "#00ff00"]
+  spots = List.filled_by(300, id => Region {
+    label: "s{id}",
+    color: colors.parse(shades[id % 6]) else panic("it's a CSS color"),
+    importance: 3 - id % 3,
+  })
+
+  picture = Picture.new(spots + sketch("w").regions, [spots.map(spot => spot.label).join(" w ")])
+  textures = textures_of(picture, press(1, textures: 4))
+  expect every id in 0..300 { textures[id] == textures[id % 3] }
+  expect Set.of(textures).size == 4
 }
 
 test "neighbors avoid textures that are confused" {
@@ -106,9 +135,9 @@ test "no region shares a texture while a spare one would suit it" (seed: u32) {
 test "the closest colors share first, on any small picture" (seed: u32) {
   var rng = random.new(seed)
   letters = ['a', 'b', 'c', 'd', 'E', 'f'][..rng.between(4, 6)]
-  colors = ["blue", "mediumblue", "navy", "red", "crimson", "white", "gold"]
+  shades = ["blue", "mediumblue", "navy", "red", "crimson", "white", "gold"]
   listed =
-    letters.map(letter => (letter, colors[rng.below(colors.size)], Importance(rng.between(1, 9))))
+    letters.map(letter => (letter, shades[rng.below(shades.size)], Importance(rng.between(1, 9))))
   var row = letters + List.filled_by(rng.below(4), _ => letters[rng.below(letters.size)])
   rng.shuffle(edit row)
   picture = painting(listed, row.map(letter => "{letter}").join(""))
