@@ -605,3 +605,15 @@ test "two blue eyes share a texture, and the mouth and the face have their own" 
     expect row[4] == row[10] and Set.of([row[0], row[4], row[16]]).size == 3
   })
 }
+
+test "water that's removed for a gap lay too close to the boat" with scenarios {
+  harbor = picture_with(
+    [region_with("a", "boat", "red", 9), region_with("b", "water", "navy", 1)],
+    "aaaaaabbb ".repeat(3),
+  )
+  with_tool(() => {
+    expect emboss(harbor, only_dots(3, 1)) == CommandResult {}
+    expect read_text("losses.txt")
+      .contains(" A whole piece that lay too close to a neighbor that felt alike. Now boat (a).\n")
+  })
+}
