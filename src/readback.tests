@@ -150,7 +150,17 @@ fn Readback.cause(self, region: Region, patch: [Cell]) -> Text {
   others = @raised.keys().filter(cell => @raised[cell] != "." and @raised[cell] != region.label)
   expect displaced.all(cell => come_near([cell], others, @embosser.min_width - 1 + @embosser.gap))
   also = if displaced.size < patch.size { "was too narrow in places, and also " } else { "" }
-  "{what} that {also}made room for an essential region or a gap"
+  is_essential_near = @regions.any(other => {
+    other.essential
+      and other.label != region.label
+      and come_near(patch, cells_of(@raised, other.label), @embosser.min_width)
+  })
+
+  if is_essential_near {
+    return "{what} that {also}made room for an essential region or a gap"
+  }
+
+  "{what} that {also}lay too close to a neighbor that felt alike"
 }
 
 // Whether the sentence names all that's raised on the patch and nothing else, with the most first.
