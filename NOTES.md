@@ -28,6 +28,7 @@
 16. A smooth region is in either the key or the losses, like any other.
 17. Widening takes from the less important side, unless the picture is so crowded that it can't.
 18. An essential smooth region is never lost in a gap. The picture is refused instead.
+19. The losses never blame an essential region when none is near.
 
 ## Other rules that a user would notice
 - A smooth region is shaped like any other, and may be essential. So where a rule says where a region
@@ -103,6 +104,9 @@
   topmost, then the leftmost. Of two pieces of one size, the first in reading order is used.
 - Each label is in exactly one of the key and the list of removed regions. Details that a surviving
   region lost go in a second list below that.
+- A line of the losses says "made room for an essential region or a gap" only if another region that's
+  essential is raised within the minimum width of any of its cells. Elsewhere it says "lay too close to
+  a neighbor that felt alike".
 - A run converts one picture, and writes two grids for it: one of labels and one of textures.
 - A label that has no cell in the grid is listed as removed. If it's essential, the picture is refused.
 - A grid that's narrower or shorter than the minimum width is refused.

@@ -157,7 +157,8 @@ drawings of generated pictures: reading and repeating a pattern, the sheet's siz
 the key's exact lengths and when it's refused, the braille, the places in key.txt, and writing the files.
 
 **Only tested, on generated pictures,** by reading the output back and comparing it with the drawing:
-- Each group of lost cells has one line, with its size, rows, columns, cause and what's there now.
+- Each group of lost cells has one line, with its size, rows, columns, cause and what's there now. It
+  blames an essential region only if another one is raised within `min_width` of it.
 - The key's order, textures, counts of pieces, places and directions are right.
 - No region grows into a gap, or more than `min_width` into a hole that a wide part left. Any other
   cell stays smooth only if no neighbor that may take it has room to cover it.

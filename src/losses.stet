@@ -3,6 +3,7 @@
 import ./fingertip
 import ./grid { Cell, Grid }
 import ./inventory { Inventory }
+import ./neighbors
 import ./picture { RegionId }
 import ./relief { Relief }
 import ./words
@@ -64,11 +65,26 @@ fn cause(relief: Relief, patch: [Cell], was_wide: Grid<Bool>) -> Text {
   what = if touches_rest { "A part" } else { "A whole piece" }
   thin = patch.count(cell => not was_wide.at(cell))
   if relief.picture.regions[id].essential or thin == 0 {
-    "{what} that made room for an essential region or a gap"
+    "{what} that {why_displaced(relief, patch)}"
   } else if thin == patch.size {
     "{what} that was too narrow to feel"
   } else {
-    "{what} that was too narrow in places, and also made room for an essential region or a gap"
+    "{what} that was too narrow in places, and also {why_displaced(relief, patch)}"
+  }
+}
+
+// An essential region is blamed only if another one is raised within a minimum width of the patch.
+fn why_displaced(relief: Relief, patch: [Cell]) -> Str {
+  (id, width) = (relief.picture.drawing.at(patch[0]), relief.embosser.min_width)
+  is_essential_near = patch.any(cell => {
+    neighbors.regions_in(relief.layout, cell.around(width), width)
+      .any(other => other != id and relief.picture.regions[other].essential)
+  })
+
+  if is_essential_near {
+    "made room for an essential region or a gap"
+  } else {
+    "lay too close to a neighbor that felt alike"
   }
 }
 

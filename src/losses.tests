@@ -42,8 +42,18 @@ test "each speck, tail and covered patch is described" {
 
 test "a gap is a loss too" {
   expect losses(sketch("bbbbgg bbbbgg"), press(2, textures: 1)).contains(
-    "rows 1 to 2, column 4. A part that made room for an essential region or a gap. Now a smooth area."
+    "rows 1 to 2, column 4. A part that lay too close to a neighbor that felt alike. Now a smooth area."
   )
+}
+
+test "a gap blames an essential region only if it's another one, and within a fingertip" {
+  (rows, gap, reason) = each(
+    ("bbbbbRR ", 2, "made room for an essential region or a gap"),
+    ("RRRRRRGG ", 2, "made room for an essential region or a gap"),
+    ("RRbbbbbgg ", 1, "lay too close to a neighbor that felt alike"),
+  )
+  expect losses(sketch(rows.repeat(2)), press(2, gap, textures: 1))
+    .contains("A part that {reason}.")
 }
 
 test "a label that was never drawn is still accounted for" {
