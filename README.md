@@ -89,9 +89,9 @@ smallest. The command prints one line:
 The exit code is 0 on success, 1 if the picture is refused, 2 for a mistake in the input or the
 options, and 3 if the folder can't be written.
 
-A grid of 2,400 by 1,600 cells takes about 2 seconds at a minimum width of 3, 5 at 24, 15 at 60, and
-35 or more at 100. An A3 sheet at 300 dpi adds under a second, and a second for each 500 regions in
-the key.
+A plain grid of 2,400 by 1,600 cells takes about 2 seconds at a minimum width of 3, 4 at 60 and 7 at
+100. At 60, a mosaic or a hatched drawing takes up to four times as long as that, and pure noise about a
+minute. An A3 sheet at 300 dpi adds under a second, and a second for each 500 regions in the key.
 
 ## How sure it is
 A region is *raised* wherever regions.txt has its label. That goes for a smooth region too, so these
