@@ -40,13 +40,11 @@ spec fn Comparison.has_sealed_piece(self, id: RegionId) -> Bool {
 // Whether these are whole pieces of the region, and touch no cell that's without a label.
 fn is_sealed(layout: Layout, id: RegionId, cells: Set<Cell>) -> Bool {
   not cells.is_empty() and cells.all(cell => {
-    raised(layout, cell.x, cell.y) == id
-      and every y in max(cell.y - 1, 0)..min(cell.y + 2, layout.height), x in max(
-        cell.x - 1,
-        0,
-      )..min(cell.x + 2, layout.width) {
-        cells.has(Cell { x, y }) or (raised(layout, x, y) is some(other) and other != id)
-      }
+    if raised(layout, cell.x, cell.y) != id { return false }
+    (left, right) = (max(cell.x - 1, 0), min(cell.x + 2, layout.width))
+    every y in max(cell.y - 1, 0)..min(cell.y + 2, layout.height), x in left..right {
+      cells.has(Cell { x, y }) or (raised(layout, x, y) is some(other) and other != id)
+    }
   })
 }
 
@@ -58,8 +56,6 @@ pub fn Comparison.find_lost_in_a_gap(self) -> RegionId? {
   var between = (Cell { x: 0, y: 0 }, Cell { x: 0, y: 0 })
   for y in 0..@layout.height {
     for x in 0..@layout.width {
-      invariant @vouches_for_others(is_at_risk)
-
       id = raised(@layout, x, y) else continue
 
       // Two cells that feel alike usually do for many in a row.
@@ -102,6 +98,8 @@ fn Comparison.find_alike_near(self, x: Size, y: Size) -> (Cell, Cell)? {
 
   prove every a: Cell, b: Cell { not @lies_between(x, y, a, b) } by {
     prove if near.has(a) { is_listed(@layout, cells, a.x, a.y) }
+
+    // So both cells' regions are among the pairs that were compared.
     prove if near.has(b) { is_listed(@layout, cells, b.x, b.y) }
   }
 
@@ -121,10 +119,6 @@ fn cell_of_each_region(layout: Layout, area: Area) -> Map<RegionId, Cell> {
   inside = area.overlap(layout.area())
   var cells = Map<RegionId, Cell>()
   for x in reverse inside.left..inside.right {
-    invariant every v in inside.top..inside.bottom, u in x..inside.right {
-      is_listed(layout, cells, u, v)
-    }
-
     for y in inside.top..inside.bottom {
       invariant every v in inside.top..inside.bottom, u in x..inside.right {
         if u > x or v < y { is_listed(layout, cells, u, v) }
