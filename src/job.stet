@@ -27,9 +27,8 @@ pub fn Job.clash(self, a: RegionId, b: RegionId) -> Bool {
 
 // Whether any two regions in the layout are too close.
 pub fn Job.needs_gaps(self, layout: Layout) -> Bool {
-  for region, borders in neighbors.borders(
-    layout, @picture.regions.size, @embosser.gap, @embosser.min_width,
-  ) {
+  nearby = neighbors.borders(layout, @picture.regions.size, @embosser.gap, @embosser.min_width)
+  for region, borders in nearby {
     if borders.any((other, _) => @clash(region, other)) { return true }
   }
 

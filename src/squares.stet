@@ -69,6 +69,8 @@ pub fn Costs.paste(edit self, part: Costs) {
 
 // The part of a row that's in the window.
 fn Costs.row(self, window: Area, y: Int) -> edit [Int] {
+  require @area.left <= window.left and window.right <= @area.right
+
   start = (y - @area.top) * @area.width() + window.left - @area.left
   @values[start..start + window.width()]
 }
@@ -104,14 +106,8 @@ pub fn Costs.cheapest(
     }
   }
 
-  best
-    .map(
-      position => Cell {
-        x: window.left + position % across,
-        y: window.top + position / across,
-      }.square(width)
-    )
-    .min_by(square => distance_from_center(square, target))
+  corners = best.map(at => Cell { x: window.left + at % across, y: window.top + at / across })
+  corners.map(corner => corner.square(width)).min_by(square => distance_from_center(square, target))
 }
 
 // For each cell of the part in reading order, whether any square that isn't blocked has it.
