@@ -115,13 +115,13 @@ rules don't promise that a finger can find one. Even an essential one may fill a
 - If a region is removed, each such square of it has an essential region on it, or one that feels
   alike and matters more within `gap` cells.
 
-It's proved that these checks match the rules in src/rules.stet and its parts, and that a picture that
-fails one isn't converted. It's refused if smooth regions touch, one is lost in a gap, or nothing has
-a texture. Failing any other check would crash the program, and that this never happens is only tested.
-So are the few small helpers that the rules and their checks share, and that a region is called lost in
-a gap only if it is. The checks say nothing of how far an ordinary region
-grows, how narrow a neck is, how many pieces a region has, or whether a refused picture could have
-been kept.
+It's proved that a picture that passes these checks meets the rules in src/rules.stet and its parts, and
+that one that fails isn't converted. It's refused if smooth regions touch, one is lost in a gap, or
+nothing has a texture. That a region is called lost in a gap only if it is, is only tested. Failing any
+other check would crash the program, and that this never happens is only tested too. So are the few
+small helpers that the rules and their checks share. The checks say nothing of how far an ordinary
+region grows, how narrow a neck is, how many pieces a region has, or whether a refused picture could
+have been kept.
 
 **Proved:**
 - The new layout has the drawing's size. A smooth region has no texture, and any other has one of the
@@ -172,7 +172,8 @@ the key's exact lengths and when it's refused, the braille, the places in key.tx
   only if they touch or are all that's left. With fewer, no gap is cut for a smooth region.
 - A picture with at most one essential region is never refused for want of room.
 - On very small pictures, the textures need no gap if any choice avoids one.
-- On very small pictures, no choice of textures lets closer colors share without another gap.
+- On very small pictures, no choice of textures lets closer colors share, unless it needs another gap or
+  uses fewer textures.
 - When textures are chosen, no region shares one while an unused one would need no gap.
 
 **Only tested, on examples:** decoding the JSON and the rows of labels, the names of colors, which
