@@ -43,12 +43,6 @@ The embosser's file gives its lengths in cells:
 Each group in `confused` lists textures that are easily taken for each other. `gap` is the width of
 the smooth strip between neighbors that feel alike, and is `min_width` if it's left out.
 
-When textures run out, the closest colors share first, whatever their importance, so long as that needs
-no more gaps. That search has limits. It tries up to 10,000 changes of texture to make way for one pair
-and 1,000,000 in all, so on a crowded map it can miss a pair. With over 1,000 textured regions it's
-skipped, and each shares with the closest color among the first to take each texture. It goes by the
-neighbors before any gap is cut, so where gaps reshape the picture, new neighbors may need another.
-
 To get sheets, add a `sheet` with all of these fields, as examples/embosser.json does:
 
     "sheet": {
@@ -89,9 +83,35 @@ smallest. The command prints one line:
 The exit code is 0 on success, 1 if the picture is refused, 2 for a mistake in the input or the
 options, and 3 if the folder can't be written.
 
-A plain grid of 2,400 by 1,600 cells takes about 2 seconds at a minimum width of 3, 4 at 60 and 7 at
-100. At 60, a mosaic or a hatched drawing takes up to four times as long as that, and pure noise about a
-minute. An A3 sheet at 300 dpi adds under a second, and a second for each 500 regions in the key.
+## Limits
+**A picture can be refused although it could be kept.** The search for room tries a number of layouts,
+and not every possible one. That matters where essential regions are very crowded, and a dithered border
+between two of them is usually enough. Now and then a refused picture is converted if it's mirrored, or
+if the embosser has a texture fewer.
+
+**The search for textures can cut a gap that a better choice would avoid.** A floor of 6 by 6 square
+tiles loses a tile with four textures, though repeating them in blocks of 2 by 2 would keep it whole.
+A floor of 8 by 8 essential tiles is refused.
+
+**The closest colors may not share.** When textures run out, the closest colors share first, whatever
+their importance, so long as that needs no more gaps. The search tries up to 10,000 changes of texture
+to make way for one pair and 1,000,000 in all, so on a crowded map it can miss a pair. With over 1,000
+textured regions it's skipped, and each shares with the closest color among the first to take each
+texture. It goes by the neighbors before any gap is cut, so where gaps reshape the picture, new
+neighbors may need another.
+
+**The key can mislead.** It has only a few names for colors, so it calls `slategray` and `mediumpurple`
+blue, `rosybrown` red, and `chocolate` and `tan` orange. Transparency is ignored, so `transparent` is
+called black. The key doesn't say when an ordinary region has grown wider by absorbing its neighbors,
+which only the losses show. It gives no warning when two smooth regions feel like one.
+
+**An empty output folder doesn't keep its permissions.** It's replaced by a new one, so a folder that
+was shared with a group may stop being shared.
+
+**Large pictures take time.** A plain grid of 2,400 by 1,600 cells takes about 2 seconds at a minimum
+width of 3, 4 at 60 and 7 at 100. At 60, a mosaic or a hatched drawing takes up to four times as long as
+that, and pure noise about a minute. So does a key of 150,000 regions. An A3 sheet at 300 dpi adds under
+a second, and a second for each 500 regions in the key.
 
 ## How sure it is
 A region is *raised* wherever regions.txt has its label. That goes for a smooth region too, so these
