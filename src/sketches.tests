@@ -51,7 +51,8 @@ pub fn painting(listed: [(Char, Str, Importance)], rows: Str) -> Picture {
   Picture.new(regions, spaced(rows))
 }
 
-fn spaced(rows: Str) -> List<Text> {
+// A sketch's rows as a file has them, with a space between the cells.
+pub fn spaced(rows: Str) -> List<Text> {
   rows.words().map(row => row.char_list().map(letter => "{letter}").join(" "))
 }
 
