@@ -41,11 +41,12 @@ fn expect_failure(outcome: CommandResult, exit_code: Int, reason: Str) {
   expect is_nothing_saved()
 }
 
-fn is_nothing_saved() -> Bool {
-  ["regions.txt", "textures.txt", "key.txt", "losses.txt", "picture.png", "key-1.png"].all(
-    name => read_file_bytes("out/{name}") is none
-  )
+fn saved_files() -> List<List<u8>> {
+  names = ["regions.txt", "textures.txt", "key.txt", "losses.txt", "picture.png", "key-1.png"]
+  names.filter_map(name => read_file_bytes("out/{name}"))
 }
+
+fn is_nothing_saved() -> Bool { saved_files().is_empty() }
 
 fn read_text(name: Str) -> Text { read_file("out/{name}") else panic("{name} wasn't written") }
 
@@ -94,6 +95,26 @@ test "a refusal says why, and writes nothing" with scenarios {
       == failure(1, "refused: the grid has 4 by 4 cells, and the minimum width is 5")
     expect is_nothing_saved()
   })
+}
+
+test "an essential label with no cell is refused, and so is a grid that's too short"
+    with scenarios {
+  (sky, gull) = (region("s", "sky", "skyblue", 1), region("g", "gull", "white", 2, essential: true))
+  with_tool(() => {
+    expect run_on(picture_file([sky, gull], "ssss ssss"), embosser_file(2, [dots, lines]))
+      == failure(1, "refused: gull (g) is essential, but has no cell in the grid")
+    expect run_on(picture_file([sky], "ssssss ssssss"), embosser_file(3, [dots, lines]))
+      == failure(1, "refused: the grid has 6 by 2 cells, and the minimum width is 3")
+    expect is_nothing_saved()
+  })
+}
+
+test "a misspelled field is a mistake" with scenarios {
+  regions = [region("s", "sky", "skyblue", 1), region("m", "mast", "brown", 4, essential: true)]
+  misspelled = picture_file(regions, "ssmss ssmss").replace("essential", "esential")
+  with_tool(
+    () => expect_failure(run_on(misspelled, embosser_file(2, [dots, lines])), 2, "esential")
+  )
 }
 
 test "a mistake in the input names its file" with scenarios {
@@ -411,6 +432,39 @@ test "both eyes can be found, and a speck has no swatch" with scenarios {
   })
 }
 
+test "a label with no cell has no swatch, and a second run leaves the folder as it was"
+    with scenarios {
+  seascape = picture_file(
+    [
+      region("s", "sky", "skyblue", 1),
+      region("g", "gull", "white", 2),
+      region("w", "water", "navy", 2),
+    ],
+    "ssswww ".repeat(3),
+  )
+  textures = [
+    Texture { name: "dots", pattern: "#. .." },
+    Texture { name: "lines", pattern: "# . ." },
+  ]
+  with_tool(() => {
+    expect run_on(seascape, embosser_file(3, textures, gap: 1, paper: Paper {
+      width: 100,
+      height: 80,
+    })) == printed("Picture 30 by 15 mm, on a sheet 100 by 80 mm. Key on 1 sheet.")
+
+    expect read_text("losses.txt").contains(
+      "Regions removed:\n\n* gull (g): white, importance 2\n  It has no cell in the drawing.\n"
+    )
+
+    // A sheet holds two swatches, and the sky and the water need both.
+    expect not read_text("key.txt").contains("gull") and read_file_bytes("out/key-2.png") is none
+
+    before = saved_files()
+    expect run_command(command) == failure(3, "out already exists, and isn't an empty folder")
+    expect saved_files() == before
+  })
+}
+
 test "what can't be embossed is refused, and nothing is written" with scenarios {
   (paper, exit_code, reason) = each(
     (Paper { width: 104, height: 65 }, 1, "the picture is 85 by 45 mm"),
@@ -567,6 +621,18 @@ test "smooth regions that would touch are named, and nothing is written" with sc
   })
 }
 
+test "smooth regions that would meet only at a corner are refused too" with scenarios {
+  coast = picture_file(
+    [
+      region("c", "cliff", "gray", 3),
+      region("s", "sky", "skyblue", 1, smooth: true),
+      region("w", "water", "navy", 2, smooth: true),
+    ],
+    "ccss ccss wwcc wwcc",
+  )
+  with_tool(() => expect_failure(run_on(coast, embosser_file(2, [dots, lines])), 1, "would touch"))
+}
+
 test "a smooth wall that absorbs its nail is refused, and so is a bad value for smooth"
     with scenarios {
   wall = picture_file(
@@ -595,6 +661,29 @@ test "an essential smooth brooch that would be lost in a gap is refused" with sc
         + "regions that feel alike. Add a texture, draw it larger, or don't mark it smooth",
     )
     expect is_nothing_saved()
+  })
+}
+
+test "a brooch where two gaps meet is refused as lost, before the sheet is found too small"
+    with scenarios {
+  brooch = picture_file(
+    [
+      region("a", "coat", "navy", 5),
+      region("b", "wall", "gray", 2),
+      region("c", "table", "brown", 1),
+      region("f", "brooch", "gold", 9, essential: true, smooth: true),
+    ],
+    "aaaaffbbbb ".repeat(6) + "aaaaffcccc ".repeat(6),
+  )
+  textures = [Texture { name: "dots", pattern: "#. .." }]
+  with_tool(() => {
+    outcome =
+      run_on(brooch, embosser_file(2, textures, gap: 2, paper: Paper { width: 40, height: 40 }))
+    expect_failure(
+      outcome,
+      1,
+      "brooch (f) near row 1, column 5 is smooth, and would be lost in a gap",
+    )
   })
 }
 
