@@ -30,7 +30,8 @@ test "an entry that fits no sheet is refused, even if it would fit a turned one"
       + "{width} by {height} mm"
 }
 
-// Draws the key one entry after another, as the ticket words it. It's none if an entry can't fit.
+// Draws the key one entry after another, as README.md describes it. It's none if an entry can't
+// fit.
 fn drawn_plainly(raised: Relief, file: SheetFile) -> List<Grid<Bool>>? {
   (width, height) = (to_dots(file, F64(file.width)), to_dots(file, F64(file.height)))
   margin = to_dots(file, F64(file.margin))

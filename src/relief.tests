@@ -1,12 +1,73 @@
 import ./embosser { EmbosserFile }
 import ./fingertip
-import ./grid { Area, Cell }
 import ./neighbors
 import ./picture { Importance }
+import ./relief_model {
+  check_smooth_cells, feel_alike, has_to_take, kept_squares, may_absorb, needless_loss, was_pushed,
+  was_thin, widens,
+}
 import ./sketches {
   enlarged, painting, press, random_embosser, random_picture, random_rope, random_sketch,
   random_smooth_picture, show, sketch, with_smooth,
 }
+
+// Converting or refusing
+
+test "a picture that can't keep an essential region is refused" {
+  expect convert(sketch("RG RG"), press(2)) fails :no_room(_)
+  expect convert(sketch("RRGG RRGG"), press(2, textures: 1)) fails :no_room_for_gap(_)
+  expect convert(sketch("RRRR"), press(2)) fails :smaller_than_fingertip
+  expect convert(Picture.new(sketch("bR").regions, ["b"]), press(1)) fails :not_drawn(1)
+}
+
+test "the largest lengths don't overflow" {
+  expect convert(sketch("bR"), press(1_000_000_000)) fails :smaller_than_fingertip
+  expect convert(sketch("bR"), press(1, 1_000_000_000, textures: 1)).region_grid() == "R R\n"
+}
+
+// `convert` panics if its answer breaks a rule, so this also tests that none does.
+test "a picture with at most one essential region is never refused" (seed: u32) {
+  picture = random_sketch(seed, each("bngly", "bnglR"))
+  relief = convert(picture, random_embosser(seed))
+  expect relief.layout.cells().any(cell => relief.layout.at(cell) is not none)
+}
+
+test "a crowded picture is converted within the rules, or refused for want of room" (seed: u32) {
+  _ = convert(random_sketch(seed, "bnGLRY"), random_embosser(seed)) catch e {
+    expect e is :no_room(_) | :no_room_for_gap(_)
+  }
+}
+
+test "a crowded picture isn't refused for the textures that its kept outlines suggest" {
+  picture = painting(
+    [
+      ('G', "green", 1),
+      ('Y', "yellow", 2),
+      ('n', "navy", 2),
+      ('R', "red", 1),
+      ('b', "blue", 1),
+      ('B', "blue", 2),
+    ],
+    "bnbb bnbb bnBY bnRY bnGY",
+  )
+  embosser = Embosser.new(EmbosserFile {
+    min_width: 2,
+    gap: 1,
+    textures: ["p", "q", "r", "s"],
+    confused: [["q", "r"]],
+  })
+
+  expect show(picture, convert(picture, embosser).layout) == "YYRR YYRR YY.. BBGG BBGG"
+}
+
+test "converting the result again changes nothing" (seed: u32) {
+  (picture, embosser) = (random_sketch(seed, "bnglR"), press(2, textures: 5))
+  once = show(picture, convert(picture, embosser).layout)
+  if once.contains(".") { return }  // A drawing can't have smooth cells.
+  expect show(sketch(once), convert(sketch(once), embosser).layout) == once
+}
+
+// Gaps and holes
 
 test "neighbors get different textures, and a gap only if there are too few" {
   picture = sketch("bbbggg bbbggg")
@@ -14,6 +75,157 @@ test "neighbors get different textures, and a gap only if there are too few" {
   expect convert(picture, press(2, textures: 1)).texture_grid() == "1 1 1 . 1 1\n".repeat(2)
   expect convert(picture, press(2, textures: 1)).region_grid() == "b b b . g g\n".repeat(2)
 }
+
+// A frame of importance 5 around a pane, with one texture for both.
+fn window(pane: Importance) -> Text {
+  picture =
+    painting([('f', "red", 5), ('p', "blue", pane)], "ffffff ffffff ffppff ffppff ffffff ffffff")
+  show(picture, convert(picture, press(2, textures: 1)).layout)
+}
+
+test "a gap doesn't remove a frame for its pane, unless the pane is more important" {
+  expect window(pane: each(1, 5)) == "ffffff ".repeat(6).trim()
+  expect window(pane: 6) == "pppppp ".repeat(6).trim()
+}
+
+test "a third region doesn't grow along the gap between two others" {
+  picture = sketch("bbbbbbbbbbbbyy ".repeat(5) + "ggggggggggggyy ".repeat(3))
+  expect show(picture, convert(picture, press(2, gap: 2, textures: 2)).layout)
+    == ("bbbbbbbbbb..yy ".repeat(5) + "ggggggggggggyy ".repeat(3)).trim()
+}
+
+test "a wide region keeps the cells that nothing else needs" (seed: u32) {
+  picture = random_sketch(seed, each("bngly", "bnglyR"))
+  expect needless_loss(convert(picture, random_embosser(seed))) is none
+}
+
+// Four pictures in 12,000 once failed the test above. In this one, b's bottom left corner was cut
+// for a gap toward a part of a neighbor that was then removed, and n grew over it.
+test "a corner isn't lost to a region that's removed itself" {
+  picture = sketch(
+    "bbbbbbbb bbbbbbbb bbbyyyyb bbbyyyyb lbbbbyyb lbyyyyyb llbbbbbb "
+      + "llbbbbbb llbbggbb nnnnggbn nlnnnnbn lnbnbnbn bbnbbbnn bbbbbnnn",
+    important: "yl",
+  )
+  embosser = Embosser.new(EmbosserFile {
+    min_width: 2,
+    gap: 3,
+    textures: ["p", "q", "r"],
+    confused: [["q", "r"]],
+  })
+
+  expect needless_loss(convert(picture, embosser)) is none
+}
+
+test "a cell stays smooth only if it's a gap, or no neighbor has room to cover it" (seed: u32) {
+  check_smooth_cells(convert(random_sketch(seed, each("bngly", "bnglyR")), random_embosser(seed)))
+}
+
+test "how far a hole is closed doesn't depend on where the closing began" {
+  picture = sketch("bbbbb nnbnb nnbbn bnbbb bnbbb bnbbb", important: "n")
+  check_smooth_cells(convert(picture, press(2, gap: 2, textures: 1)))
+}
+
+// A region's own ground is where it was drawn, and the thin details that it took over. Widening
+// goes beyond that, so the pictures that have an essential region here have nothing to widen.
+test "a region stays within a fingertip of its own ground, and out of the gaps" (seed: u32) {
+  embosser = random_embosser(seed)
+  picture = if each(false, true) {
+    enlarged(random_sketch(seed, "bnglR"), embosser.min_width)
+  } else {
+    random_sketch(seed, "bngly")
+  }
+
+  relief = convert(picture, embosser)
+  (drawing, raised, kept) = (picture.drawing, relief.layout, kept_squares(relief))
+  was_wide = fingertip.wide_cells(drawing, embosser.min_width)
+  for cell in raised.cells() {
+    id = raised.at(cell) else continue
+    if drawing.at(cell) == id or not was_wide.at(cell) { continue }
+    expect raised.near(cell, embosser.min_width).any(own => {
+      raised.at(own) == id and (drawing.at(own) == id or not was_wide.at(own))
+    })
+
+    is_by_its_own = kept.near(cell, embosser.gap).any(own => kept.at(own) == drawing.at(cell))
+    is_by_a_rival = neighbors.regions_near(kept, cell, embosser.gap).any(other => {
+      other != drawing.at(cell) and feel_alike(relief, other, drawing.at(cell))
+    })
+
+    expect not (is_by_its_own and is_by_a_rival)
+  }
+}
+
+// Essential regions
+
+// A face in fair hair, before a wall.
+fn portrait(rows: Str) -> Text {
+  picture = painting(
+    [('F', "#f0c8a8", 90), ('s', "#f0d890", 20), ('h', "#d0a060", 20), ('w', "#304030", 5)],
+    rows,
+  )
+  show(picture, convert(picture, press(2, textures: 3)).layout)
+}
+
+test "a face doesn't swallow the hair beside it" {
+  expect portrait("FFshshshww ".repeat(3)).replace("s", "h") == "FFhhhhhhww ".repeat(3).trim()
+}
+
+test "a face doesn't swallow the nearest strands of the hair around it" {
+  rows = "wwwwwwwwwwww ".repeat(2)
+    + "wwssssssssww wwshhhhhhsww wwshsssshsww "
+    + "wwshsFFshsww ".repeat(2)
+  expect portrait(rows).replace("s", "h")
+    == ("wwwwwwwwwwww ".repeat(2) + "wwhhhhhhhhww ".repeat(3) + "wwhhhFFhhhww ".repeat(2)).trim()
+}
+
+test "a face still absorbs a speck" {
+  expect portrait("FFFFF FFFFF FFhFF FFFFF FFFFF") == "FFFFF ".repeat(5).trim()
+}
+
+test "a small eye of nested essential rings is kept" {
+  picture = painting(
+    [('F', "#f0c8a8", 90), ('W', "white", 70), ('I', "blue", 80), ('P', "black", 60)],
+    "FFFFFFFFF FFFFFFFFF FFWWWWWFF FFWIIIWFF FFWIPIWFF FFWIIIWFF FFWWWWWFF FFFFFFFFF FFFFFFFFF",
+  )
+  raised = convert(picture, press(2)).region_grid()
+  expect raised.contains(each("F", "W", "I", "P"))
+}
+
+test "an essential region takes only what it may absorb, unless it's widened or pushed" (
+  seed: u32,
+) {
+  picture = random_sketch(seed, each("bnglR", "Rbngl", "bngRY"))
+  relief = convert(picture, random_embosser(seed)) catch :no_room(_) | :no_room_for_gap(_) {
+    return
+  }
+
+  for cell in relief.layout.cells() {
+    id = relief.layout.at(cell) else continue
+    if not picture.regions[id].essential { continue }
+    expect may_absorb(relief, id, cell) or widens(relief, id, cell) or was_pushed(relief, id, cell)
+  }
+}
+
+// There's one essential region and no gap, so nothing is crowded and only widening takes wide
+// cells.
+test "a neighbor loses nothing to a thin part that can be widened into lesser ones" (seed: u32) {
+  picture = if each(true, false) { random_rope(seed) } else { random_picture(seed, "bnglR") }
+  width = 2 + Int(seed % 3)
+  relief = convert(picture, press(width, textures: 6))
+  thin = picture.drawing.cells()
+    .filter(cell => picture.region_at(cell).essential and was_thin(relief, cell))
+  for cell in picture.drawing.cells() {
+    if relief.layout.at(cell) == picture.drawing.at(cell) or was_thin(relief, cell) { continue }
+
+    // A square that's laid on one cell can leave too little of another square beside it.
+    expect thin.any(at => {
+      cell.around(2 * (width - 1)).has(at)
+        and has_to_take(relief, at, picture.region_at(cell).importance)
+    })
+  }
+}
+
+// Smooth regions
 
 test "a smooth region keeps its label, and has no texture and no gap" {
   relief = convert(with_smooth(sketch("bbbggg bbbggg"), "g"), press(2, textures: 1))
@@ -26,13 +238,6 @@ test "a smooth region absorbs a speck, and is widened if it's essential" {
   expect relief.texture_grid() == ". . . . . 1 1\n".repeat(5)
   expect convert(with_smooth(sketch("Rbbb Rbbb"), "R"), press(2)).texture_grid()
     == ". . 1 1\n".repeat(2)
-}
-
-test "a picture that can't keep an essential region is refused" {
-  expect convert(sketch("RG RG"), press(2)) fails :no_room(_)
-  expect convert(sketch("RRGG RRGG"), press(2, textures: 1)) fails :no_room_for_gap(_)
-  expect convert(sketch("RRRR"), press(2)) fails :smaller_than_fingertip
-  expect convert(Picture.new(sketch("bR").regions, ["b"]), press(1)) fails :not_drawn(1)
 }
 
 test "a picture is refused if only smooth regions would be left" {
@@ -69,335 +274,6 @@ test "smooth regions may lie either side of a textured one, even if it's narrowe
 test "a smooth speck in a smooth region is absorbed, and isn't a reason to refuse" {
   picture = with_smooth(sketch("bbbbbyy bbgbbyy bbbbbyy"), "bg")
   expect convert(picture, press(2)).region_grid() == "b b b b b y y\n".repeat(3)
-}
-
-test "the largest lengths don't overflow" {
-  expect convert(sketch("bR"), press(1_000_000_000)) fails :smaller_than_fingertip
-  expect convert(sketch("bR"), press(1, 1_000_000_000, textures: 1)).region_grid() == "R R\n"
-}
-
-// `convert` panics if its answer breaks a rule, so this also tests that none does.
-test "a picture with at most one essential region is never refused" (seed: u32) {
-  picture = random_sketch(seed, each("bngly", "bnglR"))
-  relief = convert(picture, random_embosser(seed))
-  expect relief.layout.cells().any(cell => relief.layout.at(cell) is not none)
-}
-
-test "a crowded picture is converted within the rules, or refused for want of room" (seed: u32) {
-  _ = convert(random_sketch(seed, "bnGLRY"), random_embosser(seed)) catch e {
-    expect e is :no_room(_) | :no_room_for_gap(_)
-  }
-}
-
-test "converting the result again changes nothing" (seed: u32) {
-  (picture, embosser) = (random_sketch(seed, "bnglR"), press(2, textures: 5))
-  once = show(picture, convert(picture, embosser).layout)
-  if once.contains(".") { return }  // A drawing can't have smooth cells.
-  expect show(sketch(once), convert(sketch(once), embosser).layout) == once
-}
-
-// Whether both regions have textures, which a finger could take for one.
-fn feel_alike(relief: Relief, a: RegionId, b: RegionId) -> Bool {
-  (some(first), some(second)) = (relief.textures[a], relief.textures[b]) else return false
-  relief.embosser.feel_alike(first, second)
-}
-
-// A square of the minimum width that's drawn as one ordinary region, and isn't raised as it,
-// although no essential region is on it and none that feels alike is within a gap of it.
-fn needless_loss(relief: Relief) -> Cell? {
-  (drawing, raised, embosser) = (relief.picture.drawing, relief.layout, relief.embosser)
-  drawing.cells().first_where(corner => {
-    (id, square) = (drawing.at(corner), corner.square(embosser.min_width))
-    not relief.picture.regions[id].essential
-      and square.cells().all(cell => drawing.area().has(cell) and drawing.at(cell) == id)
-      and square.cells().any(cell => raised.at(cell) != id)
-      and not square.grown(embosser.gap).overlap(drawing.area()).cells().any(cell => {
-        other = raised.at(cell) else return false
-        if square.has(cell) and relief.picture.regions[other].essential { return true }
-        other != id and feel_alike(relief, id, other)
-      })
-  })
-}
-
-test "a wide region keeps the cells that nothing else needs" (seed: u32) {
-  picture = random_sketch(seed, each("bngly", "bnglyR"))
-  expect needless_loss(convert(picture, random_embosser(seed))) is none
-}
-
-// Four pictures in 12,000 once failed the test above. In this one, b's bottom left corner was cut
-// for a gap toward a part of a neighbor that was then removed, and n grew over it.
-test "a corner isn't lost to a region that's removed itself" {
-  picture = sketch(
-    "bbbbbbbb bbbbbbbb bbbyyyyb bbbyyyyb lbbbbyyb lbyyyyyb llbbbbbb "
-      + "llbbbbbb llbbggbb nnnnggbn nlnnnnbn lnbnbnbn bbnbbbnn bbbbbnnn",
-    important: "yl",
-  )
-  embosser = Embosser.new(EmbosserFile {
-    min_width: 2,
-    gap: 3,
-    textures: ["p", "q", "r"],
-    confused: [["q", "r"]],
-  })
-
-  expect needless_loss(convert(picture, embosser)) is none
-}
-
-// Whether the cell is within a gap of two raised regions that feel alike.
-fn is_between_alike(relief: Relief, cell: Cell) -> Bool {
-  near = neighbors.regions_near(relief.layout, cell, relief.embosser.gap)
-  near.any(a => near.any(b => { a != b and feel_alike(relief, a, b) }))
-}
-
-// Whether the region could be raised on this whole square without harming another.
-fn has_room(relief: Relief, id: RegionId, square: Area) -> Bool {
-  (picture, raised, embosser) = (relief.picture, relief.layout, relief.embosser)
-  is_free = square.cells().all(cell => {
-    if not raised.area().has(cell) { return false }
-    may_cover = if picture.regions[id].essential {
-      may_absorb(relief, id, cell)
-    } else {
-      not picture.region_at(cell).essential
-    }
-
-    raised.at(cell) == id
-      or (raised.at(cell) is none and may_cover and not is_between_alike(relief, cell))
-  })
-
-  is_free and square.grown(embosser.gap).overlap(raised.area()).cells().all(cell => {
-    other = raised.at(cell) else return true
-    other == id or not feel_alike(relief, id, other)
-  })
-}
-
-// The cells of the squares that are raised just as they were drawn.
-fn kept_squares(relief: Relief) -> Layout {
-  var kept = copy relief.layout
-  for cell in kept.cells() {
-    if kept.at(cell) != relief.picture.drawing.at(cell) { kept.at(cell) = none }
-  }
-
-  is_wide = fingertip.wide_cells(kept, relief.embosser.min_width)
-  for cell in is_wide.cells() {
-    if not is_wide.at(cell) { kept.at(cell) = none }
-  }
-
-  kept
-}
-
-fn check_smooth_cells(relief: Relief) {
-  (drawing, raised, width) = (relief.picture.drawing, relief.layout, relief.embosser.min_width)
-  (kept, was_wide) = (kept_squares(relief), fingertip.wide_cells(drawing, width))
-  for cell in raised.cells().filter(cell => raised.at(cell) is none) {
-    for id in neighbors.regions_near(raised, cell, 1) {
-      corners = Cell { x: cell.x - width + 1, y: cell.y - width + 1 }.square(width)
-      for square in corners.cells().map(corner => corner.square(width)) {
-        if not has_room(relief, id, square) { continue }
-
-        // The one excuse is that it would take the region too far over another's wide part.
-        expect not neighbors.regions_near(kept, cell, 1).has(id)
-        expect square.cells().any(at => {
-          raised.at(at) is none and was_wide.at(at) and drawing.at(at) != id
-        })
-      }
-    }
-  }
-}
-
-test "a cell stays smooth only if it's a gap, or no neighbor has room to cover it" (seed: u32) {
-  check_smooth_cells(convert(random_sketch(seed, each("bngly", "bnglyR")), random_embosser(seed)))
-}
-
-test "how far a hole is closed doesn't depend on where the closing began" {
-  picture = sketch("bbbbb nnbnb nnbbn bnbbb bnbbb bnbbb", important: "n")
-  check_smooth_cells(convert(picture, press(2, gap: 2, textures: 1)))
-}
-
-test "a third region doesn't grow along the gap between two others" {
-  picture = sketch("bbbbbbbbbbbbyy ".repeat(5) + "ggggggggggggyy ".repeat(3))
-  expect show(picture, convert(picture, press(2, gap: 2, textures: 2)).layout)
-    == ("bbbbbbbbbb..yy ".repeat(5) + "ggggggggggggyy ".repeat(3)).trim()
-}
-
-// A region's own ground is where it was drawn, and the thin details that it took over. Widening
-// goes beyond that, so the pictures that have an essential region here have nothing to widen.
-test "a region stays within a fingertip of its own ground, and out of the gaps" (seed: u32) {
-  embosser = random_embosser(seed)
-  picture = if each(false, true) {
-    enlarged(random_sketch(seed, "bnglR"), embosser.min_width)
-  } else {
-    random_sketch(seed, "bngly")
-  }
-
-  relief = convert(picture, embosser)
-  (drawing, raised, kept) = (picture.drawing, relief.layout, kept_squares(relief))
-  was_wide = fingertip.wide_cells(drawing, embosser.min_width)
-  for cell in raised.cells() {
-    id = raised.at(cell) else continue
-    if drawing.at(cell) == id or not was_wide.at(cell) { continue }
-    expect raised.near(cell, embosser.min_width).any(own => {
-      raised.at(own) == id and (drawing.at(own) == id or not was_wide.at(own))
-    })
-
-    is_by_its_own = kept.near(cell, embosser.gap).any(own => kept.at(own) == drawing.at(cell))
-    is_by_a_rival = neighbors.regions_near(kept, cell, embosser.gap).any(other => {
-      other != drawing.at(cell) and feel_alike(relief, other, drawing.at(cell))
-    })
-
-    expect not (is_by_its_own and is_by_a_rival)
-  }
-}
-
-// A frame of importance 5 around a pane, with one texture for both.
-fn window(pane: Importance) -> Text {
-  picture =
-    painting([('f', "red", 5), ('p', "blue", pane)], "ffffff ffffff ffppff ffppff ffffff ffffff")
-  show(picture, convert(picture, press(2, textures: 1)).layout)
-}
-
-test "a gap doesn't remove a frame for its pane, unless the pane is more important" {
-  expect window(pane: each(1, 5)) == "ffffff ".repeat(6).trim()
-  expect window(pane: 6) == "pppppp ".repeat(6).trim()
-}
-
-// A face in fair hair, before a wall.
-fn portrait(rows: Str) -> Text {
-  picture = painting(
-    [('F', "#f0c8a8", 90), ('s', "#f0d890", 20), ('h', "#d0a060", 20), ('w', "#304030", 5)],
-    rows,
-  )
-  show(picture, convert(picture, press(2, textures: 3)).layout)
-}
-
-test "a face doesn't swallow the hair beside it" {
-  expect portrait("FFshshshww ".repeat(3)).replace("s", "h") == "FFhhhhhhww ".repeat(3).trim()
-}
-
-test "a face doesn't swallow the nearest strands of the hair around it" {
-  rows = "wwwwwwwwwwww ".repeat(2)
-    + "wwssssssssww wwshhhhhhsww wwshsssshsww "
-    + "wwshsFFshsww ".repeat(2)
-  expect portrait(rows).replace("s", "h")
-    == ("wwwwwwwwwwww ".repeat(2) + "wwhhhhhhhhww ".repeat(3) + "wwhhhFFhhhww ".repeat(2)).trim()
-}
-
-test "a face still absorbs a speck" {
-  expect portrait("FFFFF FFFFF FFhFF FFFFF FFFFF") == "FFFFF ".repeat(5).trim()
-}
-
-test "a small eye of nested essential rings is kept" {
-  picture = painting(
-    [('F', "#f0c8a8", 90), ('W', "white", 70), ('I', "blue", 80), ('P', "black", 60)],
-    "FFFFFFFFF FFFFFFFFF FFWWWWWFF FFWIIIWFF FFWIPIWFF FFWIIIWFF FFWWWWWFF FFFFFFFFF FFFFFFFFF",
-  )
-  raised = convert(picture, press(2)).region_grid()
-  expect raised.contains(each("F", "W", "I", "P"))
-}
-
-// The squares of the minimum width that hold the cell, and that lie inside the picture.
-fn squares_on(relief: Relief, cell: Cell) -> List<Area> {
-  width = relief.embosser.min_width
-  corners = Cell { x: cell.x - width + 1, y: cell.y - width + 1 }.square(width)
-  corners.cells()
-    .map(corner => corner.square(width))
-    .filter(square => { square.overlap(relief.layout.area()) == square })
-}
-
-fn was_thin(relief: Relief, cell: Cell) -> Bool {
-  drawing = relief.picture.drawing
-  not squares_on(relief, cell)
-    .any(square => { square.cells().all(at => drawing.at(at) == drawing.at(cell)) })
-}
-
-// Whether the cell is near enough to where the essential region was drawn, and in no patch.
-fn may_absorb(relief: Relief, id: RegionId, cell: Cell) -> Bool {
-  drawing = relief.picture.drawing
-  drawing.near(cell, relief.embosser.min_width).any(at => drawing.at(at) == id)
-    and not squares_on(relief, cell).any(square => {
-      square.cells().all(at => not relief.picture.region_at(at).essential and was_thin(relief, at))
-    })
-}
-
-// Whether the cell is in a raised square that widens one of the region's thin cells.
-fn widens(relief: Relief, id: RegionId, cell: Cell) -> Bool {
-  squares_on(relief, cell).any(square => {
-    square.cells().all(at => relief.layout.at(at) == id)
-      and square.cells().any(at => relief.picture.drawing.at(at) == id and was_thin(relief, at))
-  })
-}
-
-// Whether the region lost a cell within its farthest reach, and another essential one is near that.
-fn was_pushed(relief: Relief, id: RegionId, cell: Cell) -> Bool {
-  (picture, raised, embosser) = (relief.picture, relief.layout, relief.embosser)
-  raised.near(cell, 2 * embosser.min_width + embosser.gap).any(lost => {
-    picture.drawing.at(lost) == id
-      and raised.at(lost) != id
-      and neighbors.regions_near(raised, lost, embosser.min_width - 1 + embosser.gap)
-        .any(other => other != id and picture.regions[other].essential)
-  })
-}
-
-test "an essential region takes only what it may absorb, unless it's widened or pushed" (
-  seed: u32,
-) {
-  picture = random_sketch(seed, each("bnglR", "Rbngl", "bngRY"))
-  relief = convert(picture, random_embosser(seed)) catch :no_room(_) | :no_room_for_gap(_) {
-    return
-  }
-
-  for cell in relief.layout.cells() {
-    id = relief.layout.at(cell) else continue
-    if not picture.regions[id].essential { continue }
-    expect may_absorb(relief, id, cell) or widens(relief, id, cell) or was_pushed(relief, id, cell)
-  }
-}
-
-// Whether the thin cell can't be widened without a cell of a region that's at least this important.
-fn has_to_take(relief: Relief, cell: Cell, importance: Int) -> Bool {
-  squares_on(relief, cell).all(square => square.cells().any(at => {
-    region = relief.picture.region_at(at)
-    not region.essential and region.importance >= importance
-  }))
-}
-
-// There's one essential region and no gap, so nothing is crowded and only widening takes wide
-// cells.
-test "a neighbor loses nothing to a thin part that can be widened into lesser ones" (seed: u32) {
-  picture = if each(true, false) { random_rope(seed) } else { random_picture(seed, "bnglR") }
-  width = 2 + Int(seed % 3)
-  relief = convert(picture, press(width, textures: 6))
-  thin = picture.drawing.cells()
-    .filter(cell => picture.region_at(cell).essential and was_thin(relief, cell))
-  for cell in picture.drawing.cells() {
-    if relief.layout.at(cell) == picture.drawing.at(cell) or was_thin(relief, cell) { continue }
-
-    // A square that's laid on one cell can leave too little of another square beside it.
-    expect thin.any(at => {
-      cell.around(2 * (width - 1)).has(at)
-        and has_to_take(relief, at, picture.region_at(cell).importance)
-    })
-  }
-}
-
-test "a crowded picture isn't refused for the textures that its kept outlines suggest" {
-  picture = painting(
-    [
-      ('G', "green", 1),
-      ('Y', "yellow", 2),
-      ('n', "navy", 2),
-      ('R', "red", 1),
-      ('b', "blue", 1),
-      ('B', "blue", 2),
-    ],
-    "bnbb bnbb bnBY bnRY bnGY",
-  )
-  embosser = Embosser.new(EmbosserFile {
-    min_width: 2,
-    gap: 1,
-    textures: ["p", "q", "r", "s"],
-    confused: [["q", "r"]],
-  })
-
-  expect show(picture, convert(picture, embosser).layout) == "YYRR YYRR YY.. BBGG BBGG"
 }
 
 // With a texture for every region there are no gaps, so smoothness has no say in any shape.
