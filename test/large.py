@@ -1,35 +1,32 @@
 #!/usr/bin/env python3
 # Runs the built program on large pictures, and checks its files against the spec's rules.
-import json
-import os
 import random
 import re
 import subprocess
 import time
 
+from inputs import draw, labels_in, region, write_inputs
+
 random.seed(1)
 
 
 def convert(name, rows, essential, min_width, texture_count=4, smooth=()):
-    labels = sorted({label for row in rows for label in row})
+    labels = sorted(labels_in(rows))
     regions = [
-        {
-            "label": label,
-            "color": "#%06x" % random.randrange(1 << 24),
-            "importance": random.randint(1, 5),
-            "essential": label in essential,
-            "smooth": label in smooth,
-        }
+        region(
+            label,
+            color="#%06x" % random.randrange(1 << 24),
+            importance=random.randint(1, 5),
+            essential=label in essential,
+            smooth=label in smooth,
+        )
         for label in labels
     ]
-    with open("picture.json", "w") as file:
-        json.dump({"regions": regions, "grid": [" ".join(row) for row in rows]}, file)
-    with open("press.json", "w") as file:
-        textures = ["dots", "fine dots", "lines", "grid"][:texture_count]
-        json.dump({"min_width": min_width, "textures": textures, "confused": [textures[:2]]}, file)
+    textures = ["dots", "fine dots", "lines", "grid"][:texture_count]
+    command = write_inputs(name, regions, rows, min_width=min_width, textures=textures, confused=[textures[:2]])
 
     start = time.time()
-    subprocess.run([os.environ["PROGRAM"], "picture.json", "-e", "press.json", "-o", name], check=True)
+    subprocess.run(command, check=True)
     print(f"{name}: {time.time() - start:.1f} s")
 
     def read(file_name):
@@ -66,18 +63,14 @@ def painting(x, y):
     return "speck" if random.random() < 0.02 else f"field{(x + y // 3) // 250}-{y // 300}"
 
 
-def grid(width, height, label_at):
-    return [[label_at(x, y) for x in range(width)] for y in range(height)]
-
-
-convert("painting", grid(1800, 1200, painting), {"wire", "moon"}, 8)
-convert("mosaic", grid(800, 800, lambda x, y: f"tile{x // 8}-{y // 8}"), {"tile5-5"}, 2)
-convert("noise", grid(600, 600, lambda x, y: f"dot{random.randrange(50)}"), set(), 5)
-convert("confetti", grid(300, 300, lambda x, y: f"c{x}-{y}"), {"c0-0", "c1-1"}, 3)
+convert("painting", draw(1800, 1200, painting), {"wire", "moon"}, 8)
+convert("mosaic", draw(800, 800, lambda x, y: f"tile{x // 8}-{y // 8}"), {"tile5-5"}, 2)
+convert("noise", draw(600, 600, lambda x, y: f"dot{random.randrange(50)}"), set(), 5)
+convert("confetti", draw(300, 300, lambda x, y: f"c{x}-{y}"), {"c0-0", "c1-1"}, 3)
 
 # All the rings feel alike, and sparing one puts the next at risk.
-convert("rings", grid(1200, 1200, lambda x, y: f"ring{min(x, y, 1199 - x, 1199 - y) // 4}"), set(), 3, 2)
+convert("rings", draw(1200, 1200, lambda x, y: f"ring{min(x, y, 1199 - x, 1199 - y) // 4}"), set(), 3, 2)
 
 # Every other tile of every other row is smooth, so none of those touch.
 smooth = {f"tile{x}-{y}" for x in range(0, 100, 2) for y in range(0, 100, 2)}
-convert("lattice", grid(800, 800, lambda x, y: f"tile{x // 8}-{y // 8}"), {"tile4-4"}, 2, smooth=smooth)
+convert("lattice", draw(800, 800, lambda x, y: f"tile{x // 8}-{y // 8}"), {"tile4-4"}, 2, smooth=smooth)

@@ -13,20 +13,20 @@ expect_exit() {
   fi
 }
 
-echo '{"min_width": 2, "textures": ["dots"]}' > press.json
+echo '{"min_width": 2, "textures": ["dots"]}' > embosser.json
 echo '{"regions": [{"label": "a", "color": "red", "importance": 1}], "grid": ["a a", "a a"]}' > red.json
 
 mkdir empty
-expect_exit 0 red.json -e press.json -o empty
+expect_exit 0 red.json -e embosser.json -o empty
 printf 'a a\na a\n' | diff - empty/regions.txt
 
-expect_exit 0 red.json --embosser press.json --out new/
+expect_exit 0 red.json --embosser embosser.json --out new/
 diff -r empty new
 
-expect_exit 3 red.json -e press.json -o new
-expect_exit 3 red.json -e press.json -o missing/new
+expect_exit 3 red.json -e embosser.json -o new
+expect_exit 3 red.json -e embosser.json -o missing/new
 grep -qF "can't write missing/new: no such file or folder" stderr
-expect_exit 2 missing.json -e press.json -o other
+expect_exit 2 missing.json -e embosser.json -o other
 test ! -e other
 
 # The README's example.

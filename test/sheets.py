@@ -1,12 +1,13 @@
 #!/usr/bin/env python3
 # Runs the built program on large sheets, and compares every dot of picture.png with textures.txt.
-import json
 import os
 import random
 import struct
 import subprocess
 import time
 import zlib
+
+from inputs import draw, labels_in, region, write_inputs
 
 random.seed(1)
 
@@ -31,15 +32,11 @@ def read_png(path):
 
 
 def emboss(name, rows, min_width, sheet, dots, summary, smooth=()):
-    labels = sorted({label for row in rows for label in row})
-    regions = [{"label": label, "color": "red", "importance": 1, "smooth": label in smooth} for label in labels]
-    with open("picture.json", "w") as file:
-        json.dump({"regions": regions, "grid": [" ".join(row) for row in rows]}, file)
-    with open("press.json", "w") as file:
-        json.dump({"min_width": min_width, "gap": 1, "textures": list(sheet["patterns"]), "sheet": sheet}, file)
+    regions = [region(label, color="red", smooth=label in smooth) for label in sorted(labels_in(rows))]
+    names = list(sheet["patterns"])
+    command = write_inputs(name, regions, rows, min_width=min_width, gap=1, textures=names, sheet=sheet)
 
     start = time.time()
-    command = [os.environ["PROGRAM"], "picture.json", "-e", "press.json", "-o", name]
     printed = subprocess.run(command, check=True, stdout=subprocess.PIPE, text=True).stdout
     print(f"{name}: {time.time() - start:.1f} s")
     assert printed == summary + "\n", printed
@@ -77,7 +74,7 @@ def one_dot(side, x, y):
 patterns = {"a": noise(97, 99), "b": noise(100, 100), "c": noise(13, 7), "d": noise(61, 1)}
 emboss(
     "a3",
-    [[f"tile{x // 15}-{y // 15}" for x in range(450)] for y in range(300)],
+    draw(450, 300, lambda x, y: f"tile{x // 15}-{y // 15}"),
     10,
     {"width": 297, "height": 420, "margin": 10, "dpi": 300, "cell": 10, "patterns": patterns},
     (4961, 3508),
@@ -88,7 +85,7 @@ emboss(
 patterns = {name: noise(13, 13) for name in "abcdefgh"}
 emboss(
     "many",
-    [[f"dot{x}-{y}" for x in range(40)] for y in range(25)],
+    draw(40, 25, lambda x, y: f"dot{x}-{y}"),
     1,
     {"width": 70, "height": 30, "margin": 0, "dpi": 300, "cell": 13, "patterns": patterns},
     (827, 354),
@@ -99,7 +96,7 @@ emboss(
 patterns = {"a": one_dot(1000, 0, 0), "b": one_dot(1000, 999, 700)}
 textures = emboss(
     "largest",
-    [["west"] * 5 + ["east"] * 6] * 11,
+    draw(11, 11, lambda x, y: "west" if x < 5 else "east"),
     1,
     {"width": 1000, "height": 1000, "margin": 0, "dpi": 300, "cell": 1000, "patterns": patterns},
     (11811, 11811),
@@ -110,7 +107,7 @@ assert all("." in row for row in textures)
 # A figure on a smooth background, on the largest sheet.
 textures = emboss(
     "figure",
-    [["figure" if 300 <= x < 800 and y >= 200 else "wall" for x in range(1100)] for y in range(1100)],
+    draw(1100, 1100, lambda x, y: "figure" if 300 <= x < 800 and y >= 200 else "wall"),
     3,
     {"width": 1000, "height": 1000, "margin": 0, "dpi": 300, "cell": 10, "patterns": {"a": noise(29, 23)}},
     (11811, 11811),

@@ -1,36 +1,30 @@
 #!/usr/bin/env python3
 # A fine scan has a minimum width of many cells, and that mustn't turn seconds into minutes. Each
 # picture is timed against itself at a width of 3, so that the machine's speed doesn't matter.
-import json
 import math
-import os
 import resource
 import subprocess
+
+from inputs import draw, labels_in, region, write_inputs
 
 width, height, wide_fingertip, most_slowdown = 900, 600, 60, 25
 
 
-def seconds(name, min_width, textures, exit_code=0):
-    with open("press.json", "w") as file:
-        json.dump({"min_width": min_width, "textures": list("pqrs"[:textures])}, file)
-    before = resource.getrusage(resource.RUSAGE_CHILDREN)
+def seconds(name, rows, min_width, textures, exit_code=0):
     out = f"{name}-{min_width}"
-    run = subprocess.run([os.environ["PROGRAM"], "picture.json", "-e", "press.json", "-o", out])
+    regions = [region(label) for label in sorted(labels_in(rows))]
+    command = write_inputs(out, regions, rows, min_width=min_width, textures=list("pqrs"[:textures]))
+    before = resource.getrusage(resource.RUSAGE_CHILDREN)
+    run = subprocess.run(command)
     assert run.returncode == exit_code, f"{out} exited with {run.returncode}"
     after = resource.getrusage(resource.RUSAGE_CHILDREN)
     return after.ru_utime + after.ru_stime - before.ru_utime - before.ru_stime
 
 
-# A label that begins with a capital is essential. The exit code is for the wide fingertip.
+# The exit code is for the wide fingertip.
 def is_fast(name, textures, label_at, exit_code=0):
-    rows = [[label_at(x, y) for x in range(width)] for y in range(height)]
-    regions = [
-        {"label": label, "color": "gray", "importance": 1, "essential": label[0].isupper()}
-        for label in sorted({label for row in rows for label in row})
-    ]
-    with open("picture.json", "w") as file:
-        json.dump({"regions": regions, "grid": [" ".join(row) for row in rows]}, file)
-    slowdown = seconds(name, wide_fingertip, textures, exit_code) / seconds(name, 3, textures)
+    rows = draw(width, height, label_at)
+    slowdown = seconds(name, rows, wide_fingertip, textures, exit_code) / seconds(name, rows, 3, textures)
     print(f"{name}: {slowdown:.0f} times as long")
     return slowdown <= most_slowdown
 
