@@ -8,8 +8,8 @@ import ./picture { Region, RegionId }
 
 // Afterward, every piece that isn't essential has a wide cell, unless no neighbor may take it.
 //
-// The slightest pieces go first, so stars merge into their sky and not the reverse, and a patch of
-// tiny leaves can grow together until it's large enough to stay.
+// The slightest pieces go first, so stars merge into their sky and not the reverse, and a cluster
+// of tiny leaves can grow together until it's large enough to stay.
 pub fn absorb_tiny_pieces(
   edit grid: Grid<RegionId>,
   regions: [Region],

@@ -1,6 +1,6 @@
 // What the embossing system can do, and the file that says so.
 import json { Json }
-import ./pattern { Tile }
+import ./pattern { Surface }
 import ./picture { BadInput, Name }
 import ./sheet { Sheet, SheetFile }
 
@@ -104,7 +104,7 @@ pub fn Embosser.new(file: EmbosserFile) -> Embosser {
 
 // Textures with equal surfaces are *twins*. This pairs each with its twins, and lets it stand in
 // for them in each listed pair.
-fn with_twins(listed: Pairs, surfaces: [Tile]) -> Pairs {
+fn with_twins(listed: Pairs, surfaces: [Surface]) -> Pairs {
   claim every pair in listed { result.has(pair) }
   claim goes_by_surface(result, surfaces)
 
@@ -140,7 +140,7 @@ fn with_twins(listed: Pairs, surfaces: [Tile]) -> Pairs {
   pairs
 }
 
-spec fn goes_by_surface(pairs: Pairs, surfaces: [Tile]) -> Bool {
+spec fn goes_by_surface(pairs: Pairs, surfaces: [Surface]) -> Bool {
   every a in 0..surfaces.size, twin in 0..surfaces.size, b in 0..surfaces.size {
     if surfaces[a] == surfaces[twin] {
       pairs.has((a, twin))

@@ -8,7 +8,7 @@ import ./job { Job }
 import ./neighbors
 import ./outlines { Outlines }
 import ./picture { RegionId }
-import ./sparing
+import ./rescue
 import ./squares { Costs, Tally }
 import ./widen { Held }
 
@@ -68,7 +68,7 @@ fn Draft.make_gaps(edit self, held: Held) {
   @trim()
   cut = copy @layout
   @restore()
-  @layout = sparing.spare(@job, uncut, cut, @layout) else return
+  @layout = rescue.rescue_removed(@job, uncut, cut, @layout) else return
   @restore()
 }
 
@@ -207,7 +207,7 @@ fn Draft.costs(
   (drawing, width, region) = (@job.picture.drawing, @job.embosser.min_width, opening.region)
   detail = drawing.at(opening.cell)
 
-  // Most openings have no hole in reach, and are spared the larger part of this work.
+  // Most openings have no hole in reach, and skip the larger part of this work.
   is_by_a_hole = window.cells().any(cell => {
     @layout.at(cell) is none and grounds.at(cell) is :wide and drawing.at(cell) != region
   })

@@ -69,7 +69,7 @@ test "of two regions that would come back too close to each other, only one does
   expect with_gaps("RRRggbbll RRRggbbll") == "RRRR.bbbb RRRR.bbbb"
 }
 
-test "a region is spared without changing its other gaps" {
+test "a region is rescued without changing its other gaps" {
   // n gives way to g and to l, but only the gap toward l would remove it.
   expect with_gaps("nnnnnnngg nnnnnnngg nnllnnngg nnllnnngg nnnnnnngg nnnnnnngg")
     == "nnnnnn.gg ".repeat(6).trim()
@@ -79,11 +79,11 @@ test "of two gaps that together would remove a region, only the one toward the l
   expect with_gaps("bbgggll bbgggll") == "bb.gggg bb.gggg"
 }
 
-test "a region is spared although one that matters more would have taken back its gap" {
+test "a region is rescued although one that matters more would have taken back its gap" {
   expect with_gaps("bbbbbbgggll bbbbbbgggll", gap: 2) == "bbbb..ggggg bbbb..ggggg"
 }
 
-test "a region that's cut to spare another is spared in turn" {
+test "a region that's cut to rescue another is rescued in turn" {
   // Each is larger than the next, and so gives way to it. g could afford one gap, but not two.
   expect with_gaps(
     "bbbbbbbbbbbb ".repeat(2) + "bbggggggggbb ".repeat(3) + "bbgggllgggbb ".repeat(2)
@@ -131,7 +131,7 @@ fn Scene.usual_squares(self, id: RegionId) -> List<Area> {
   })
 }
 
-// Whether the region is left with none of those, so that it's raised only if it was spared.
+// Whether the region is left with none of those, so that it's raised only if it was rescued.
 fn Scene.was_at_risk(self, id: RegionId, raised: Layout) -> Bool {
   not @usual_squares(id).any(square => square.cells().all(cell => raised.at(cell) == id))
 }
@@ -159,7 +159,7 @@ test "gaps remove a region only if each of its squares is by one that matters mo
   })
 }
 
-test "a gap is cut as usual, except beside a region that had to be spared" (seed: u32) {
+test "a gap is cut as usual, except beside a region that had to be rescued" (seed: u32) {
   with_scene(seed, (scene, raised) => {
     for id in 0..scene.job.picture.regions.size {
       for square in scene.usual_squares(id) {

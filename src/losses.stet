@@ -31,7 +31,8 @@ fn section(heading: Str, relief: Relief, ids: [RegionId], details: [List<Text>])
   text
 }
 
-// For each region, a sentence on each connected patch of cells that it lost, the largest first.
+// A *loss* is a connected group of cells that one region lost. This has a sentence on each of a
+// region's, the largest first.
 fn describe_details(relief: Relief) -> List<List<Text>> {
   drawing = relief.picture.drawing
   var lost = drawing.map(id => some(id))
@@ -39,44 +40,44 @@ fn describe_details(relief: Relief) -> List<List<Text>> {
     if relief.layout.at(cell) == drawing.at(cell) { lost.at(cell) = none }
   }
 
-  var patches = lost.pieces()
-  patches.sort_by_int(patch => -patch.size)
+  var losses = lost.pieces()
+  losses.sort_by_int(loss => -loss.size)
   was_wide = fingertip.wide_cells(drawing, relief.embosser.min_width)
   var details = List.filled(relief.picture.regions.size, List<Text>())
-  for patch in patches {
-    id = lost.at(patch[0]) else continue
-    size = patch.size.with_noun("cell", "cells")
-    place = words.extent(patch, drawing.area())
+  for loss in losses {
+    id = lost.at(loss[0]) else continue
+    size = loss.size.with_noun("cell", "cells")
+    place = words.extent(loss, drawing.area())
     details[id].push(
-      "{size} at the {place}. {cause(relief, patch, was_wide)}. Now {replacements(relief, patch)}."
+      "{size} at the {place}. {cause(relief, loss, was_wide)}. Now {replacements(relief, loss)}."
     )
   }
 
   details
 }
 
-fn cause(relief: Relief, patch: [Cell], was_wide: Grid<Bool>) -> Text {
+fn cause(relief: Relief, loss: [Cell], was_wide: Grid<Bool>) -> Text {
   drawing = relief.picture.drawing
-  id = drawing.at(patch[0])
-  touches_rest = patch.any(cell => {
+  id = drawing.at(loss[0])
+  touches_rest = loss.any(cell => {
     drawing.near(cell, 1).any(other => drawing.at(other) == id and relief.layout.at(other) == id)
   })
 
   what = if touches_rest { "A part" } else { "A whole piece" }
-  thin = patch.count(cell => not was_wide.at(cell))
+  thin = loss.count(cell => not was_wide.at(cell))
   if relief.picture.regions[id].essential or thin == 0 {
-    "{what} that {why_displaced(relief, patch)}"
-  } else if thin == patch.size {
+    "{what} that {why_displaced(relief, loss)}"
+  } else if thin == loss.size {
     "{what} that was too narrow to feel"
   } else {
-    "{what} that was too narrow in places, and also {why_displaced(relief, patch)}"
+    "{what} that was too narrow in places, and also {why_displaced(relief, loss)}"
   }
 }
 
-// An essential region is blamed only if another one is raised within a minimum width of the patch.
-fn why_displaced(relief: Relief, patch: [Cell]) -> Str {
-  (id, width) = (relief.picture.drawing.at(patch[0]), relief.embosser.min_width)
-  is_essential_near = patch.any(cell => {
+// An essential region is blamed only if another one is raised within a minimum width of the loss.
+fn why_displaced(relief: Relief, loss: [Cell]) -> Str {
+  (id, width) = (relief.picture.drawing.at(loss[0]), relief.embosser.min_width)
+  is_essential_near = loss.any(cell => {
     neighbors.regions_in(relief.layout, cell.around(width), width)
       .any(other => other != id and relief.picture.regions[other].essential)
   })
@@ -88,10 +89,10 @@ fn why_displaced(relief: Relief, patch: [Cell]) -> Str {
   }
 }
 
-// What's raised in the patch's place, with the most cells first.
-fn replacements(relief: Relief, patch: [Cell]) -> Text {
+// What's raised there now, with the most cells first.
+fn replacements(relief: Relief, loss: [Cell]) -> Text {
   var counts = Map<RegionId?, Int>()
-  for cell in patch { counts.increment(relief.layout.at(cell)) }
+  for cell in loss { counts.increment(relief.layout.at(cell)) }
   owners = counts.keys().sorted_by(owner => -counts[owner])
   words.listed(owners.map(owner => {
     if owner is some(id) { relief.picture.regions[id].title() } else { "a smooth area" }

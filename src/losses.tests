@@ -19,7 +19,7 @@ test "a picture that loses nothing says so" {
     """
 }
 
-test "each speck, tail and covered patch is described" {
+test "each speck, tail and covered part is described" {
   expect losses(sketch("ybbbbbbb bbbbbbyy bbbbbbbb ggggbbbb ggbbbbbb ggbbbbbR")) == """
     Losses. Rows and columns count from 1 at the top left.
 

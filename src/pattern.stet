@@ -75,20 +75,20 @@ spec fn next_repeat(offset: Int, period: Int, start: Int) -> Int {
   (start / period + if offset < start % period { 1 } else { 0 }) * period + offset
 }
 
-// A tile of a surface, as rows of 1 for raised and 0 for flat.
-pub type Tile = List<List<u8>>
+// A block that repeats into a surface, as rows of 1 for raised and 0 for flat.
+pub type Surface = List<List<u8>>
 
-// Two patterns give the same tile exactly if they repeat into the same surface, even shifted. It's
-// the surface's smallest tile, in the shift that sorts first.
-pub fn Pattern.surface(self) -> Tile {
+// Two patterns give the same block exactly if they repeat into the same surface, even shifted. It's
+// the surface's smallest block, in the shift that sorts first.
+pub fn Pattern.surface(self) -> Surface {
   rows = @dots.values.chunks(@dots.width).map(row => row.map(dot => if dot { u8(1) } else { 0 }))
   width = least_period(@dots.width, period => rows.all(row => repeats(row, period)))
   height = least_period(@dots.height, period => repeats(rows, period))
-  var tile = rows[..height].map(row => copy row[..width]), first = copy tile
+  var block = rows[..height].map(row => copy row[..width]), first = copy block
   for _ in 0..width {
-    for edit row in tile { row.rotate_left(1) }
-    tile.rotate_left(first_rotation(tile))
-    if tile < first { first = copy tile }
+    for edit row in block { row.rotate_left(1) }
+    block.rotate_left(first_rotation(block))
+    if block < first { first = copy block }
   }
 
   first
@@ -109,7 +109,7 @@ fn repeats<T: Equal>(items: [T], period: Size) -> Bool {
 // The row to start from so that the rows sort first. Two starts are compared at a time, and the
 // loser rules out every start in the run that matched, so this takes a few comparisons for each
 // row.
-fn first_rotation(rows: Tile) -> Size {
+fn first_rotation(rows: Surface) -> Size {
   var a = 0, b = 1, matched = 0
   while max(a, b) < rows.size and matched < rows.size {
     from_a = rows[(a + matched) % rows.size]

@@ -32,7 +32,7 @@ test "a pattern may be as large as a fingertip, and no larger" {
   expect problem(["#", ".", "#", "."]) == "is 1 by 4 dots, but a fingertip is only 3 across"
 }
 
-fn surface_of(rows: Str) -> Tile {
+fn surface_of(rows: Str) -> Surface {
   Pattern("t", rows.words().map(row => Text(row)), 9).surface()
 }
 

@@ -14,7 +14,7 @@ pub type PictureSheet {
   claim @frame.right - @frame.left == @relief.layout.width * @sheet.cell
   claim @frame.bottom - @frame.top == @relief.layout.height * @sheet.cell
   claim @sheet.usable().encloses(@frame)
-  // It's centered, with any spare dot to the right or below.
+  // It's centered, with any odd dot to the right or below.
   claim 0 <= (@sheet.area().right - @frame.right) - @frame.left <= 1
   claim 0 <= (@sheet.area().bottom - @frame.bottom) - @frame.top <= 1
 

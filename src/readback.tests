@@ -78,7 +78,7 @@ fn Readback.ninth(self, cell: Cell) -> Text {
   "{row} {column}".replace("middle center", "center")
 }
 
-// Every label that isn't raised is listed as removed, and every patch of lost cells has one line.
+// Every label that isn't raised is listed as removed, and every group of lost cells has one line.
 pub fn Readback.check_losses(self, text: Str) {
   (removed, some(reduced)) = text.cut_text("\nDetails removed from regions in the key:") else {
     panic("there's no second section")
@@ -107,29 +107,29 @@ fn Readback.check_section(self, section: Str, regions: [Region]) {
       continue
     }
 
-    // The lines go from the largest patch to the smallest, and each uses up the one it describes.
-    var patches = connected_groups(@lost_cells(region))
+    // The lines go from the largest loss to the smallest, and each uses up the one it describes.
+    var losses = connected_groups(@lost_cells(region))
     for line in lines[1..] {
-      found = patches.find_where(patch => @describes(line, region, patch)) else {
-        panic("no patch of {region.label} fits: {line}")
+      found = losses.find_where(loss => @describes(line, region, loss)) else {
+        panic("no loss of {region.label} fits: {line}")
       }
 
-      size = patches.remove(found).size
-      expect patches.all(patch => patch.size <= size)
+      size = losses.remove(found).size
+      expect losses.all(loss => loss.size <= size)
     }
 
-    expect patches.is_empty()
+    expect losses.is_empty()
   }
 }
 
-fn Readback.describes(self, line: Str, region: Region, patch: [Cell]) -> Bool {
+fn Readback.describes(self, line: Str, region: Region, loss: [Cell]) -> Bool {
   [place, cause, now] = line.split_text(". ").list() else return false
-  size = if patch.size == 1 { "1 cell" } else { "{patch.size} cells" }
-  rows = span("row", patch.map(cell => cell.y + 1))
-  columns = span("column", patch.map(cell => cell.x + 1))
-  patch.any(cell => place == "  - {size} at the {@ninth(cell)}, {rows}, {columns}")
-    and cause == @cause(region, patch)
-    and @names_replacements(now, patch)
+  size = if loss.size == 1 { "1 cell" } else { "{loss.size} cells" }
+  rows = span("row", loss.map(cell => cell.y + 1))
+  columns = span("column", loss.map(cell => cell.x + 1))
+  loss.any(cell => place == "  - {size} at the {@ninth(cell)}, {rows}, {columns}")
+    and cause == @cause(region, loss)
+    and @names_replacements(now, loss)
 }
 
 fn span(noun: Str, numbers: [Int]) -> Text {
@@ -137,23 +137,23 @@ fn span(noun: Str, numbers: [Int]) -> Text {
   if low == high { "{noun} {low}" } else { "{noun}s {low} to {high}" }
 }
 
-fn Readback.cause(self, region: Region, patch: [Cell]) -> Text {
+fn Readback.cause(self, region: Region, loss: [Cell]) -> Text {
   pieces = connected_groups(cells_of(@drawn, region.label))
-  is_whole = pieces.any(piece => piece.size == patch.size and piece.has(patch[0]))
+  is_whole = pieces.any(piece => piece.size == loss.size and piece.has(loss[0]))
   what = if is_whole { "A whole piece" } else { "A part" }
 
   // Thinness is never the reason that an essential region loses a cell.
-  displaced = patch.filter(cell => region.essential or @was_wide(cell))
+  displaced = loss.filter(cell => region.essential or @was_wide(cell))
   if displaced.is_empty() { return "{what} that was too narrow to feel" }
 
   // What they made room for has to be there.
   others = @raised.keys().filter(cell => @raised[cell] != "." and @raised[cell] != region.label)
   expect displaced.all(cell => come_near([cell], others, @embosser.min_width - 1 + @embosser.gap))
-  also = if displaced.size < patch.size { "was too narrow in places, and also " } else { "" }
+  also = if displaced.size < loss.size { "was too narrow in places, and also " } else { "" }
   is_essential_near = @regions.any(other => {
     other.essential
       and other.label != region.label
-      and come_near(patch, cells_of(@raised, other.label), @embosser.min_width)
+      and come_near(loss, cells_of(@raised, other.label), @embosser.min_width)
   })
 
   if is_essential_near {
@@ -163,10 +163,10 @@ fn Readback.cause(self, region: Region, patch: [Cell]) -> Text {
   "{what} that {also}lay too close to a neighbor that felt alike"
 }
 
-// Whether the sentence names all that's raised on the patch and nothing else, with the most first.
-fn Readback.names_replacements(self, sentence: Str, patch: [Cell]) -> Bool {
+// Whether the sentence names all that's raised on the loss and nothing else, with the most first.
+fn Readback.names_replacements(self, sentence: Str, loss: [Cell]) -> Bool {
   var counts = Map<Text, Int>()
-  for cell in patch {
+  for cell in loss {
     owner = @regions.first_where(region => region.label == @raised[cell])
     counts.increment(if owner is some(region) { title(region) } else { "a smooth area" })
   }

@@ -2,7 +2,7 @@
 import json { Json }
 import ./embosser { Length }
 import ./grid { Area, Cell }
-import ./pattern { Pattern, Tile }
+import ./pattern { Pattern, Surface }
 import ./picture { BadInput, Name }
 import ./png
 
@@ -33,7 +33,7 @@ pub type Sheet {
   // One for each texture, in the embosser's order.
   pub readonly patterns: List<Pattern>,
   // What each of those repeats into. Textures with equal surfaces feel like one.
-  pub readonly surfaces: List<Tile>,
+  pub readonly surfaces: List<Surface>,
 }
   claim @surfaces.size == @patterns.size
 

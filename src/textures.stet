@@ -42,11 +42,11 @@ pub fn assign(picture: Picture, embosser: Embosser, layout: Layout) -> List<Text
   search.improve_each(present, palette)
   search.anneal(present)
   search.improve_each(present, palette)
-  while search.use_a_spare(present) {}
+  while search.take_an_unused_texture(present) {}
 
   // Moving regions can leave one of them free to take a texture that none could before.
   search.share_closest(present, palette)
-  while search.use_a_spare(present) { search.share_closest(present, palette) }
+  while search.take_an_unused_texture(present) { search.share_closest(present, palette) }
   List.filled_by(sizes.size, id => if picture.regions[id].smooth {
     none
   } else {
@@ -104,14 +104,14 @@ fn Search.improve_each(edit self, regions: [RegionId], palette: Palette) {
 
 // Moves a region that shares its texture to an unused one that needs no gap, if there is such a
 // move.
-fn Search.use_a_spare(edit self, regions: [RegionId]) -> Bool {
+fn Search.take_an_unused_texture(edit self, regions: [RegionId]) -> Bool {
   var users = List.filled(@alike.size, 0)
   for region in regions { users[@chosen[region]] += 1 }
-  for spare in 0..@alike.size {
-    if users[spare] > 0 { continue }
+  for unused in 0..@alike.size {
+    if users[unused] > 0 { continue }
     region =
-      regions.first_where(id => users[@chosen[id]] > 1 and @harm(id, spare) == 0) else continue
-    @chosen[region] = spare
+      regions.first_where(id => users[@chosen[id]] > 1 and @harm(id, unused) == 0) else continue
+    @chosen[region] = unused
     return true
   }
 

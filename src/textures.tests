@@ -66,7 +66,7 @@ test "neighbors avoid textures that are confused" {
   expect assigned("bg", embosser).has(2)
 }
 
-test "a clash that can't be avoided spares the essential regions" {
+test "a clash that can't be avoided isn't put between essential regions" {
   [red, green, _] = assigned("RG bb", press(1, textures: 2)) else panic("three regions")
   expect red != green
 }
@@ -99,7 +99,7 @@ test "a small picture has no clash if any choice of textures avoids one" (seed: 
   expect has_clash(picture, embosser, textures) == not can_avoid
 }
 
-test "a region moves to a spare texture that the one it shares with can't use" {
+test "a region moves to an unused texture that the one it shares with can't use" {
   embosser = Embosser.new(EmbosserFile {
     min_width: 1,
     textures: ["lines", "dots", "grid", "fine dots"],
@@ -109,7 +109,7 @@ test "a region moves to a spare texture that the one it shares with can't use" {
   expect assigned("bgyR", embosser).sorted() == [0, 1, 2, 3]
 }
 
-test "no region shares a texture while a spare one would suit it" (seed: u32) {
+test "no region shares a texture while an unused one would suit it" (seed: u32) {
   picture = random_sketch(seed, "bnglR")
   var rng = random.new(seed)
   names = List.filled_by(rng.between(3, 6), id => Name("t{id}"))
@@ -120,11 +120,11 @@ test "no region shares a texture while a spare one would suit it" (seed: u32) {
   textures = textures_of(picture, embosser)
   for id, texture in textures {
     if textures.count(other => other == texture) == 1 { continue }
-    for spare in 0..names.size {
-      expect textures.has(spare) or drawing.cells().any(a => drawing.near(a, 1).any(b => {
+    for unused in 0..names.size {
+      expect textures.has(unused) or drawing.cells().any(a => drawing.near(a, 1).any(b => {
         drawing.at(a) == id
           and drawing.at(b) != id
-          and embosser.feel_alike(spare, textures[drawing.at(b)])
+          and embosser.feel_alike(unused, textures[drawing.at(b)])
       }))
     }
   }

@@ -68,7 +68,7 @@ convert("mosaic", draw(800, 800, lambda x, y: f"tile{x // 8}-{y // 8}"), {"tile5
 convert("noise", draw(600, 600, lambda x, y: f"dot{random.randrange(50)}"), set(), 5)
 convert("confetti", draw(300, 300, lambda x, y: f"c{x}-{y}"), {"c0-0", "c1-1"}, 3)
 
-# All the rings feel alike, and sparing one puts the next at risk.
+# All the rings feel alike, and rescuing one puts the next at risk.
 convert("rings", draw(1200, 1200, lambda x, y: f"ring{min(x, y, 1199 - x, 1199 - y) // 4}"), set(), 3, 2)
 
 # Every other tile of every other row is smooth, so none of those touch.

@@ -1,6 +1,6 @@
 // Brings back the regions that gaps removed for the sake of one that matters less.
 //
-// That cuts the lesser ones, which may then need sparing in turn. So regions are settled one at a
+// That cuts the lesser ones, which may then need rescuing in turn. So regions are settled one at a
 // time, starting with those that matter most, and none is cut once it's settled.
 import ./fingertip
 import ./grid { Area, Cell }
@@ -9,7 +9,7 @@ import ./layout { Layout, cell_counts }
 import ./neighbors
 import ./picture { RegionId }
 
-type Sparing {
+type Rescue {
   job: read Job,
   uncut: read Layout,
   // Higher for a region that matters more.
@@ -20,7 +20,7 @@ type Sparing {
 // The three layouts are from before the usual gaps were cut, from just after, and from after the
 // needless ones were restored. The result leaves out most of what was restored, which is to be
 // restored again. It's none if the gaps removed no region.
-pub fn spare(job: Job, uncut: Layout, cut: Layout, restored: Layout) -> Layout? {
+pub fn rescue_removed(job: Job, uncut: Layout, cut: Layout, restored: Layout) -> Layout? {
   claim if result is some(layout) {
     layout.width == restored.width and layout.height == restored.height
   }
@@ -35,7 +35,7 @@ pub fn spare(job: Job, uncut: Layout, cut: Layout, restored: Layout) -> Layout? 
 
   settled =
     restored.map(owner => if owner is some(id) and regions[id].essential { owner } else { none })
-  var sparing = Sparing { job, uncut, weights, settled }
+  var rescue = Rescue { job, uncut, weights, settled }
   var usual = with_returns(cut, restored, regions.size)
   squares = squares_by_region(job, uncut)
   for region in ranked {
@@ -43,23 +43,23 @@ pub fn spare(job: Job, uncut: Layout, cut: Layout, restored: Layout) -> Layout? 
 
     // A cut is wider than a square, so it can't take part of one and leave all four corners.
     kept = squares[region].filter(square => square.corners().all(cell => usual.at(cell) == region))
-    spared = if kept.is_empty() { sparing.squares_to_spare(region, squares[region]) } else { [] }
-    for strip in strips(spared) {
+    rescued = if kept.is_empty() { rescue.squares_to_rescue(region, squares[region]) } else { [] }
+    for strip in strips(rescued) {
       for cell in strip.grown(job.embosser.gap).overlap(usual.area()).cells() {
         if usual.at(cell) is some(other) and job.clash(region, other) { usual.at(cell) = none }
       }
     }
 
-    for strip in strips(kept) + strips(spared) {
-      for cell in strip.cells() { sparing.settled.at(cell) = region }
+    for strip in strips(kept) + strips(rescued) {
+      for cell in strip.cells() { rescue.settled.at(cell) = region }
     }
   }
 
-  take sparing.settled
+  take rescue.settled
 }
 
 // What the cuts left, and the regions that they removed but that came back. Other restored cells
-// aren't included, since they may lie in the gap of a region that's about to be spared.
+// aren't included, since they may lie in the gap of a region that's about to be rescued.
 fn with_returns(cut: Layout, restored: Layout, region_count: Size) -> Layout {
   sizes = cell_counts(cut, region_count)
   var layout = copy cut
@@ -72,7 +72,7 @@ fn with_returns(cut: Layout, restored: Layout, region_count: Size) -> Layout {
 
 // The squares that a removed region gets back. Only the gaps that have to change sides do, and if
 // there's a choice, it's those toward the regions that matter least.
-fn Sparing.squares_to_spare(self, region: RegionId, squares: [Area]) -> List<Area> {
+fn Rescue.squares_to_rescue(self, region: RegionId, squares: [Area]) -> List<Area> {
   free = squares.filter(square => @rivals(@settled, region, square).is_empty())
   if free.all(square => @lesser_rivals(region, square).is_empty()) { return [] }
 
@@ -85,20 +85,20 @@ fn Sparing.squares_to_spare(self, region: RegionId, squares: [Area]) -> List<Are
   })
 
   least = cut_for.min() else panic("a square is free")
-  var spared = List<Area>()
+  var rescued = List<Area>()
   for index, square in free {
-    if cut_for[index] == least { spared.push(square) }
+    if cut_for[index] == least { rescued.push(square) }
   }
 
-  spared
+  rescued
 }
 
-fn Sparing.lesser_rivals(self, region: RegionId, square: Area) -> List<RegionId> {
+fn Rescue.lesser_rivals(self, region: RegionId, square: Area) -> List<RegionId> {
   @rivals(@uncut, region, square).filter(other => @weights[other] < @weights[region])
 }
 
 // The regions within a gap of the square that clash with its own.
-fn Sparing.rivals(self, layout: Layout, region: RegionId, square: Area) -> List<RegionId> {
+fn Rescue.rivals(self, layout: Layout, region: RegionId, square: Area) -> List<RegionId> {
   neighbors.regions_in(layout, square.grown(@job.embosser.gap), @job.embosser.min_width)
     .filter(other => @job.clash(region, other))
 }
