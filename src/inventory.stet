@@ -17,7 +17,7 @@ pub fn Inventory.of(relief: Relief) -> Inventory {
   claim every id in 0..relief.picture.regions.size { result.kept.has(id) != result.removed.has(id) }
   claim result.kept.size + result.removed.size == relief.picture.regions.size
 
-  // A label is in the key exactly when it's raised, and an essential one always is.
+  // A label is in the key exactly when it owns a cell, and an essential one always is.
   claim every id in 0..relief.picture.regions.size { result.kept.has(id) == relief.layout.has(id) }
   claim every id, region in relief.picture.regions {
     if region.essential { result.kept.has(id) }

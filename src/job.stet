@@ -12,7 +12,7 @@ pub data Job {
   // Each region's texture, unless it's smooth. The first layout is made before these are chosen,
   // and has no gaps.
   textures: List<TextureId?>? = none,
-  // False only for a layout that's made to choose textures from, and is never raised.
+  // False only for a layout that's made to choose textures from, and is never saved.
   keeps_outlines: Bool = true,
 }
 

@@ -1,4 +1,4 @@
-// The key, which leads a visitor through the raised regions.
+// The key, which leads a visitor through the regions that were kept.
 import ./depths { Depths }
 import ./fingertip
 import ./grid { Cell }

@@ -4,17 +4,17 @@ import ./sheet { SheetFile, Side }
 import ./sketches { enlarged, random_sheet, random_sketch, sheet_press, sketch, with_smooth }
 import ./inventory
 
-fn key_of(raised: Relief) -> KeySheets {
-  sheet = raised.embosser.sheet else panic("it has one")
-  KeySheets(raised, inventory.Inventory.of(raised).kept, sheet)
+fn key_of(converted: Relief) -> KeySheets {
+  sheet = converted.embosser.sheet else panic("it has one")
+  KeySheets(converted, inventory.Inventory.of(converted).kept, sheet)
 }
 
 // The key of this many regions, at 5 dots to a millimeter and with margins of 10 mm.
 fn pages_for(regions: Size, width: Side, height: Side) -> Text {
   patterns: Map<Text, List<Text>> = Map.of_pairs([("t0", ["#."]), ("t1", ["#"])])
   press = sheet_press(1, 1, SheetFile { width, height, margin: 10, dpi: 127, cell: 2, patterns })
-  raised = relief.convert(sketch("abcdefghij"[..regions]), press)
-  "{key_of(raised).page_count()}" catch DoesNotFit(e) { e.message }
+  converted = relief.convert(sketch("abcdefghij"[..regions]), press)
+  "{key_of(converted).page_count()}" catch DoesNotFit(e) { e.message }
 }
 
 test "an entry may reach the bottom margin, and starts a new sheet if it would cross it" {
@@ -32,12 +32,12 @@ test "an entry that fits no sheet is refused, even if it would fit a turned one"
 
 // Draws the key one entry after another, as README.md describes it. It's none if an entry can't
 // fit.
-fn drawn_plainly(raised: Relief, file: SheetFile) -> List<Grid<Bool>>? {
+fn drawn_plainly(converted: Relief, file: SheetFile) -> List<Grid<Bool>>? {
   (width, height) = (to_dots(file, F64(file.width)), to_dots(file, F64(file.height)))
   margin = to_dots(file, F64(file.margin))
-  side = max(to_dots(file, 25.0), raised.embosser.min_width * file.cell)
+  side = max(to_dots(file, 25.0), converted.embosser.min_width * file.cell)
   var pages = List<Grid<Bool>>(), top = height
-  for index, id in inventory.Inventory.of(raised).kept {
+  for index, id in inventory.Inventory.of(converted).kept {
     if top + side > height - margin {
       pages.push(Grid.new(width, height, List.filled(width * height, false)))
       top = margin
@@ -49,8 +49,8 @@ fn drawn_plainly(raised: Relief, file: SheetFile) -> List<Grid<Bool>>? {
 
     edit page = pages[pages.size - 1]
     for at in Cell { x: 0, y: 0 }.square(side).cells() {
-      if raised.picture.regions[id].smooth { break }
-      texture = raised.textures[id] else panic("it isn't smooth")
+      if converted.picture.regions[id].smooth { break }
+      texture = converted.textures[id] else panic("it isn't smooth")
       page.at(Cell { x: margin + at.x, y: top + at.y }) = pattern_has(file, texture, at.x, at.y)
     }
 
@@ -66,7 +66,7 @@ fn drawn_plainly(raised: Relief, file: SheetFile) -> List<Grid<Bool>>? {
       }
     }
 
-    top += side + max(to_dots(file, 10.0), raised.embosser.gap * file.cell)
+    top += side + max(to_dots(file, 10.0), converted.embosser.gap * file.cell)
   }
 
   pages
@@ -77,16 +77,16 @@ test "the key's sheets match a plain drawing of them" (seed: u32) {
   file = random_sheet(seed, 4, min_width)
   picture = if seed % 5 == 0 { sketch("abcdefghijkl") } else { random_sketch(seed, "bnglR") }
   smooth = each("", "b")
-  raised = relief.convert(
+  converted = relief.convert(
     enlarged(with_smooth(picture, smooth), min_width),
     sheet_press(min_width, gap, file),
-  ) catch :nothing_raised {
+  ) catch :nothing_textured {
     expect smooth != ""
     return
   }
 
-  expected = drawn_plainly(raised, file)
-  key = key_of(raised) catch _ {
+  expected = drawn_plainly(converted, file)
+  key = key_of(converted) catch _ {
     expect expected is none
     return
   }

@@ -1,4 +1,4 @@
-// Decides which region each cell of the raised picture belongs to.
+// Decides which region owns each cell.
 import ./absorb
 import ./color { Palette }
 import ./dead_ends { DeadEnds }
@@ -12,8 +12,8 @@ import ./rescue
 import ./squares { Costs, Tally }
 import ./widen { Held }
 
-// The region of each cell, or none for a *smooth* cell. A region that's marked smooth is laid out
-// like any other, so its cells aren't among those.
+// The region that *owns* each cell, or none if the cell is *unlabeled*. A smooth region owns cells
+// like any other.
 pub type Layout = Grid<RegionId?>
 
 // How many cells each region has.
@@ -52,7 +52,8 @@ pub fn lay_out(job: Job) -> Layout {
   take draft.layout
 }
 
-// Makes every thin cell smooth. That leaves no new thin cell, since a square's cells are all wide.
+// Makes every thin cell unlabeled. That leaves no new thin cell, since a square's cells are all
+// wide.
 fn Draft.trim(edit self) {
   is_wide = fingertip.wide_cells(@layout, @job.embosser.min_width)
   for cell in is_wide.cells() {
@@ -72,8 +73,8 @@ fn Draft.make_gaps(edit self, held: Held) {
   @restore()
 }
 
-// Wherever regions that clash are too close, makes one side smooth. Held cells are never cut, and
-// needn't be, since they already keep their distance from each other.
+// Wherever regions that clash are too close, makes one side unlabeled. Held cells are never cut,
+// and needn't be, since they already keep their distance from each other.
 fn Draft.cut_gaps(edit self, uncut: Layout, held: Held) {
   neighbors.for_each_near(held, @job.embosser.gap, (region, near) => {
     other = uncut.at(near) else return
@@ -126,13 +127,13 @@ fn Draft.unneeded_cells(self) -> Layout {
   unneeded
 }
 
-// Which regions may grow over a smooth cell.
+// Which regions may grow over an unlabeled cell.
 type Ground =
   | thin  // It was too thin to feel, so any may.
   | wide  // Its own region may, and others that were near it, or they could run all along a hole.
   | gap   // It lies between two regions that feel alike, so none may.
 
-// `merged` says which region each cell belonged to before any was made smooth.
+// `merged` says which region owned each cell before any was made unlabeled.
 fn Draft.survey(self, merged: Grid<RegionId>) -> Grid<Ground> {
   var grounds = fingertip.wide_cells(@job.picture.drawing, @job.embosser.min_width)
     .map(is_wide => if is_wide { Ground.wide } else { Ground.thin })
@@ -149,7 +150,7 @@ fn Draft.survey(self, merged: Grid<RegionId>) -> Grid<Ground> {
   grounds
 }
 
-// A smooth cell that a region beside it could grow over. `turn` counts up as they're found.
+// An unlabeled cell that a region beside it could grow over. `turn` counts up as they're found.
 data Opening { cell: Cell, region: RegionId, color_change: Int, turn: Int }
 
 fn comes_first(a: Opening, b: Opening) -> Bool {
@@ -170,8 +171,8 @@ fn Frontier.add(edit self, cell: Cell, region: RegionId) {
   @openings.push(Opening { cell, region, color_change, turn: @found.size }, comes_first)
 }
 
-// Grows the regions over the smooth cells, a whole square at a time so that they stay wide. Cells
-// go first to regions of nearly their own color, which keeps the outline of a speckled shape.
+// Grows the regions over the unlabeled cells, a whole square at a time so that they stay wide.
+// Cells go first to regions of nearly their own color, which keeps the outline of a speckled shape.
 fn Draft.fill(edit self, merged: Grid<RegionId>) {
   (grounds, before) = (@survey(merged), copy @layout)
   var frontier = Frontier { drawing: @job.picture.drawing, palette: Palette(@job.picture.regions) }
@@ -226,7 +227,7 @@ fn Draft.costs(
   })
 }
 
-// Whether the cell is smooth and no gap. An ordinary region also never takes a cell that an
+// Whether the cell is unlabeled and no gap. An ordinary region also never takes a cell that an
 // essential one was drawn on, and an essential one keeps its outline.
 fn Draft.is_open(self, region: RegionId, cell: Cell, grounds: Grid<Ground>) -> Bool {
   @layout.at(cell) is none

@@ -131,9 +131,9 @@ fn Scene.usual_squares(self, id: RegionId) -> List<Area> {
   })
 }
 
-// Whether the region is left with none of those, so that it's raised only if it was rescued.
-fn Scene.was_at_risk(self, id: RegionId, raised: Layout) -> Bool {
-  not @usual_squares(id).any(square => square.cells().all(cell => raised.at(cell) == id))
+// Whether the region is left with none of those, so that it's kept only if it was rescued.
+fn Scene.was_at_risk(self, id: RegionId, layout: Layout) -> Bool {
+  not @usual_squares(id).any(square => square.cells().all(cell => layout.at(cell) == id))
 }
 
 fn with_scene(seed: u32, check: fn(Scene, Layout)) {
@@ -146,13 +146,13 @@ fn with_scene(seed: u32, check: fn(Scene, Layout)) {
 // Unlike the claim on a Relief, this covers a region that's wide only since tiny pieces joined it,
 // and doesn't count a neighbor that would have given way.
 test "gaps remove a region only if each of its squares is by one that matters more" (seed: u32) {
-  with_scene(seed, (scene, raised) => {
-    for id, size in cell_counts(raised, scene.job.picture.regions.size) {
+  with_scene(seed, (scene, layout) => {
+    for id, size in cell_counts(layout, scene.job.picture.regions.size) {
       if size > 0 { continue }
       for square in scene.squares_of(id) {
         expect scene.rivals(id, square).any(other => {
           scene.matters_more(other, id)
-            and (scene.job.picture.gives_way(id, other) or scene.was_at_risk(other, raised))
+            and (scene.job.picture.gives_way(id, other) or scene.was_at_risk(other, layout))
         })
       }
     }
@@ -160,12 +160,12 @@ test "gaps remove a region only if each of its squares is by one that matters mo
 }
 
 test "a gap is cut as usual, except beside a region that had to be rescued" (seed: u32) {
-  with_scene(seed, (scene, raised) => {
+  with_scene(seed, (scene, layout) => {
     for id in 0..scene.job.picture.regions.size {
       for square in scene.usual_squares(id) {
-        expect square.cells().all(cell => raised.at(cell) == id)
+        expect square.cells().all(cell => layout.at(cell) == id)
           or scene.rivals(id, square).any(other => {
-            scene.matters_more(other, id) and scene.was_at_risk(other, raised)
+            scene.matters_more(other, id) and scene.was_at_risk(other, layout)
           })
       }
     }

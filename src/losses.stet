@@ -1,4 +1,4 @@
-// Describes all that the drawing has and the raised picture lacks. It's worked out by comparing the
+// Describes all that the drawing has and the layout lacks. It's worked out by comparing the
 // two, so no step of the conversion can remove something without its being listed.
 import ./fingertip
 import ./grid { Cell, Grid }
@@ -74,7 +74,7 @@ fn cause(relief: Relief, loss: [Cell], was_wide: Grid<Bool>) -> Text {
   }
 }
 
-// An essential region is blamed only if another one is raised within a minimum width of the loss.
+// An essential region is blamed only if another one owns a cell within a minimum width of the loss.
 fn why_displaced(relief: Relief, loss: [Cell]) -> Str {
   (id, width) = (relief.picture.drawing.at(loss[0]), relief.embosser.min_width)
   is_essential_near = loss.any(cell => {
@@ -89,7 +89,7 @@ fn why_displaced(relief: Relief, loss: [Cell]) -> Str {
   }
 }
 
-// What's raised there now, with the most cells first.
+// What's there now, with the most cells first.
 fn replacements(relief: Relief, loss: [Cell]) -> Text {
   var counts = Map<RegionId?, Int>()
   for cell in loss { counts.increment(relief.layout.at(cell)) }

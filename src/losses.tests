@@ -4,8 +4,8 @@ import ./readback { Readback }
 import ./sketches { press, random_embosser, random_picture, sketch }
 
 fn losses(picture: Picture, embosser: Embosser = press(2)) -> Text {
-  raised = relief.convert(picture, embosser)
-  write(raised, Inventory.of(raised))
+  converted = relief.convert(picture, embosser)
+  write(converted, Inventory.of(converted))
 }
 
 test "a picture that loses nothing says so" {
@@ -63,7 +63,7 @@ test "a label that was never drawn is still accounted for" {
 
 test "each loss has its real size, place, cause and replacement" (seed: u32) {
   (picture, embosser) = (random_picture(seed, each("bngly", "bnglRY")), random_embosser(seed))
-  raised = relief.convert(picture, embosser) catch :no_room(_) | :no_room_for_gap(_) { return }
-  Readback(picture, embosser, raised.region_grid())
-    .check_losses(write(raised, Inventory.of(raised)))
+  converted = relief.convert(picture, embosser) catch :no_room(_) | :no_room_for_gap(_) { return }
+  Readback(picture, embosser, converted.region_grid())
+    .check_losses(write(converted, Inventory.of(converted)))
 }

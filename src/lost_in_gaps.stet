@@ -1,6 +1,6 @@
 // The rule that an essential smooth region is never lost in a gap, and its check.
 //
-// A piece is *lost in a gap* if it touches a cell with no label, and each of its cells is within a
+// A piece is *lost in a gap* if it touches an unlabeled cell, and each of its cells is within a
 // gap of two regions that feel alike.
 part of rules
 
@@ -17,7 +17,7 @@ spec fn Comparison.escapes_gaps(self, id: RegionId) -> Bool {
 
 spec fn Comparison.has_cell_outside_gaps(self, id: RegionId) -> Bool {
   any y in 0..@layout.height, x in 0..@layout.width {
-    raised(@layout, x, y) == id and not @is_in_gap(x, y)
+    owner(@layout, x, y) == id and not @is_in_gap(x, y)
   }
 }
 
@@ -30,20 +30,20 @@ fn Comparison.lies_between(self, x: Size, y: Size, a: Cell, b: Cell) -> Bool {
   near = Cell { x, y }.around(@embosser.gap)
   near.has(a)
     and near.has(b)
-    and are_confusable(@embosser, @textures, raised(@layout, a.x, a.y), raised(@layout, b.x, b.y))
+    and are_confusable(@embosser, @textures, owner(@layout, a.x, a.y), owner(@layout, b.x, b.y))
 }
 
 spec fn Comparison.has_sealed_piece(self, id: RegionId) -> Bool {
   any cells: Set<Cell> { is_sealed(@layout, id, cells) }
 }
 
-// Whether these are whole pieces of the region, and touch no cell that's without a label.
+// Whether these are whole pieces of the region, and touch no unlabeled cell.
 fn is_sealed(layout: Layout, id: RegionId, cells: Set<Cell>) -> Bool {
   not cells.is_empty() and cells.all(cell => {
-    if raised(layout, cell.x, cell.y) != id { return false }
+    if owner(layout, cell.x, cell.y) != id { return false }
     (left, right) = (max(cell.x - 1, 0), min(cell.x + 2, layout.width))
     every y in max(cell.y - 1, 0)..min(cell.y + 2, layout.height), x in left..right {
-      cells.has(Cell { x, y }) or (raised(layout, x, y) is some(other) and other != id)
+      cells.has(Cell { x, y }) or (owner(layout, x, y) is some(other) and other != id)
     }
   })
 }
@@ -56,7 +56,7 @@ pub fn Comparison.find_lost_in_a_gap(self) -> RegionId? {
   var between = (Cell { x: 0, y: 0 }, Cell { x: 0, y: 0 })
   for y in 0..@layout.height {
     for x in 0..@layout.width {
-      id = raised(@layout, x, y) else continue
+      id = owner(@layout, x, y) else continue
 
       // Two cells that feel alike usually do for many in a row.
       if not is_at_risk[id] or @lies_between(x, y, between.0, between.1) { continue }
@@ -107,7 +107,7 @@ fn Comparison.find_alike_near(self, x: Size, y: Size) -> (Cell, Cell)? {
 }
 
 spec fn is_listed(layout: Layout, cells: Map<RegionId, Cell>, x: Int, y: Int) -> Bool {
-  if raised(layout, x, y) is some(id) { cells.has(id) }
+  if owner(layout, x, y) is some(id) { cells.has(id) }
 }
 
 // Searches from the right, since a cell there lasts longest.
@@ -124,7 +124,7 @@ fn cell_of_each_region(layout: Layout, area: Area) -> Map<RegionId, Cell> {
         if u > x or v < y { is_listed(layout, cells, u, v) }
       }
 
-      if raised(layout, x, y) is some(id) and not cells.has(id) { cells[id] = Cell { x, y } }
+      if owner(layout, x, y) is some(id) and not cells.has(id) { cells[id] = Cell { x, y } }
     }
   }
 

@@ -65,25 +65,25 @@ fn save(folder: cli.File, files: Files) {
   }
 }
 
-fn text_files(raised: Relief, inventory: Inventory, placed: PictureSheet?) -> Files {
+fn text_files(converted: Relief, inventory: Inventory, placed: PictureSheet?) -> Files {
   [
-    ("regions.txt", raised.region_grid().into_bytes()),
-    ("textures.txt", raised.texture_grid().into_bytes()),
-    ("key.txt", key.write(raised, inventory, placed).into_bytes()),
-    ("losses.txt", losses.write(raised, inventory).into_bytes()),
+    ("regions.txt", converted.region_grid().into_bytes()),
+    ("textures.txt", converted.texture_grid().into_bytes()),
+    ("key.txt", key.write(converted, inventory, placed).into_bytes()),
+    ("losses.txt", losses.write(converted, inventory).into_bytes()),
   ]
 }
 
 fn run(options: Options) {
   drawn = load(options.picture, picture.parse)
   press = load(options.embosser, embosser.parse)
-  raised = relief.convert(drawn, press) catch e { fail Failure.refused(e.explain(drawn, press)) }
-  inventory = Inventory.of(raised)
-  sheet = press.sheet else return save(options.out, text_files(raised, inventory, none))
+  converted = relief.convert(drawn, press) catch e { fail Failure.refused(e.explain(drawn, press)) }
+  inventory = Inventory.of(converted)
+  sheet = press.sheet else return save(options.out, text_files(converted, inventory, none))
 
-  placed = PictureSheet(raised, sheet) catch e { fail Failure.refused(e.message) }
-  keys = KeySheets(raised, inventory.kept, sheet) catch e { fail Failure.refused(e.message) }
-  var files = text_files(raised, inventory, placed)
+  placed = PictureSheet(converted, sheet) catch e { fail Failure.refused(e.message) }
+  keys = KeySheets(converted, inventory.kept, sheet) catch e { fail Failure.refused(e.message) }
+  var files = text_files(converted, inventory, placed)
   files.push(("picture.png", placed.to_png()))
   for page in 0..keys.page_count() { files.push(("key-{page + 1}.png", keys.to_png(page))) }
   save(options.out, files)

@@ -3,8 +3,8 @@ import colors { Color }
 import json { Json }
 import ./grid { Cell, Grid }
 
-// What the output grids show for a cell that isn't raised.
-pub const smooth_mark = "."
+// What the output grids show for a cell that has no label, or no texture.
+pub const none_mark = "."
 
 pub type Label = Text where is_label(it), "must be one word, and not \".\""
 pub type Name = Text where is_name(it), "must be one line, and not blank"
@@ -44,7 +44,7 @@ fn is_name(text: Str) -> Bool {
 }
 
 fn is_label(text: Str) -> Bool {
-  is_name(text) and text != smooth_mark and not text.chars.any(c => c.is_space())
+  is_name(text) and text != none_mark and not text.chars.any(c => c.is_space())
 }
 
 // Reading is strict, since a misspelled "essential" would otherwise leave a region unprotected.

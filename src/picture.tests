@@ -39,7 +39,7 @@ test "a label names one region" {
   expect problem("{sky},{sky}", `"sky"`) == "two regions have the label sky"
 }
 
-test "a label can't be mistaken for a smooth cell, or for two cells" {
+test "a label can't be mistaken for an unlabeled cell, or for two cells" {
   label = each(`"."`, `""`, `"a b"`, `"a\tb"`, `"a\u00a0b"`, `"\u001b"`)
   expect problem(sky.replace(`"sky"`, label), `"sky"`)
     == `"regions[0].label": must be one word, and not "."`

@@ -6,9 +6,12 @@ import ./sketches { random_sheet, random_sketch, sheet_press, sketch, with_smoot
 fn embossed_on(width: Side, height: Side, margin: Margin) -> Text {
   patterns: Map<Text, List<Text>> = Map.of_pairs([("t0", ["#.", ".#"]), ("t1", ["###"])])
   press = sheet_press(1, 1, SheetFile { width, height, margin, dpi: 25, cell: 3, patterns })
-  raised = relief.convert(sketch("bgb"), press)
-  expect raised.texture_grid() == "2 1 2\n"
-  placed = PictureSheet(raised, press.sheet else panic("it has one")) catch e { return e.message }
+  converted = relief.convert(sketch("bgb"), press)
+  expect converted.texture_grid() == "2 1 2\n"
+  placed = PictureSheet(converted, press.sheet else panic("it has one")) catch e {
+    return e.message
+  }
+
   embossed = Embossed(placed.to_png())
   embossed.show(embossed.dots.area())
 }
@@ -35,15 +38,15 @@ test "the sheet shows the grid of textures, and nothing else" (seed: u32) {
   file = random_sheet(seed, 3, min_width)
   press = sheet_press(min_width, 1, file)
   smooth = each("", "b", "R")
-  raised = relief.convert(
+  converted = relief.convert(
     with_smooth(random_sketch(seed, "bnglR"), smooth),
     press,
-  ) catch :nothing_raised | :lost_in_a_gap(_, _) {
+  ) catch :nothing_textured | :lost_in_a_gap(_, _) {
     expect smooth != ""
     return
   }
 
-  textures = raised.texture_grid().lines().map(line => line.words().map(word => word.to_int()))
+  textures = converted.texture_grid().lines().map(line => line.words().map(word => word.to_int()))
 
   (across, down) = (textures[0].size * file.cell, textures.size * file.cell)
   sides = [to_dots(file, F64(file.width)), to_dots(file, F64(file.height))]
@@ -51,7 +54,7 @@ test "the sheet shows the grid of textures, and nothing else" (seed: u32) {
   ways = [(sides[0], sides[1]), (sides[1], sides[0])].filter(
     way => across + 2 * margin <= way.0 and down + 2 * margin <= way.1
   )
-  placed = PictureSheet(raised, press.sheet else panic("it has one")) catch _ {
+  placed = PictureSheet(converted, press.sheet else panic("it has one")) catch _ {
     expect ways.is_empty()
     return
   }

@@ -7,28 +7,28 @@ import ./picture { Picture, Region }
 import ./sheet { SheetFile }
 import ./words
 
-// A conversion as a curator sees it. The grids hold labels, and "." for a smooth cell.
+// A conversion as a curator sees it. The grids hold labels, and "." for an unlabeled cell.
 pub type Readback {
   regions: List<Region>,
   embosser: Embosser,
   drawn: Map<Cell, Text>,
-  raised: Map<Cell, Text>,
+  owners: Map<Cell, Text>,
   width: Int,
   height: Int,
 }
 
 pub fn Readback.new(picture: Picture, embosser: Embosser, region_grid: Str) -> Readback {
-  var drawn = Map<Cell, Text>(), raised = Map<Cell, Text>()
+  var drawn = Map<Cell, Text>(), owners = Map<Cell, Text>()
   for y, line in region_grid.lines() {
     for x, label in line.words().list() {
       drawn[Cell { x, y }] = picture.region_at(Cell { x, y }).label
-      raised[Cell { x, y }] = label
+      owners[Cell { x, y }] = label
     }
   }
 
   (width, height) = (picture.drawing.width, picture.drawing.height)
-  expect raised.size == width * height
-  Readback { regions: picture.regions, embosser, drawn, raised, width, height }
+  expect owners.size == width * height
+  Readback { regions: picture.regions, embosser, drawn, owners, width, height }
 }
 
 fn cells_of(grid: Map<Cell, Text>, label: Str) -> List<Cell> {
@@ -78,21 +78,21 @@ fn Readback.ninth(self, cell: Cell) -> Text {
   "{row} {column}".replace("middle center", "center")
 }
 
-// Every label that isn't raised is listed as removed, and every group of lost cells has one line.
+// Every label that owns no cell is listed as removed, and every group of lost cells has one line.
 pub fn Readback.check_losses(self, text: Str) {
   (removed, some(reduced)) = text.cut_text("\nDetails removed from regions in the key:") else {
     panic("there's no second section")
   }
 
   regions = @by_priority()
-  @check_section(removed, regions.filter(region => cells_of(@raised, region.label).is_empty()))
+  @check_section(removed, regions.filter(region => cells_of(@owners, region.label).is_empty()))
   @check_section(reduced, regions.filter(region => {
-    not cells_of(@raised, region.label).is_empty() and not @lost_cells(region).is_empty()
+    not cells_of(@owners, region.label).is_empty() and not @lost_cells(region).is_empty()
   }))
 }
 
 fn Readback.lost_cells(self, region: Region) -> List<Cell> {
-  cells_of(@drawn, region.label).filter(cell => @raised[cell] != region.label)
+  cells_of(@drawn, region.label).filter(cell => @owners[cell] != region.label)
 }
 
 fn Readback.check_section(self, section: Str, regions: [Region]) {
@@ -147,13 +147,13 @@ fn Readback.cause(self, region: Region, loss: [Cell]) -> Text {
   if displaced.is_empty() { return "{what} that was too narrow to feel" }
 
   // What they made room for has to be there.
-  others = @raised.keys().filter(cell => @raised[cell] != "." and @raised[cell] != region.label)
+  others = @owners.keys().filter(cell => @owners[cell] != "." and @owners[cell] != region.label)
   expect displaced.all(cell => come_near([cell], others, @embosser.min_width - 1 + @embosser.gap))
   also = if displaced.size < loss.size { "was too narrow in places, and also " } else { "" }
   is_essential_near = @regions.any(other => {
     other.essential
       and other.label != region.label
-      and come_near(loss, cells_of(@raised, other.label), @embosser.min_width)
+      and come_near(loss, cells_of(@owners, other.label), @embosser.min_width)
   })
 
   if is_essential_near {
@@ -163,11 +163,12 @@ fn Readback.cause(self, region: Region, loss: [Cell]) -> Text {
   "{what} that {also}lay too close to a neighbor that felt alike"
 }
 
-// Whether the sentence names all that's raised on the loss and nothing else, with the most first.
+// Whether the sentence names all that's now on the lost cells and nothing else, with the most
+// first.
 fn Readback.names_replacements(self, sentence: Str, loss: [Cell]) -> Bool {
   var counts = Map<Text, Int>()
   for cell in loss {
-    owner = @regions.first_where(region => region.label == @raised[cell])
+    owner = @regions.first_where(region => region.label == @owners[cell])
     counts.increment(if owner is some(region) { title(region) } else { "a smooth area" })
   }
 
@@ -176,7 +177,8 @@ fn Readback.names_replacements(self, sentence: Str, loss: [Cell]) -> Bool {
   names.sorted() == counts.keys().sorted() and names.map(name => -counts[name]).is_sorted()
 }
 
-// The key has the raised regions in exploration order, and each entry leads a finger to its region.
+// The key has the regions that are left in exploration order, and each entry leads a finger to its
+// region.
 pub fn Readback.check_key(self, text: Str, texture_grid: Str) {
   order = @exploration_order()
   entries = text.split_text("\n\n").list()[1..].map(entry => entry.lines())
@@ -187,7 +189,7 @@ pub fn Readback.check_key(self, text: Str, texture_grid: Str) {
   var starts = List<Cell>()
   for index, region in order {
     [_, description, way] = entries[index] else panic("an entry has three lines")
-    cells = cells_of(@raised, region.label)
+    cells = cells_of(@owners, region.label)
     texture = textures[cells[0].y][cells[0].x]
     expect cells.all(cell => textures[cell.y][cell.x] == texture)
     @check_description(description, region, texture)
@@ -210,11 +212,11 @@ pub fn Readback.check_key(self, text: Str, texture_grid: Str) {
 }
 
 fn Readback.are_neighbors(self, a: Region, b: Region) -> Bool {
-  come_near(cells_of(@raised, a.label), cells_of(@raised, b.label), @embosser.gap + 1)
+  come_near(cells_of(@owners, a.label), cells_of(@owners, b.label), @embosser.gap + 1)
 }
 
 fn Readback.exploration_order(self) -> List<Region> {
-  var left = @by_priority().filter(region => not cells_of(@raised, region.label).is_empty())
+  var left = @by_priority().filter(region => not cells_of(@owners, region.label).is_empty())
   var order = List<Region>()
   while not left.is_empty() {
     next = left.find_where(region => order.any(explored => @are_neighbors(explored, region)))
@@ -238,18 +240,18 @@ fn Readback.check_description(self, line: Str, region: Region, texture: Str) {
     remarks.add(" Essential.")
     drawn = cells_of(@drawn, region.label)
     thin = drawn.filter(cell => not @was_wide(cell))
-    if thin.size == drawn.size or thin.any(cell => @raised[cell] == region.label) {
+    if thin.size == drawn.size or thin.any(cell => @owners[cell] == region.label) {
       remarks.add(" Thin parts are wider than in the original.")
     }
 
     // Whatever the rule, a visitor who's told of widening has to be able to find some.
     if after.contains("wider") {
-      gained = cells_of(@raised, region.label).filter(cell => @drawn[cell] != region.label)
+      gained = cells_of(@owners, region.label).filter(cell => @drawn[cell] != region.label)
       expect come_near(thin, gained, @embosser.min_width + @embosser.gap)
     }
   }
 
-  pieces = connected_groups(cells_of(@raised, region.label)).size
+  pieces = connected_groups(cells_of(@owners, region.label)).size
   if pieces > 1 { remarks.add(" It has {pieces} separate pieces.") }
   expect after == "{words.color_name(region.color)}.{remarks}"
 }
@@ -279,7 +281,7 @@ fn place_in(piece: [Cell]) -> Cell {
 pub fn Readback.check_places(self, text: Str, sheet: SheetFile) {
   entries = text.split_text("\n\n").list()[1..]
   for index, region in @exploration_order() {
-    pieces = connected_groups(cells_of(@raised, region.label))
+    pieces = connected_groups(cells_of(@owners, region.label))
       .sorted_by(piece => (-piece.size, piece.map(cell => (cell.y, cell.x)).sorted()[0]))
     expect entries[index].lines()[3..].map(line => Text(line)) == pieces.map(piece => {
       left = distance_to(place_in(piece).x, @width, sheet.width, sheet)

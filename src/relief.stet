@@ -3,7 +3,7 @@ import ./embosser { Embosser, TextureId }
 import ./grid { Cell }
 import ./job { Job }
 import ./layout { Layout }
-import ./picture { Picture, RegionId, smooth_mark }
+import ./picture { Picture, RegionId, none_mark }
 import ./rules { Comparison, Contact }
 import ./textures
 import ./widen { NoRoom }
@@ -24,7 +24,7 @@ pub type Relief {
   }
   claim rules.alike_are_apart(@layout, @embosser, @textures)
   claim rules.smooth_are_apart(@picture, @layout)
-  // Every essential region is raised somewhere.
+  // Every essential region owns a cell.
   claim every id, region in @picture.regions {
     if region.essential { @layout.has(id) }
   }
@@ -58,15 +58,15 @@ pub type Relief {
     textures: @textures,
   }.none_is_lost_in_a_gap()
   claim rules.nothing_is_thin(@layout, @embosser)
-  claim rules.something_is_raised(@picture, @layout)
+  claim rules.something_is_textured(@picture, @layout)
 
 pub type Refusal =
   | smaller_than_fingertip
   | not_drawn(RegionId)
   | no_room(NoRoom)
   | no_room_for_gap(NoRoom)
-  | nothing_raised
-  // No gap could part them, since a gap is smooth too.
+  | nothing_textured
+  // No gap could part them, since a gap is flat too.
   | smooth_regions_touch(Contact)
   // The cell is the first that the region would have.
   | lost_in_a_gap(region: RegionId, cell: Cell)
@@ -89,7 +89,7 @@ pub fn convert(picture: Picture, embosser: Embosser) -> Relief {
   job = Job { picture, embosser }
   gapless = layout.lay_out(job) catch e { fail Refusal.no_room(e) }
   var chosen = textures.assign(picture, embosser, gapless)
-  raised = with_gaps(Job { ..job, textures: chosen }, gapless) catch no_room {
+  laid_out = with_gaps(Job { ..job, textures: chosen }, gapless) catch no_room {
     // Where essential regions spread freely, more of them meet, so textures that are chosen from
     // that layout may need no gap where there's no room for one.
     spread = layout.lay_out(Job { ..job, keeps_outlines: false }) catch e {
@@ -102,31 +102,34 @@ pub fn convert(picture: Picture, embosser: Embosser) -> Relief {
     with_gaps(Job { ..job, textures: chosen }, gapless) catch e { fail Refusal.no_room_for_gap(e) }
   }
 
-  if not rules.check_gaps(raised, embosser, chosen) { panic("a gap is missing") }
-  if not rules.check_essentials(picture, raised, embosser) { panic("an essential region was lost") }
-  comparison = Comparison { picture, layout: raised, embosser, textures: chosen }
+  if not rules.check_gaps(laid_out, embosser, chosen) { panic("a gap is missing") }
+  if not rules.check_essentials(picture, laid_out, embosser) {
+    panic("an essential region was lost")
+  }
+
+  comparison = Comparison { picture, layout: laid_out, embosser, textures: chosen }
   if not comparison.check_spreading() { panic("an essential region spread too far") }
   if not comparison.check_wide_parts() { panic("a region lost cells for no reason") }
   if not comparison.check_removals() { panic("a region was removed for a lesser one") }
-  if not rules.check_widths(raised, embosser) { panic("a thin part was left") }
-  if not rules.something_is_raised(picture, raised) { fail Refusal.nothing_raised }
-  if rules.find_smooth_contact(picture, raised) is some(contact) {
+  if not rules.check_widths(laid_out, embosser) { panic("a thin part was left") }
+  if not rules.something_is_textured(picture, laid_out) { fail Refusal.nothing_textured }
+  if rules.find_smooth_contact(picture, laid_out) is some(contact) {
     fail Refusal.smooth_regions_touch(contact)
   }
 
   if comparison.find_lost_in_a_gap() is some(id) {
-    cell = raised.cells().first_where(cell => raised.at(cell) == id)
+    cell = laid_out.cells().first_where(cell => laid_out.at(cell) == id)
       else panic("it's essential, so it was kept")
     fail Refusal.lost_in_a_gap(id, cell)
   }
 
   prove every id, region in picture.regions {
-    if region.essential { raised.has(id) }
+    if region.essential { laid_out.has(id) }
   } by {
-    rules.essential_is_raised(picture, raised, embosser, id)
+    rules.essential_owns_a_cell(picture, laid_out, embosser, id)
   }
 
-  Relief { picture, embosser, layout: raised, textures: chosen }
+  Relief { picture, embosser, layout: laid_out, textures: chosen }
 }
 
 fn with_gaps(job: Job, gapless: Layout) -> Layout {
@@ -145,7 +148,7 @@ pub fn Refusal.explain(self, picture: Picture, embosser: Embosser) -> Text {
     :no_room_for_gap(at) =>
       "found no room to keep {place_of(at.region, at.cell, picture)} apart from an essential "
         + "neighbor that feels alike. Draw the picture larger, or add a texture"
-    :nothing_raised => "nothing would be raised, since every region that's left is smooth. "
+    :nothing_textured => "nothing would be raised, since every region that's left is smooth. "
       + "Mark fewer regions as smooth, or mark a thin one as essential"
     :smooth_regions_touch(at) => "{picture.regions[at.other].title()} would touch "
       + "{place_of(at.region, at.cell, picture)}, and both are smooth, so they'd feel alike. "
@@ -162,12 +165,12 @@ fn place_of(region: RegionId, cell: Cell, picture: Picture) -> Text {
 
 // The grid of labels, with rows as in the picture's file.
 pub fn Relief.region_grid(self) -> Text {
-  @layout.to_text(owner => if owner is some(id) { @picture.regions[id].label } else { smooth_mark })
+  @layout.to_text(owner => if owner is some(id) { @picture.regions[id].label } else { none_mark })
 }
 
 // The grid of textures, which are numbered from 1 in the order of the embosser's file.
 pub fn Relief.texture_grid(self) -> Text {
   @layout.to_text(owner => {
-    if owner is some(id) and @textures[id] is some(texture) { "{texture + 1}" } else { smooth_mark }
+    if owner is some(id) and @textures[id] is some(texture) { "{texture + 1}" } else { none_mark }
   })
 }

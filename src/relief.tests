@@ -3,8 +3,8 @@ import ./fingertip
 import ./neighbors
 import ./picture { Importance }
 import ./relief_model {
-  check_smooth_cells, feel_alike, has_to_take, kept_squares, may_absorb, needless_loss, was_pushed,
-  was_thin, widens,
+  check_unlabeled_cells, feel_alike, has_to_take, kept_squares, may_absorb, needless_loss,
+  was_pushed, was_thin, widens,
 }
 import ./sketches {
   enlarged, painting, press, random_embosser, random_picture, random_rope, random_sketch,
@@ -63,7 +63,7 @@ test "a crowded picture isn't refused for the textures that its kept outlines su
 test "converting the result again changes nothing" (seed: u32) {
   (picture, embosser) = (random_sketch(seed, "bnglR"), press(2, textures: 5))
   once = show(picture, convert(picture, embosser).layout)
-  if once.contains(".") { return }  // A drawing can't have smooth cells.
+  if once.contains(".") { return }  // A drawing can't have unlabeled cells.
   expect show(sketch(once), convert(sketch(once), embosser).layout) == once
 }
 
@@ -117,13 +117,15 @@ test "a corner isn't lost to a region that's removed itself" {
   expect needless_loss(convert(picture, embosser)) is none
 }
 
-test "a cell stays smooth only if it's a gap, or no neighbor has room to cover it" (seed: u32) {
-  check_smooth_cells(convert(random_sketch(seed, each("bngly", "bnglyR")), random_embosser(seed)))
+test "a cell stays unlabeled only if it's a gap, or no neighbor has room to cover it" (seed: u32) {
+  check_unlabeled_cells(
+    convert(random_sketch(seed, each("bngly", "bnglyR")), random_embosser(seed))
+  )
 }
 
 test "how far a hole is closed doesn't depend on where the closing began" {
   picture = sketch("bbbbb nnbnb nnbbn bnbbb bnbbb bnbbb", important: "n")
-  check_smooth_cells(convert(picture, press(2, gap: 2, textures: 1)))
+  check_unlabeled_cells(convert(picture, press(2, gap: 2, textures: 1)))
 }
 
 // A region's own ground is where it was drawn, and the thin details that it took over. Widening
@@ -137,13 +139,13 @@ test "a region stays within a fingertip of its own ground, and out of the gaps" 
   }
 
   relief = convert(picture, embosser)
-  (drawing, raised, kept) = (picture.drawing, relief.layout, kept_squares(relief))
+  (drawing, layout, kept) = (picture.drawing, relief.layout, kept_squares(relief))
   was_wide = fingertip.wide_cells(drawing, embosser.min_width)
-  for cell in raised.cells() {
-    id = raised.at(cell) else continue
+  for cell in layout.cells() {
+    id = layout.at(cell) else continue
     if drawing.at(cell) == id or not was_wide.at(cell) { continue }
-    expect raised.near(cell, embosser.min_width).any(own => {
-      raised.at(own) == id and (drawing.at(own) == id or not was_wide.at(own))
+    expect layout.near(cell, embosser.min_width).any(own => {
+      layout.at(own) == id and (drawing.at(own) == id or not was_wide.at(own))
     })
 
     is_by_its_own = kept.near(cell, embosser.gap).any(own => kept.at(own) == drawing.at(cell))
@@ -187,8 +189,8 @@ test "a small eye of nested essential rings is kept" {
     [('F', "#f0c8a8", 90), ('W', "white", 70), ('I', "blue", 80), ('P', "black", 60)],
     "FFFFFFFFF FFFFFFFFF FFWWWWWFF FFWIIIWFF FFWIPIWFF FFWIIIWFF FFWWWWWFF FFFFFFFFF FFFFFFFFF",
   )
-  raised = convert(picture, press(2)).region_grid()
-  expect raised.contains(each("F", "W", "I", "P"))
+  labels = convert(picture, press(2)).region_grid()
+  expect labels.contains(each("F", "W", "I", "P"))
 }
 
 test "an essential region takes only what it may absorb, unless it's widened or pushed" (
@@ -242,14 +244,14 @@ test "a smooth region absorbs a speck, and is widened if it's essential" {
 
 test "a picture is refused if only smooth regions would be left" {
   picture = each(sketch("bb bb"), sketch("bbgg bbgg"), sketch("bbbb bbyb bbbb"))
-  expect convert(with_smooth(picture, "bg"), press(2)) fails :nothing_raised
+  expect convert(with_smooth(picture, "bg"), press(2)) fails :nothing_textured
   expect convert(
     with_smooth(Picture.new(sketch("by").regions, ["b"]), "b"),
     press(1),
-  ) fails :nothing_raised
+  ) fails :nothing_textured
 }
 
-test "one essential speck is enough to raise" {
+test "one essential speck is enough to give a picture a texture" {
   expect convert(with_smooth(sketch("Rbbb bbbb"), "b"), press(2)).texture_grid()
     == "1 1 . .\n".repeat(2)
 }
@@ -287,7 +289,7 @@ test "smooth regions are shaped like others, and refused only if they touch or a
   smooth =
     plain.map(owner => if owner is some(id) and picture.regions[id].smooth { owner } else { none })
   if smooth == plain {
-    expect convert(picture, embosser) fails :nothing_raised
+    expect convert(picture, embosser) fails :nothing_textured
   } else if smooth.cells().any(
     cell => smooth.at(cell) is not none and neighbors.regions_near(smooth, cell, 1).size > 1
   ) {
@@ -299,12 +301,12 @@ test "smooth regions are shaped like others, and refused only if they touch or a
 
 test "no cell is lost or left out for a gap beside a smooth region" (seed: u32) {
   picture = random_smooth_picture(seed, each("bngly", "bnglyR"))
-  relief = convert(picture, random_embosser(seed)) catch :nothing_raised
+  relief = convert(picture, random_embosser(seed)) catch :nothing_textured
       | :smooth_regions_touch(_)
       | :lost_in_a_gap(_, _) {
     return
   }
 
   expect needless_loss(relief) is none
-  check_smooth_cells(relief)
+  check_unlabeled_cells(relief)
 }

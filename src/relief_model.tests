@@ -28,7 +28,7 @@ pub fn was_thin(relief: Relief, cell: Cell) -> Bool {
     .any(square => { square.cells().all(at => drawing.at(at) == drawing.at(cell)) })
 }
 
-// The cells of the squares that are raised just as they were drawn.
+// The cells of the squares that are still just as they were drawn.
 pub fn kept_squares(relief: Relief) -> Layout {
   var kept = copy relief.layout
   for cell in kept.cells() {
@@ -54,7 +54,7 @@ pub fn may_absorb(relief: Relief, id: RegionId, cell: Cell) -> Bool {
     })
 }
 
-// Whether the cell is in a raised square that widens one of the region's thin cells.
+// Whether the cell is in a square that the region owns, and that widens one of its thin cells.
 pub fn widens(relief: Relief, id: RegionId, cell: Cell) -> Bool {
   squares_on(relief, cell).any(square => {
     square.cells().all(at => relief.layout.at(at) == id)
@@ -64,11 +64,11 @@ pub fn widens(relief: Relief, id: RegionId, cell: Cell) -> Bool {
 
 // Whether the region lost a cell within its farthest reach, and another essential one is near that.
 pub fn was_pushed(relief: Relief, id: RegionId, cell: Cell) -> Bool {
-  (picture, raised, embosser) = (relief.picture, relief.layout, relief.embosser)
-  raised.near(cell, 2 * embosser.min_width + embosser.gap).any(lost => {
+  (picture, layout, embosser) = (relief.picture, relief.layout, relief.embosser)
+  layout.near(cell, 2 * embosser.min_width + embosser.gap).any(lost => {
     picture.drawing.at(lost) == id
-      and raised.at(lost) != id
-      and neighbors.regions_near(raised, lost, embosser.min_width - 1 + embosser.gap)
+      and layout.at(lost) != id
+      and neighbors.regions_near(layout, lost, embosser.min_width - 1 + embosser.gap)
         .any(other => other != id and picture.regions[other].essential)
   })
 }
@@ -81,57 +81,57 @@ pub fn has_to_take(relief: Relief, cell: Cell, importance: Int) -> Bool {
   }))
 }
 
-// What a region may lose, and which cells may be left without one
+// What a region may lose, and which cells may stay unlabeled
 
-// A square of the minimum width that's drawn as one ordinary region, and isn't raised as it,
+// A square of the minimum width that's drawn as one ordinary region, and isn't all owned by it,
 // although no essential region is on it and none that feels alike is within a gap of it.
 pub fn needless_loss(relief: Relief) -> Cell? {
-  (drawing, raised, embosser) = (relief.picture.drawing, relief.layout, relief.embosser)
+  (drawing, layout, embosser) = (relief.picture.drawing, relief.layout, relief.embosser)
   drawing.cells().first_where(corner => {
     (id, square) = (drawing.at(corner), corner.square(embosser.min_width))
     not relief.picture.regions[id].essential
       and square.cells().all(cell => drawing.area().has(cell) and drawing.at(cell) == id)
-      and square.cells().any(cell => raised.at(cell) != id)
+      and square.cells().any(cell => layout.at(cell) != id)
       and not square.grown(embosser.gap).overlap(drawing.area()).cells().any(cell => {
-        other = raised.at(cell) else return false
+        other = layout.at(cell) else return false
         if square.has(cell) and relief.picture.regions[other].essential { return true }
         other != id and feel_alike(relief, id, other)
       })
   })
 }
 
-// Whether the cell is within a gap of two raised regions that feel alike.
+// Whether the cell is within a gap of two regions that feel alike.
 fn is_between_alike(relief: Relief, cell: Cell) -> Bool {
   near = neighbors.regions_near(relief.layout, cell, relief.embosser.gap)
   near.any(a => near.any(b => { a != b and feel_alike(relief, a, b) }))
 }
 
-// Whether the region could be raised on this whole square without harming another.
+// Whether the region could own this whole square without harming another.
 fn has_room(relief: Relief, id: RegionId, square: Area) -> Bool {
-  (picture, raised, embosser) = (relief.picture, relief.layout, relief.embosser)
+  (picture, layout, embosser) = (relief.picture, relief.layout, relief.embosser)
   is_free = square.cells().all(cell => {
-    if not raised.area().has(cell) { return false }
+    if not layout.area().has(cell) { return false }
     may_cover = if picture.regions[id].essential {
       may_absorb(relief, id, cell)
     } else {
       not picture.region_at(cell).essential
     }
 
-    raised.at(cell) == id
-      or (raised.at(cell) is none and may_cover and not is_between_alike(relief, cell))
+    layout.at(cell) == id
+      or (layout.at(cell) is none and may_cover and not is_between_alike(relief, cell))
   })
 
-  is_free and square.grown(embosser.gap).overlap(raised.area()).cells().all(cell => {
-    other = raised.at(cell) else return true
+  is_free and square.grown(embosser.gap).overlap(layout.area()).cells().all(cell => {
+    other = layout.at(cell) else return true
     other == id or not feel_alike(relief, id, other)
   })
 }
 
-pub fn check_smooth_cells(relief: Relief) {
-  (drawing, raised, width) = (relief.picture.drawing, relief.layout, relief.embosser.min_width)
+pub fn check_unlabeled_cells(relief: Relief) {
+  (drawing, layout, width) = (relief.picture.drawing, relief.layout, relief.embosser.min_width)
   (kept, was_wide) = (kept_squares(relief), fingertip.wide_cells(drawing, width))
-  for cell in raised.cells().filter(cell => raised.at(cell) is none) {
-    for id in neighbors.regions_near(raised, cell, 1) {
+  for cell in layout.cells().filter(cell => layout.at(cell) is none) {
+    for id in neighbors.regions_near(layout, cell, 1) {
       corners = Cell { x: cell.x - width + 1, y: cell.y - width + 1 }.square(width)
       for square in corners.cells().map(corner => corner.square(width)) {
         if not has_room(relief, id, square) { continue }
@@ -139,7 +139,7 @@ pub fn check_smooth_cells(relief: Relief) {
         // The one excuse is that it would take the region too far over another's wide part.
         expect not neighbors.regions_near(kept, cell, 1).has(id)
         expect square.cells().any(at => {
-          raised.at(at) is none and was_wide.at(at) and drawing.at(at) != id
+          layout.at(at) is none and was_wide.at(at) and drawing.at(at) != id
         })
       }
     }

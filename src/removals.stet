@@ -8,7 +8,7 @@ fn matters_more(picture: Picture, a: RegionId?, b: RegionId?) -> Bool {
   (p.importance, picture.sizes[first], second) > (q.importance, picture.sizes[second], first)
 }
 
-// If a region isn't raised at all, each square that it was drawn on is needed by an essential
+// If a region owns no cell, each square that it was drawn on is needed by an essential
 // region or one that matters more.
 pub spec fn Comparison.removals_are_fair(self) -> Bool {
   width = @embosser.min_width

@@ -1,4 +1,4 @@
-// The rules that a raised picture has to meet, and a check of each. A check looks only near each
+// The rules that a layout has to meet, and a check of each. A check looks only near each
 // cell, and is proved to agree with its rule, which speaks of the whole picture. Nothing here calls
 // the code that makes a layout.
 part lost_in_gaps, removals, smoothness, spreading, wide_parts
@@ -8,8 +8,8 @@ import ./grid { Area, Cell }
 import ./layout { Layout, cell_counts }
 import ./picture { Picture, RegionId }
 
-// The region that's raised at a place, or none if it's smooth or outside the picture.
-fn raised(layout: Layout, x: Int, y: Int) -> RegionId? {
+// The region that owns a cell, or none if it's unlabeled or outside the picture.
+fn owner(layout: Layout, x: Int, y: Int) -> RegionId? {
   if 0 <= x < layout.width and 0 <= y < layout.height { layout.at(Cell { x, y }) } else { none }
 }
 
@@ -39,7 +39,7 @@ spec fn has_gap(
 ) -> Bool {
   every v in 0..layout.height, u in 0..layout.width {
     if is_within(embosser.gap, u - x, v - y) {
-      not are_confusable(embosser, textures, raised(layout, x, y), raised(layout, u, v))
+      not are_confusable(embosser, textures, owner(layout, x, y), owner(layout, u, v))
     }
   }
 }
@@ -59,8 +59,8 @@ pub proof fn neighbors_differ(
 
   require is_within(embosser.gap, there.x - here.x, there.y - here.y)
   claim if embosser.sheet is some(sheet)
-      and raised(layout, here.x, here.y) is some(a)
-      and raised(layout, there.x, there.y) is some(b)
+      and owner(layout, here.x, here.y) is some(a)
+      and owner(layout, there.x, there.y) is some(b)
       and a != b {
     max(a, b) < textures.size
       and if textures[a] is some(p) and textures[b] is some(q) {
@@ -73,8 +73,8 @@ pub proof fn neighbors_differ(
     prove not are_confusable(
       embosser,
       textures,
-      raised(layout, here.x, here.y),
-      raised(layout, there.x, there.y),
+      owner(layout, here.x, here.y),
+      owner(layout, there.x, there.y),
     )
   }
 }
@@ -101,10 +101,10 @@ fn check_gap_at(
   proved require x == 0 or has_gap(layout, embosser, textures, x - 1, y)
   claim result == has_gap(layout, embosser, textures, x, y)
 
-  here = raised(layout, x, y)
+  here = owner(layout, x, y)
 
   // If the cell to the left is the same, it has vouched for all but the last column.
-  first = if x > 0 and raised(layout, x - 1, y) == here {
+  first = if x > 0 and owner(layout, x - 1, y) == here {
     x + embosser.gap
   } else {
     max(x - embosser.gap, 0)
@@ -112,28 +112,28 @@ fn check_gap_at(
 
   for v in max(y - embosser.gap, 0)..min(y + embosser.gap + 1, layout.height) {
     for u in first..min(x + embosser.gap + 1, layout.width) {
-      if are_confusable(embosser, textures, here, raised(layout, u, v)) { return false }
+      if are_confusable(embosser, textures, here, owner(layout, u, v)) { return false }
     }
   }
 
   true
 }
 
-// Every raised cell lies in a square of the minimum width that's all one region.
+// Every cell that a region owns lies in a square of the minimum width that's all one region.
 pub spec fn nothing_is_thin(layout: Layout, embosser: Embosser) -> Bool {
   every y in 0..layout.height, x in 0..layout.width {
-    raised(layout, x, y) is none or is_wide(layout, embosser.min_width, x, y)
+    owner(layout, x, y) is none or is_wide(layout, embosser.min_width, x, y)
   }
 }
 
 spec fn is_wide(layout: Layout, width: Length, x: Size, y: Size) -> Bool {
   any top in y - width + 1..y + 1, left in x - width + 1..x + 1 {
-    is_square_of(layout, width, left, top, raised(layout, x, y))
+    is_square_of(layout, width, left, top, owner(layout, x, y))
   }
 }
 
 spec fn is_square_of(layout: Layout, width: Int, left: Int, top: Int, region: RegionId?) -> Bool {
-  every v in top..top + width, u in left..left + width { raised(layout, u, v) == region }
+  every v in top..top + width, u in left..left + width { owner(layout, u, v) == region }
 }
 
 pub fn check_widths(layout: Layout, embosser: Embosser) -> Bool {
@@ -147,7 +147,7 @@ pub fn check_widths(layout: Layout, embosser: Embosser) -> Bool {
         is_wide(layout, embosser.min_width, u, y)
       }
 
-      if x < wide_until or raised(layout, x, y) is none { continue }
+      if x < wide_until or owner(layout, x, y) is none { continue }
       wide_until = end_of_square(layout, embosser.min_width, x, y) else return false
     }
   }
@@ -162,7 +162,7 @@ fn end_of_square(layout: Layout, width: Length, x: Size, y: Size) -> Int? {
     every u in x..min(end, layout.width) { is_wide(layout, width, u, y) }
   }
 
-  here = raised(layout, x, y)
+  here = owner(layout, x, y)
   for left in reverse x - width + 1..x + 1 {
     invariant every v in y - width + 1..y + 1, u in left..x + 1 {
       not is_square_of(layout, width, u, v, here)
@@ -173,7 +173,7 @@ fn end_of_square(layout: Layout, width: Length, x: Size, y: Size) -> Int? {
 
       if check_square(layout, width, left, top, here) {
         prove every u in x..min(left + width, layout.width) { is_wide(layout, width, u, y) } by {
-          prove raised(layout, u, y) == here
+          prove owner(layout, u, y) == here
         }
 
         return left + width
@@ -189,18 +189,18 @@ fn check_square(layout: Layout, width: Length, left: Int, top: Int, region: Regi
 
   // Along a slanted edge, nearly every square that fails does so at a corner.
   (right, bottom) = (left + width - 1, top + width - 1)
-  raised(layout, right, top) == region
-    and raised(layout, left, bottom) == region
-    and raised(layout, right, bottom) == region
-    and every v in top..top + width, u in left..left + width { raised(layout, u, v) == region }
+  owner(layout, right, top) == region
+    and owner(layout, left, bottom) == region
+    and owner(layout, right, bottom) == region
+    and every v in top..top + width, u in left..left + width { owner(layout, u, v) == region }
 }
 
 fn is_essential(picture: Picture, region: RegionId?) -> Bool {
   region is some(id) and picture.regions.get(id)?.essential == true
 }
 
-// Wherever an essential region was drawn, no ordinary region is raised, and the essential one is
-// raised there or at most a minimum width and a gap away.
+// No ordinary region owns a cell that an essential one was drawn on, and the essential one owns
+// that cell or one at most a minimum width and a gap away.
 pub spec fn essentials_are_kept(picture: Picture, layout: Layout, embosser: Embosser) -> Bool {
   every y in 0..picture.drawing.height, x in 0..picture.drawing.width {
     is_kept(picture, layout, embosser, x, y)
@@ -209,21 +209,21 @@ pub spec fn essentials_are_kept(picture: Picture, layout: Layout, embosser: Embo
 
 spec fn is_kept(picture: Picture, layout: Layout, embosser: Embosser, x: Int, y: Int) -> Bool {
   drawn = picture.drawing.at(Cell { x, y })
-  here = raised(layout, x, y)
+  here = owner(layout, x, y)
   if is_essential(picture, drawn) {
     (here is none or is_essential(picture, here))
-      and is_raised_near(layout, drawn, x, y, embosser.min_width + embosser.gap)
+      and owns_cell_near(layout, drawn, x, y, embosser.min_width + embosser.gap)
   }
 }
 
-spec fn is_raised_near(layout: Layout, region: RegionId, x: Int, y: Int, distance: Int) -> Bool {
+spec fn owns_cell_near(layout: Layout, region: RegionId, x: Int, y: Int, distance: Int) -> Bool {
   any v in 0..layout.height, u in 0..layout.width {
-    is_within(distance, u - x, v - y) and raised(layout, u, v) == region
+    is_within(distance, u - x, v - y) and owner(layout, u, v) == region
   }
 }
 
-// So an essential region that has a cell in the drawing is raised somewhere.
-pub proof fn essential_is_raised(
+// So an essential region that has a cell in the drawing has one in the layout.
+pub proof fn essential_owns_a_cell(
   picture: Picture,
   layout: Layout,
   embosser: Embosser,
@@ -252,14 +252,14 @@ fn check_kept_at(picture: Picture, layout: Layout, embosser: Embosser, x: Size, 
   claim result == is_kept(picture, layout, embosser, x, y)
 
   drawn = picture.drawing.at(Cell { x, y })
-  here = raised(layout, x, y)
+  here = owner(layout, x, y)
   if not is_essential(picture, drawn) or here == drawn { return true }
   if here is not none and not is_essential(picture, here) { return false }
 
   reach = embosser.min_width + embosser.gap
   for v in max(y - reach, 0)..min(y + reach + 1, layout.height) {
     for u in max(x - reach, 0)..min(x + reach + 1, layout.width) {
-      if raised(layout, u, v) == drawn { return true }
+      if owner(layout, u, v) == drawn { return true }
     }
   }
 

@@ -3,7 +3,7 @@ import ./grid { Grid }
 import ./neighbors
 import ./sketches { press, random_embosser, random_sketch, sketch, with_smooth }
 
-// A layout for the picture, in which "." is smooth.
+// A layout for the picture, in which "." is unlabeled.
 fn Picture.layout(self, rows: Str) -> Layout {
   owners = rows.replace(" ", "").char_list().map(letter => {
     @regions.find_where(region => region.label == "{letter}").map(id => RegionId(id))
@@ -96,7 +96,7 @@ fn is_lost(rows: Str, smooth: Str = "F") -> Bool {
   Comparison { picture, layout, embosser, textures }.find_lost_in_a_gap() is not none
 }
 
-test "a smooth region is lost if each piece lies in a gap, and touches a cell with no label" {
+test "a smooth region is lost if each piece lies in a gap, and touches an unlabeled cell" {
   expect is_lost(each("bF.g", "bFFg b..g", "bF.gF.b", "bFg bb."))
 }
 

@@ -6,7 +6,7 @@ fn has_texture(picture: Picture, region: RegionId?) -> Bool {
 }
 
 // Some cell belongs to a region that isn't smooth.
-pub fn something_is_raised(picture: Picture, layout: Layout) -> Bool {
+pub fn something_is_textured(picture: Picture, layout: Layout) -> Bool {
   layout.values.any(region => has_texture(picture, region))
 }
 
@@ -26,7 +26,7 @@ pub spec fn smooth_are_apart(picture: Picture, layout: Layout) -> Bool {
 
 spec fn touches_no_other(picture: Picture, layout: Layout, x: Int, y: Int) -> Bool {
   every v in y - 1..y + 2, u in x - 1..x + 2 {
-    not are_both_smooth(picture, raised(layout, x, y), raised(layout, u, v))
+    not are_both_smooth(picture, owner(layout, x, y), owner(layout, u, v))
   }
 }
 
@@ -48,11 +48,11 @@ pub fn find_smooth_contact(picture: Picture, layout: Layout) -> Contact? {
 fn smooth_contact_at(picture: Picture, layout: Layout, x: Size, y: Size) -> Contact? {
   claim (result is none) == touches_no_other(picture, layout, x, y)
 
-  region = try raised(layout, x, y)
+  region = try owner(layout, x, y)
   if not is_smooth(picture, region) { return none }
   for v in y - 1..y + 2 {
     for u in x - 1..x + 2 {
-      if raised(layout, u, v) is some(other) and are_both_smooth(picture, region, other) {
+      if owner(layout, u, v) is some(other) and are_both_smooth(picture, region, other) {
         return Contact { region, other, cell: Cell { x, y } }
       }
     }

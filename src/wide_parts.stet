@@ -35,10 +35,10 @@ fn Comparison.gives(self, excuse: Excuse, left: Size, top: Size, x: Int, y: Int)
   own = @drawn(left, top)
   is_within_gap = @is_by(left, top, @embosser.gap, x, y)
   match excuse {
-    // Another essential region is raised on it, or one that feels alike is raised within a gap of
-    // it. An essential region leaves no gap for an ordinary one.
+    // Another essential region owns a cell of it, or one that feels alike owns a cell within a gap
+    // of it. An essential region leaves no gap for an ordinary one.
     :is_needed => {
-      other = raised(@layout, x, y)
+      other = owner(@layout, x, y)
       if other != own and is_essential(@picture, other) {
         @is_by(left, top, 0, x, y)
           or (is_within_gap and are_confusable(@embosser, @textures, own, other))
@@ -56,10 +56,10 @@ fn Comparison.gives(self, excuse: Excuse, left: Size, top: Size, x: Int, y: Int)
       other is not none and other != own and (is_within_gap or is_in_reach)
     }
 
-    // An essential region is raised on it, or one that feels alike and matters more is raised
+    // An essential region owns a cell of it, or one that feels alike and matters more owns a cell
     // within a gap of it.
     :is_outranked => {
-      other = raised(@layout, x, y)
+      other = owner(@layout, x, y)
       (is_essential(@picture, other) and @is_by(left, top, 0, x, y))
         or (is_within_gap
           and are_confusable(@embosser, @textures, own, other)
@@ -68,7 +68,7 @@ fn Comparison.gives(self, excuse: Excuse, left: Size, top: Size, x: Int, y: Int)
   }
 }
 
-// Every square that's drawn as one region is raised as that region, or has both excuses.
+// Every square that's drawn as one region is owned by that region, or has both excuses.
 pub spec fn Comparison.wide_parts_are_kept(self) -> Bool {
   width = @embosser.min_width
   every top in 0..@layout.height - width + 1, left in 0..@layout.width - width + 1 {
@@ -89,10 +89,10 @@ spec fn Comparison.is_one_region(self, left: Size, top: Size) -> Bool {
   }
 }
 
-// Whether these columns are raised as they were drawn, for a square's height.
+// Whether these columns are still as they were drawn, for a square's height.
 spec fn Comparison.is_unchanged(self, left: Size, right: Size, top: Size) -> Bool {
   every y in top..top + @embosser.min_width, x in left..right {
-    raised(@layout, x, y) == @drawn(x, y)
+    owner(@layout, x, y) == @drawn(x, y)
   }
 }
 
@@ -123,9 +123,7 @@ fn Comparison.check_row_of_squares(self, top: Size) -> Bool {
     invariant unchanged_from <= x and @is_unchanged(unchanged_from, x, top)
     invariant unchanged_from == 0 or not @is_unchanged(unchanged_from - 1, unchanged_from, top)
 
-    if any y in top..top + width { raised(@layout, x, y) != @drawn(x, y) } {
-      unchanged_from = x + 1
-    }
+    if any y in top..top + width { owner(@layout, x, y) != @drawn(x, y) } { unchanged_from = x + 1 }
 
     left = Size.of(x + 1 - width) else continue
     if unchanged_from <= left { continue }

@@ -33,25 +33,25 @@ def convert(name, rows, essential, min_width, texture_count=4, smooth=()):
         with open(f"{name}/{file_name}") as file:
             return file.read()
 
-    raised = [line.split() for line in read("regions.txt").splitlines()]
+    owners = [line.split() for line in read("regions.txt").splitlines()]
     feels = [line.replace("2", "1").split() for line in read("textures.txt").splitlines()]
-    assert [len(row) for row in raised] == [len(row) for row in feels] == [len(row) for row in rows]
+    assert [len(row) for row in owners] == [len(row) for row in feels] == [len(row) for row in rows]
 
     # A smooth region has no texture, and feels like any other smooth one.
-    for row, feel in zip(raised, feels):
+    for row, feel in zip(owners, feels):
         assert [each == "." for each in feel] == [label == "." or label in smooth for label in row]
         feel[:] = ["flat" if label in smooth else each for label, each in zip(row, feel)]
 
     for dy, dx in [(0, 1), (1, 0), (1, 1), (1, -1)]:
         for y in range(len(rows) - dy):
             first, second = max(-dx, 0), max(dx, 0)
-            pairs = zip(raised[y][first:], raised[y + dy][second:], feels[y][first:], feels[y + dy][second:])
+            pairs = zip(owners[y][first:], owners[y + dy][second:], feels[y][first:], feels[y + dy][second:])
             assert not any(a != b and p == q for a, b, p, q in pairs), f"row {y + 1} has a clash"
 
     in_key = re.findall(r"^\d+\. (\S+)$", read("key.txt"), re.M)
     removed = re.findall(r"^\* (\S+):", read("losses.txt").split("Details removed")[0], re.M)
     assert sorted(in_key + removed) == labels
-    assert set(in_key) == {label for row in raised for label in row} - {"."}
+    assert set(in_key) == {label for row in owners for label in row} - {"."}
     assert essential <= set(in_key)
 
 
