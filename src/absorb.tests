@@ -1,8 +1,8 @@
 import ./job { Job }
-import ./sketches { press, show, sketch }
+import ./sketches { plain_embosser, show, sketch }
 
 fn absorbed(rows: Str, important: Str = "") -> Text {
-  (picture, embosser) = (sketch(rows, important), press(2))
+  (picture, embosser) = (sketch(rows, important), plain_embosser(2))
   var grid = copy picture.drawing
   absorb_tiny_pieces(edit grid, picture.regions, 2, Outlines(Job { picture, embosser }))
   show(picture, grid.map(id => some(id)))

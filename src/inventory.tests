@@ -1,9 +1,9 @@
-import ./sketches { press, sketch }
+import ./sketches { plain_embosser, sketch }
 
 // The labels of the key, and then of the removed regions.
 fn labels(rows: Str, important: Str = "", textures: Size = 4) -> (Text, Text) {
   picture = sketch(rows, important)
-  inventory = Inventory.of(relief.convert(picture, press(2, textures: textures)))
+  inventory = Inventory.of(relief.convert(picture, plain_embosser(2, textures: textures)))
   (
     inventory.kept.map(id => picture.regions[id].label).join(""),
     inventory.removed.map(id => picture.regions[id].label).join(""),

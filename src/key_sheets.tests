@@ -1,7 +1,7 @@
 import ./embossed { Embossed, pattern_has, to_dots }
 import ./grid { Grid }
 import ./sheet { SheetFile, Side }
-import ./sketches { enlarged, random_sheet, random_sketch, sheet_press, sketch, with_smooth }
+import ./sketches { enlarged, random_sheet, random_sketch, sheet_embosser, sketch, with_smooth }
 import ./inventory
 
 fn key_of(converted: Relief) -> KeySheets {
@@ -12,8 +12,9 @@ fn key_of(converted: Relief) -> KeySheets {
 // The key of this many regions, at 5 dots to a millimeter and with margins of 10 mm.
 fn pages_for(regions: Size, width: Side, height: Side) -> Text {
   patterns: Map<Text, List<Text>> = Map.of_pairs([("t0", ["#."]), ("t1", ["#"])])
-  press = sheet_press(1, 1, SheetFile { width, height, margin: 10, dpi: 127, cell: 2, patterns })
-  converted = relief.convert(sketch("abcdefghij"[..regions]), press)
+  embosser =
+    sheet_embosser(1, 1, SheetFile { width, height, margin: 10, dpi: 127, cell: 2, patterns })
+  converted = relief.convert(sketch("abcdefghij"[..regions]), embosser)
   "{key_of(converted).page_count()}" catch DoesNotFit(e) { e.message }
 }
 
@@ -79,7 +80,7 @@ test "the key's sheets match a plain drawing of them" (seed: u32) {
   smooth = each("", "b")
   converted = relief.convert(
     enlarged(with_smooth(picture, smooth), min_width),
-    sheet_press(min_width, gap, file),
+    sheet_embosser(min_width, gap, file),
   ) catch :nothing_textured {
     expect smooth != ""
     return

@@ -1,16 +1,16 @@
 import ./embosser { Embosser, EmbosserFile, Length }
 import ./grid { Area }
-import ./sketches { press, random_embosser, random_picture, show, sketch }
+import ./sketches { plain_embosser, random_embosser, random_picture, show, sketch }
 
 fn laid_out(rows: Str, min_width: Length = 2) -> Text {
   picture = sketch(rows)
-  embosser = press(min_width)
+  embosser = plain_embosser(min_width)
   show(picture, lay_out(Job { picture, embosser }))
 }
 
 // Lays out a picture whose regions all have the same texture.
 fn with_gaps(rows: Str, gap: Length = 1, important: Str = "") -> Text {
-  (picture, embosser) = (sketch(rows, important), press(2, gap))
+  (picture, embosser) = (sketch(rows, important), plain_embosser(2, gap))
   show(picture, lay_out(Job {
     picture,
     embosser,

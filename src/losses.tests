@@ -1,9 +1,9 @@
 import ./embosser { Embosser }
 import ./picture { Picture }
 import ./readback { Readback }
-import ./sketches { press, random_embosser, random_picture, sketch }
+import ./sketches { plain_embosser, random_embosser, random_picture, sketch }
 
-fn losses(picture: Picture, embosser: Embosser = press(2)) -> Text {
+fn losses(picture: Picture, embosser: Embosser = plain_embosser(2)) -> Text {
   converted = relief.convert(picture, embosser)
   write(converted, Inventory.of(converted))
 }
@@ -41,7 +41,7 @@ test "each speck, tail and covered part is described" {
 }
 
 test "a gap is a loss too" {
-  expect losses(sketch("bbbbgg bbbbgg"), press(2, textures: 1)).contains(
+  expect losses(sketch("bbbbgg bbbbgg"), plain_embosser(2, textures: 1)).contains(
     "rows 1 to 2, column 4. A part that lay too close to a neighbor that felt alike. Now a smooth area."
   )
 }
@@ -52,7 +52,7 @@ test "a gap blames an essential region only if it's another one, and within a fi
     ("RRRRRRGG ", 2, "made room for an essential region or a gap"),
     ("RRbbbbbgg ", 1, "lay too close to a neighbor that felt alike"),
   )
-  expect losses(sketch(rows.repeat(2)), press(2, gap, textures: 1))
+  expect losses(sketch(rows.repeat(2)), plain_embosser(2, gap, textures: 1))
     .contains("A part that {reason}.")
 }
 

@@ -75,11 +75,14 @@ fn text_files(converted: Relief, inventory: Inventory, placed: PictureSheet?) ->
 }
 
 fn run(options: Options) {
-  drawn = load(options.picture, picture.parse)
-  press = load(options.embosser, embosser.parse)
-  converted = relief.convert(drawn, press) catch e { fail Failure.refused(e.explain(drawn, press)) }
+  picture = load(options.picture, picture.parse)
+  embosser = load(options.embosser, embosser.parse)
+  converted = relief.convert(picture, embosser) catch e {
+    fail Failure.refused(e.explain(picture, embosser))
+  }
+
   inventory = Inventory.of(converted)
-  sheet = press.sheet else return save(options.out, text_files(converted, inventory, none))
+  sheet = embosser.sheet else return save(options.out, text_files(converted, inventory, none))
 
   placed = PictureSheet(converted, sheet) catch e { fail Failure.refused(e.message) }
   keys = KeySheets(converted, inventory.kept, sheet) catch e { fail Failure.refused(e.message) }

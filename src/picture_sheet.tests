@@ -1,14 +1,14 @@
 import ./embossed { Embossed, pattern_has, to_dots }
 import ./sheet { Margin, SheetFile, Side }
-import ./sketches { random_sheet, random_sketch, sheet_press, sketch, with_smooth }
+import ./sketches { random_sheet, random_sketch, sheet_embosser, sketch, with_smooth }
 
 // At 25 dpi, a length of up to 30 mm has as many dots as millimeters.
 fn embossed_on(width: Side, height: Side, margin: Margin) -> Text {
   patterns: Map<Text, List<Text>> = Map.of_pairs([("t0", ["#.", ".#"]), ("t1", ["###"])])
-  press = sheet_press(1, 1, SheetFile { width, height, margin, dpi: 25, cell: 3, patterns })
-  converted = relief.convert(sketch("bgb"), press)
+  embosser = sheet_embosser(1, 1, SheetFile { width, height, margin, dpi: 25, cell: 3, patterns })
+  converted = relief.convert(sketch("bgb"), embosser)
   expect converted.texture_grid() == "2 1 2\n"
-  placed = PictureSheet(converted, press.sheet else panic("it has one")) catch e {
+  placed = PictureSheet(converted, embosser.sheet else panic("it has one")) catch e {
     return e.message
   }
 
@@ -36,11 +36,11 @@ test "a picture that fits neither way is refused" {
 test "the sheet shows the grid of textures, and nothing else" (seed: u32) {
   min_width = 1 + Int(seed % 3)
   file = random_sheet(seed, 3, min_width)
-  press = sheet_press(min_width, 1, file)
+  embosser = sheet_embosser(min_width, 1, file)
   smooth = each("", "b", "R")
   converted = relief.convert(
     with_smooth(random_sketch(seed, "bnglR"), smooth),
-    press,
+    embosser,
   ) catch :nothing_textured | :lost_in_a_gap(_, _) {
     expect smooth != ""
     return
@@ -54,7 +54,7 @@ test "the sheet shows the grid of textures, and nothing else" (seed: u32) {
   ways = [(sides[0], sides[1]), (sides[1], sides[0])].filter(
     way => across + 2 * margin <= way.0 and down + 2 * margin <= way.1
   )
-  placed = PictureSheet(converted, press.sheet else panic("it has one")) catch _ {
+  placed = PictureSheet(converted, embosser.sheet else panic("it has one")) catch _ {
     expect ways.is_empty()
     return
   }

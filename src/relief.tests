@@ -7,22 +7,23 @@ import ./relief_model {
   was_pushed, was_thin, widens,
 }
 import ./sketches {
-  enlarged, painting, press, random_embosser, random_picture, random_rope, random_sketch,
+  enlarged, painting, plain_embosser, random_embosser, random_picture, random_rope, random_sketch,
   random_smooth_picture, show, sketch, with_smooth,
 }
 
 // Converting or refusing
 
 test "a picture that can't keep an essential region is refused" {
-  expect convert(sketch("RG RG"), press(2)) fails :no_room(_)
-  expect convert(sketch("RRGG RRGG"), press(2, textures: 1)) fails :no_room_for_gap(_)
-  expect convert(sketch("RRRR"), press(2)) fails :smaller_than_fingertip
-  expect convert(Picture.new(sketch("bR").regions, ["b"]), press(1)) fails :not_drawn(1)
+  expect convert(sketch("RG RG"), plain_embosser(2)) fails :no_room(_)
+  expect convert(sketch("RRGG RRGG"), plain_embosser(2, textures: 1)) fails :no_room_for_gap(_)
+  expect convert(sketch("RRRR"), plain_embosser(2)) fails :smaller_than_fingertip
+  expect convert(Picture.new(sketch("bR").regions, ["b"]), plain_embosser(1)) fails :not_drawn(1)
 }
 
 test "the largest lengths don't overflow" {
-  expect convert(sketch("bR"), press(1_000_000_000)) fails :smaller_than_fingertip
-  expect convert(sketch("bR"), press(1, 1_000_000_000, textures: 1)).region_grid() == "R R\n"
+  expect convert(sketch("bR"), plain_embosser(1_000_000_000)) fails :smaller_than_fingertip
+  expect convert(sketch("bR"), plain_embosser(1, 1_000_000_000, textures: 1)).region_grid()
+    == "R R\n"
 }
 
 // `convert` panics if its answer breaks a rule, so this also tests that none does.
@@ -61,7 +62,7 @@ test "a crowded picture isn't refused for the textures that its kept outlines su
 }
 
 test "converting the result again changes nothing" (seed: u32) {
-  (picture, embosser) = (random_sketch(seed, "bnglR"), press(2, textures: 5))
+  (picture, embosser) = (random_sketch(seed, "bnglR"), plain_embosser(2, textures: 5))
   once = show(picture, convert(picture, embosser).layout)
   if once.contains(".") { return }  // A drawing can't have unlabeled cells.
   expect show(sketch(once), convert(sketch(once), embosser).layout) == once
@@ -71,16 +72,18 @@ test "converting the result again changes nothing" (seed: u32) {
 
 test "neighbors get different textures, and a gap only if there are too few" {
   picture = sketch("bbbggg bbbggg")
-  expect convert(picture, press(2, textures: 2)).texture_grid() == "2 2 2 1 1 1\n".repeat(2)
-  expect convert(picture, press(2, textures: 1)).texture_grid() == "1 1 1 . 1 1\n".repeat(2)
-  expect convert(picture, press(2, textures: 1)).region_grid() == "b b b . g g\n".repeat(2)
+  expect convert(picture, plain_embosser(2, textures: 2)).texture_grid()
+    == "2 2 2 1 1 1\n".repeat(2)
+  expect convert(picture, plain_embosser(2, textures: 1)).texture_grid()
+    == "1 1 1 . 1 1\n".repeat(2)
+  expect convert(picture, plain_embosser(2, textures: 1)).region_grid() == "b b b . g g\n".repeat(2)
 }
 
 // A frame of importance 5 around a pane, with one texture for both.
 fn window(pane: Importance) -> Text {
   picture =
     painting([('f', "red", 5), ('p', "blue", pane)], "ffffff ffffff ffppff ffppff ffffff ffffff")
-  show(picture, convert(picture, press(2, textures: 1)).layout)
+  show(picture, convert(picture, plain_embosser(2, textures: 1)).layout)
 }
 
 test "a gap doesn't remove a frame for its pane, unless the pane is more important" {
@@ -90,7 +93,7 @@ test "a gap doesn't remove a frame for its pane, unless the pane is more importa
 
 test "a third region doesn't grow along the gap between two others" {
   picture = sketch("bbbbbbbbbbbbyy ".repeat(5) + "ggggggggggggyy ".repeat(3))
-  expect show(picture, convert(picture, press(2, gap: 2, textures: 2)).layout)
+  expect show(picture, convert(picture, plain_embosser(2, gap: 2, textures: 2)).layout)
     == ("bbbbbbbbbb..yy ".repeat(5) + "ggggggggggggyy ".repeat(3)).trim()
 }
 
@@ -125,7 +128,7 @@ test "a cell stays unlabeled only if it's a gap, or no neighbor has room to cove
 
 test "how far a hole is closed doesn't depend on where the closing began" {
   picture = sketch("bbbbb nnbnb nnbbn bnbbb bnbbb bnbbb", important: "n")
-  check_unlabeled_cells(convert(picture, press(2, gap: 2, textures: 1)))
+  check_unlabeled_cells(convert(picture, plain_embosser(2, gap: 2, textures: 1)))
 }
 
 // A region's own ground is where it was drawn, and the thin details that it took over. Widening
@@ -165,7 +168,7 @@ fn portrait(rows: Str) -> Text {
     [('F', "#f0c8a8", 90), ('s', "#f0d890", 20), ('h', "#d0a060", 20), ('w', "#304030", 5)],
     rows,
   )
-  show(picture, convert(picture, press(2, textures: 3)).layout)
+  show(picture, convert(picture, plain_embosser(2, textures: 3)).layout)
 }
 
 test "a face doesn't swallow the hair beside it" {
@@ -189,7 +192,7 @@ test "a small eye of nested essential rings is kept" {
     [('F', "#f0c8a8", 90), ('W', "white", 70), ('I', "blue", 80), ('P', "black", 60)],
     "FFFFFFFFF FFFFFFFFF FFWWWWWFF FFWIIIWFF FFWIPIWFF FFWIIIWFF FFWWWWWFF FFFFFFFFF FFFFFFFFF",
   )
-  labels = convert(picture, press(2)).region_grid()
+  labels = convert(picture, plain_embosser(2)).region_grid()
   expect labels.contains(each("F", "W", "I", "P"))
 }
 
@@ -213,7 +216,7 @@ test "an essential region takes only what it may absorb, unless it's widened or 
 test "a neighbor loses nothing to a thin part that can be widened into lesser ones" (seed: u32) {
   picture = if each(true, false) { random_rope(seed) } else { random_picture(seed, "bnglR") }
   width = 2 + Int(seed % 3)
-  relief = convert(picture, press(width, textures: 6))
+  relief = convert(picture, plain_embosser(width, textures: 6))
   thin = picture.drawing.cells()
     .filter(cell => picture.region_at(cell).essential and was_thin(relief, cell))
   for cell in picture.drawing.cells() {
@@ -230,29 +233,30 @@ test "a neighbor loses nothing to a thin part that can be widened into lesser on
 // Smooth regions
 
 test "a smooth region keeps its label, and has no texture and no gap" {
-  relief = convert(with_smooth(sketch("bbbggg bbbggg"), "g"), press(2, textures: 1))
+  relief = convert(with_smooth(sketch("bbbggg bbbggg"), "g"), plain_embosser(2, textures: 1))
   expect relief.region_grid() == "b b b g g g\n".repeat(2)
   expect relief.texture_grid() == "1 1 1 . . .\n".repeat(2)
 }
 
 test "a smooth region absorbs a speck, and is widened if it's essential" {
-  relief = convert(with_smooth(sketch("bbbbbgg bbybbgg bbbbbgg bbbbbgg bbbbbgg"), "b"), press(2))
+  relief =
+    convert(with_smooth(sketch("bbbbbgg bbybbgg bbbbbgg bbbbbgg bbbbbgg"), "b"), plain_embosser(2))
   expect relief.texture_grid() == ". . . . . 1 1\n".repeat(5)
-  expect convert(with_smooth(sketch("Rbbb Rbbb"), "R"), press(2)).texture_grid()
+  expect convert(with_smooth(sketch("Rbbb Rbbb"), "R"), plain_embosser(2)).texture_grid()
     == ". . 1 1\n".repeat(2)
 }
 
 test "a picture is refused if only smooth regions would be left" {
   picture = each(sketch("bb bb"), sketch("bbgg bbgg"), sketch("bbbb bbyb bbbb"))
-  expect convert(with_smooth(picture, "bg"), press(2)) fails :nothing_textured
+  expect convert(with_smooth(picture, "bg"), plain_embosser(2)) fails :nothing_textured
   expect convert(
     with_smooth(Picture.new(sketch("by").regions, ["b"]), "b"),
-    press(1),
+    plain_embosser(1),
   ) fails :nothing_textured
 }
 
 test "one essential speck is enough to give a picture a texture" {
-  expect convert(with_smooth(sketch("Rbbb bbbb"), "b"), press(2)).texture_grid()
+  expect convert(with_smooth(sketch("Rbbb bbbb"), "b"), plain_embosser(2)).texture_grid()
     == "1 1 . .\n".repeat(2)
 }
 
@@ -265,17 +269,19 @@ test "smooth regions may not touch, even at a corner or where a thin line was ab
     "bbRRyy bbRRyy",
   )
   picture = with_smooth(sketch(rows), "bgR")
-  expect convert(picture, press(2)) fails :smooth_regions_touch(_)
+  expect convert(picture, plain_embosser(2)) fails :smooth_regions_touch(_)
 }
 
 test "smooth regions may lie either side of a textured one, even if it's narrower than a gap" {
   picture = with_smooth(sketch(each("bbyygg bbyygg", "bbbYggg bbbYggg")), "bg")
-  expect convert(picture, press(2, gap: 3, textures: 1)).texture_grid().contains(". . 1 1 . .")
+  expect convert(picture, plain_embosser(2, gap: 3, textures: 1))
+    .texture_grid()
+    .contains(". . 1 1 . .")
 }
 
 test "a smooth speck in a smooth region is absorbed, and isn't a reason to refuse" {
   picture = with_smooth(sketch("bbbbbyy bbgbbyy bbbbbyy"), "bg")
-  expect convert(picture, press(2)).region_grid() == "b b b b b y y\n".repeat(3)
+  expect convert(picture, plain_embosser(2)).region_grid() == "b b b b b y y\n".repeat(3)
 }
 
 // With a texture for every region there are no gaps, so smoothness has no say in any shape.
@@ -283,7 +289,7 @@ test "smooth regions are shaped like others, and refused only if they touch or a
   seed: u32,
 ) {
   (letters, embosser) =
-    (each("bng", "bnglyR"), press(1 + Int(seed % 4), 1 + Int(seed / 4 % 3), textures: 7))
+    (each("bng", "bnglyR"), plain_embosser(1 + Int(seed % 4), 1 + Int(seed / 4 % 3), textures: 7))
   (picture, plain) =
     (random_smooth_picture(seed, letters), convert(random_picture(seed, letters), embosser).layout)
   smooth =

@@ -1,7 +1,7 @@
 import ./embosser { EmbosserFile }
 import ./grid { Grid }
 import ./neighbors
-import ./sketches { press, random_embosser, random_sketch, sketch, with_smooth }
+import ./sketches { plain_embosser, random_embosser, random_sketch, sketch, with_smooth }
 
 // A layout for the picture, in which "." is unlabeled.
 fn Picture.layout(self, rows: Str) -> Layout {
@@ -28,7 +28,7 @@ test "textures that feel alike need the whole gap, at corners too" {
 }
 
 test "a smooth region needs no gap, and is no excuse for one" {
-  (picture, embosser) = (sketch("bbg"), press(1))
+  (picture, embosser) = (sketch("bbg"), plain_embosser(1))
   textures: List<TextureId?> = each([some(0), none], [none, some(0)])
   expect check_gaps(picture.layout("bbg"), embosser, textures)
   layout = picture.layout("b.g")
@@ -37,14 +37,25 @@ test "a smooth region needs no gap, and is no excuse for one" {
 
 test "a stray cell is thin, and so is a line along the edge" {
   picture = sketch("bbbg bbbb bbbb")
-  expect check_widths(picture.layout("bbgg bbgg ..gg"), press(2))
-  expect not check_widths(picture.layout(each("bbgg bbgg .ggg", "bbbg bbbg bbbg")), press(2))
+  expect check_widths(picture.layout("bbgg bbgg ..gg"), plain_embosser(2))
+  expect not check_widths(
+    picture.layout(each("bbgg bbgg .ggg", "bbbg bbbg bbbg")),
+    plain_embosser(2),
+  )
 }
 
 test "an essential region may move a little, but not vanish or yield to an ordinary one" {
   picture = sketch("RGbbbb")
-  expect check_essentials(picture, picture.layout(each("RGbbbb", "RR.Gbb", ".RGbbb")), press(1))
-  expect not check_essentials(picture, picture.layout(each("RRbbbb", "RR..Gb", "RbGbbb")), press(1))
+  expect check_essentials(
+    picture,
+    picture.layout(each("RGbbbb", "RR.Gbb", ".RGbbb")),
+    plain_embosser(1),
+  )
+  expect not check_essentials(
+    picture,
+    picture.layout(each("RRbbbb", "RR..Gb", "RbGbbb")),
+    plain_embosser(1),
+  )
 }
 
 // Checks a layout in which all the regions feel alike, or none do.
@@ -57,40 +68,43 @@ fn keeps_wide_parts(drawn: Str, rows: Str, embosser: Embosser, are_alike: Bool =
 }
 
 test "a wide region may not be erased, or lose a cell to a neighbor that feels different" {
-  expect keeps_wide_parts("bbbgg bbbgg", "bbbgg bbbgg", press(2))
+  expect keeps_wide_parts("bbbgg bbbgg", "bbbgg bbbgg", plain_embosser(2))
   rows = each("..... .....", "bbb.. bbb..", "bbggg bbggg", ".bbgg bbbgg", "bbbgg bbbg.")
-  expect not keeps_wide_parts("bbbgg bbbgg", rows, press(2))
+  expect not keeps_wide_parts("bbbgg bbbgg", rows, plain_embosser(2))
 }
 
-test "a thin part may go" { expect keeps_wide_parts("bbbb bbgg", "bbbb bbbb", press(2)) }
+test "a thin part may go" {
+  expect keeps_wide_parts("bbbb bbgg", "bbbb bbbb", plain_embosser(2))
+}
 
 test "a gap may take its own width and no more" {
-  expect keeps_wide_parts("bbbbbg", "bbb..g", press(1, gap: 2), are_alike: true)
-  expect not keeps_wide_parts("bbbbbg", "bb...g", press(1, gap: 2), are_alike: true)
-  expect not keeps_wide_parts("bbbbbg", "bbb..g", press(1, gap: 2))
+  expect keeps_wide_parts("bbbbbg", "bbb..g", plain_embosser(1, gap: 2), are_alike: true)
+  expect not keeps_wide_parts("bbbbbg", "bb...g", plain_embosser(1, gap: 2), are_alike: true)
+  expect not keeps_wide_parts("bbbbbg", "bbb..g", plain_embosser(1, gap: 2))
 }
 
 test "a neighbor that takes over a region isn't a reason for it" {
-  expect keeps_wide_parts("bbbg", "bbgg", press(1), are_alike: true)
-  expect not keeps_wide_parts("bbbg", "bggg", press(1), are_alike: true)
+  expect keeps_wide_parts("bbbg", "bbgg", plain_embosser(1), are_alike: true)
+  expect not keeps_wide_parts("bbbg", "bggg", plain_embosser(1), are_alike: true)
 }
 
 test "an essential region may take cells, but only within its reach and by covering them" {
-  expect keeps_wide_parts("Rbbbbb", "RRRRRb", press(1))
-  expect not keeps_wide_parts("Rbbbbb", each("RRRRRR", "R.bbbb"), press(1))
+  expect keeps_wide_parts("Rbbbbb", "RRRRRb", plain_embosser(1))
+  expect not keeps_wide_parts("Rbbbbb", each("RRRRRR", "R.bbbb"), plain_embosser(1))
 }
 
 test "an essential region gives up wide parts only for another essential one" {
-  expect keeps_wide_parts("RRRG", "RR.G", press(1), are_alike: true)
-  expect keeps_wide_parts("RRRG", "RRGG", press(1))
-  expect not keeps_wide_parts("RRRg", "RR.g", press(1), are_alike: true)
-  expect not keeps_wide_parts("RRRG", each("RR.G", "R.RG"), press(1))
-  expect not keeps_wide_parts("RRRRRG", "GGGGGG", press(1))
+  expect keeps_wide_parts("RRRG", "RR.G", plain_embosser(1), are_alike: true)
+  expect keeps_wide_parts("RRRG", "RRGG", plain_embosser(1))
+  expect not keeps_wide_parts("RRRg", "RR.g", plain_embosser(1), are_alike: true)
+  expect not keeps_wide_parts("RRRG", each("RR.G", "R.RG"), plain_embosser(1))
+  expect not keeps_wide_parts("RRRRRG", "GGGGGG", plain_embosser(1))
 }
 
 // Whether an essential smooth F is lost in a gap of 2, if all the other regions feel alike.
 fn is_lost(rows: Str, smooth: Str = "F") -> Bool {
-  (picture, embosser) = (with_smooth(sketch(rows.replace(".", "b")), smooth), press(1, gap: 2))
+  (picture, embosser) =
+    (with_smooth(sketch(rows.replace(".", "b")), smooth), plain_embosser(1, gap: 2))
   layout = picture.layout(rows)
   textures = picture.regions.map(region => if region.smooth { none } else { some(TextureId(0)) })
   Comparison { picture, layout, embosser, textures }.find_lost_in_a_gap() is not none

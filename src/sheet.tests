@@ -1,15 +1,16 @@
-const press = `{"min_width":2,"textures":["dots","lines"],"sheet":{"width":297,"height":420,`
-  + `"margin":10,"dpi":100,"cell":4,"patterns":{"lines":["#","."],"dots":["#..","...","..."]}}}`
+const embosser_text =
+  `{"min_width":2,"textures":["dots","lines"],"sheet":{"width":297,"height":420,`
+    + `"margin":10,"dpi":100,"cell":4,"patterns":{"lines":["#","."],"dots":["#..","...","..."]}}}`
 
 // What's wrong with the embosser's file after this change to it.
 fn problem(before: Str, after: Str) -> Text {
-  expect press.contains(before)
-  _ = embosser.parse(press.replace(before, after)) catch e { return e.message }
+  expect embosser_text.contains(before)
+  _ = embosser.parse(embosser_text.replace(before, after)) catch e { return e.message }
   "none"
 }
 
 test "patterns are kept in the order of the textures" {
-  sheet = embosser.parse(press).sheet else panic("there's a sheet")
+  sheet = embosser.parse(embosser_text).sheet else panic("there's a sheet")
   expect sheet.patterns.map(pattern => (pattern.dots.width, pattern.dots.height))
     == [(3, 3), (1, 2)]
 }
@@ -49,7 +50,8 @@ test "a fingertip is the minimum width in dots" {
 }
 
 test "lengths round to the nearest, and halves go up" {
-  sheet = embosser.parse(press.replace(`"dpi":100`, `"dpi":127`)).sheet else panic("there's one")
+  sheet =
+    embosser.parse(embosser_text.replace(`"dpi":100`, `"dpi":127`)).sheet else panic("there's one")
   expect (sheet.dots(210), sheet.dots_from_tenths(15), sheet.dots_from_tenths(14)) == (1050, 8, 7)
   expect (sheet.millimeters(337), sheet.millimeters_from_halves(675)) == (67, 68)
 }

@@ -57,7 +57,7 @@ pub fn spaced(rows: Str) -> List<Text> {
 }
 
 // An embosser with this many textures, none of which are confused.
-pub fn press(min_width: Length, gap: Length = 1, textures: Size = 4) -> Embosser {
+pub fn plain_embosser(min_width: Length, gap: Length = 1, textures: Size = 4) -> Embosser {
   Embosser.new(EmbosserFile { min_width, gap, textures: List.filled_by(textures, id => "t{id}") })
 }
 
@@ -170,7 +170,7 @@ pub fn random_sheet(seed: u32, textures: Size, min_width: Length) -> SheetFile {
 }
 
 // An embosser with a texture for each of the sheet's patterns, and none listed as confused.
-pub fn sheet_press(min_width: Length, gap: Length, sheet: SheetFile) -> Embosser {
+pub fn sheet_embosser(min_width: Length, gap: Length, sheet: SheetFile) -> Embosser {
   textures = sheet.patterns.keys().map(name => Name(name))
   Embosser.new(EmbosserFile { min_width, gap, textures, sheet })
 }

@@ -1,7 +1,7 @@
 import colors
 import ./embosser { EmbosserFile }
 import ./picture { Importance, Name, Region }
-import ./sketches { painting, press, random_sketch, sketch, with_smooth }
+import ./sketches { painting, plain_embosser, random_sketch, sketch, with_smooth }
 
 fn assigned(rows: Str, embosser: Embosser, important: Str = "") -> List<TextureId> {
   textures_of(sketch(rows, important), embosser)
@@ -14,29 +14,30 @@ fn textures_of(picture: Picture, embosser: Embosser) -> List<TextureId> {
 }
 
 test "each region has a texture of its own while there are enough" {
-  expect assigned("bgry", press(1, textures: 4)).sorted() == [0, 1, 2, 3]
+  expect assigned("bgry", plain_embosser(1, textures: 4)).sorted() == [0, 1, 2, 3]
 }
 
 test "a smooth region leaves every texture for the others, even if it matters most" {
   picture = with_smooth(sketch("bgry", important: "g"), "g")
-  expect assign(picture, press(1, textures: 3), picture.drawing.map(id => some(id)))
+  expect assign(picture, plain_embosser(1, textures: 3), picture.drawing.map(id => some(id)))
     == [some(0), none, some(1), some(2)]
 }
 
 test "when they run out, close colors share" {
-  [blue, yellow, red, navy] = assigned("bbyyrrn", press(1, textures: 3)) else panic("four regions")
+  [blue, yellow, red, navy] =
+    assigned("bbyyrrn", plain_embosser(1, textures: 3)) else panic("four regions")
   expect navy == blue and blue != yellow and blue != red and yellow != red
 }
 
 test "close colors don't share if they'd need a gap" {
-  [blue, navy, red] = assigned("bnr", press(1, textures: 2)) else panic("three regions")
+  [blue, navy, red] = assigned("bnr", plain_embosser(1, textures: 2)) else panic("three regions")
   expect blue != navy and blue == red
 }
 
 test "neighbors move to let close colors share" {
   [blue, yellow, red, navy] = assigned(
     "byrn",
-    press(1, textures: 3),
+    plain_embosser(1, textures: 3),
     important: each("", "bn", "yr"),
   ) else panic("four regions")
   expect navy == blue and Set.of([blue, yellow, red]).size == 3
@@ -51,7 +52,7 @@ test "hundreds of spots share by their colors, though the blue ones all matter m
   })
 
   picture = Picture.new(spots + sketch("w").regions, [spots.map(spot => spot.label).join(" w ")])
-  textures = textures_of(picture, press(1, textures: 4))
+  textures = textures_of(picture, plain_embosser(1, textures: 4))
   expect every id in 0..300 { textures[id] == textures[id % 3] }
   expect Set.of(textures).size == 4
 }
@@ -67,7 +68,7 @@ test "neighbors avoid textures that are confused" {
 }
 
 test "a clash that can't be avoided isn't put between essential regions" {
-  [red, green, _] = assigned("RG bb", press(1, textures: 2)) else panic("three regions")
+  [red, green, _] = assigned("RG bb", plain_embosser(1, textures: 2)) else panic("three regions")
   expect red != green
 }
 

@@ -1,9 +1,9 @@
 import ./embosser { Length }
-import ./sketches { painting, press, show, sketch }
+import ./sketches { painting, plain_embosser, show, sketch }
 
 fn widened(rows: Str, min_width: Length = 3, important: Str = "") -> Text {
   picture = sketch(rows, important)
-  embosser = press(min_width)
+  embosser = plain_embosser(min_width)
   show(picture, hold_essentials(Job { picture, embosser }))
 }
 
@@ -71,7 +71,7 @@ test "a picture that's too crowded to spare the neighbors is still kept" {
       + "bbbbRRRRRRRGGbbbbbbbbbb ".repeat(2)
       + "bbbbRRRbbRRGGbbbbbbbbbb",
   )
-  embosser = press(5)
+  embosser = plain_embosser(5)
   expect show(picture, hold_essentials(Job { picture, embosser })).contains(each("G", "R", "Y"))
 }
 
@@ -81,7 +81,7 @@ test "it fails if there's no room for both" {
 
 test "a gap that essential regions don't need doesn't crowd them out" {
   picture = sketch("bbbbbGGGGGL bbbbnGGGGGL bbbbnGGGGGL bbbLnGYGGGL", important: "LY")
-  embosser = press(3, gap: 2, textures: 2)
+  embosser = plain_embosser(3, gap: 2, textures: 2)
   expect show(picture, hold_essentials(Job { picture, embosser, textures: [0, 1, 0, 1, 0] }))
     == "..YYYGGGLLL ".repeat(3) + ".....GGGLLL"
 }
