@@ -20,6 +20,14 @@ pub fn wide_cells<T: Equal>(grid: Grid<T>, width: Length) -> Grid<Bool> {
   steps_left.map(steps => steps > 0)
 }
 
+// Empties every thin cell. That leaves no new one, since a square's cells are all wide.
+pub fn clear_thin_cells<T: Equal>(edit grid: Grid<T?>, width: Length) {
+  is_wide = wide_cells(grid, width)
+  for cell in is_wide.cells() {
+    if not is_wide.at(cell) { grid.at(cell) = none }
+  }
+}
+
 // The side of the largest uniform square whose bottom right corner is at each cell.
 pub fn square_sides<T: Equal>(grid: Grid<T>) -> Grid<Int> {
   claim result.width == grid.width and result.height == grid.height

@@ -1,6 +1,6 @@
 import ./embosser { Embosser }
 import ./job { Job }
-import ./layout { lay_out }
+import ./drafting { lay_out }
 import ./sketches { random_embosser, random_sketch }
 
 // A generated layout with nothing thin, and with gaps between all of its regions or none.

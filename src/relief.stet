@@ -1,4 +1,5 @@
 // Converts a picture into its raised version, or refuses it.
+import ./drafting
 import ./embosser { Embosser, TextureId }
 import ./grid { Cell }
 import ./job { Job }
@@ -87,12 +88,12 @@ pub fn convert(picture: Picture, embosser: Embosser) -> Relief {
   // Textures depend on who the neighbors are, and gaps depend on the textures. So a layout with no
   // gaps comes first, and is made again if the textures call for any.
   job = Job { picture, embosser }
-  gapless = layout.lay_out(job) catch e { fail Refusal.no_room(e) }
+  gapless = drafting.lay_out(job) catch e { fail Refusal.no_room(e) }
   var chosen = textures.assign(picture, embosser, gapless)
   laid_out = with_gaps(Job { ..job, textures: chosen }, gapless) catch no_room {
     // Where essential regions spread freely, more of them meet, so textures that are chosen from
     // that layout may need no gap where there's no room for one.
-    spread = layout.lay_out(Job { ..job, keeps_outlines: false }) catch e {
+    spread = drafting.lay_out(Job { ..job, keeps_outlines: false }) catch e {
       fail Refusal.no_room(e)
     }
 
@@ -133,7 +134,7 @@ pub fn convert(picture: Picture, embosser: Embosser) -> Relief {
 }
 
 fn with_gaps(job: Job, gapless: Layout) -> Layout {
-  if job.needs_gaps(gapless) { layout.lay_out(job) } else { gapless }
+  if job.needs_gaps(gapless) { drafting.lay_out(job) } else { gapless }
 }
 
 pub fn Refusal.explain(self, picture: Picture, embosser: Embosser) -> Text {

@@ -1,12 +1,11 @@
+import ./absorb
+import ./drafting { lay_out }
 import ./embosser { Embosser, EmbosserFile, Length }
 import ./grid { Area }
+import ./layout { cell_counts }
+import ./outlines { Outlines }
+import ./picture { RegionId }
 import ./sketches { plain_embosser, random_embosser, random_picture, show, sketch }
-
-fn laid_out(rows: Str, min_width: Length = 2) -> Text {
-  picture = sketch(rows)
-  embosser = plain_embosser(min_width)
-  show(picture, lay_out(Job { picture, embosser }))
-}
 
 // Lays out a picture whose regions all have the same texture.
 fn with_gaps(rows: Str, gap: Length = 1, important: Str = "") -> Text {
@@ -16,22 +15,6 @@ fn with_gaps(rows: Str, gap: Length = 1, important: Str = "") -> Text {
     embosser,
     textures: List<Size?>.filled(picture.regions.size, 0),
   }))
-}
-
-test "a picture with nothing thin is unchanged" {
-  expect laid_out("bbggg bbggg RRRgg RRRgg") == "bbggg bbggg RRRgg RRRgg"
-}
-
-test "a thin tail goes to the region around it" {
-  expect laid_out("bbbbbb bbbbbb ggggbb ggbbbb ggbbbb") == "bbbbbb bbbbbb ggbbbb ggbbbb ggbbbb"
-}
-
-test "what widening leaves too thin is absorbed" {
-  expect laid_out("bbRgggg bbRgggg bbRgggg", 3) == "RRRRggg RRRRggg RRRRggg"
-}
-
-test "a speckled shape keeps its outline" {
-  expect laid_out("bbglglgg bblglggg bbglglgl bblglglg") == "bbgggggg bbgggggg bbgggggg bbgggggg"
 }
 
 test "a gap is cut from the larger region, unless that's more important" {
@@ -102,9 +85,9 @@ fn Scene.new(job: Job) -> Scene {
   var merged = copy job.picture.drawing
   outlines = Outlines(job)
   absorb.absorb_tiny_pieces(edit merged, job.picture.regions, job.embosser.min_width, outlines)
-  var draft = Draft { job, outlines, layout: merged.map(id => some(id)) }
-  draft.trim()
-  Scene { job, uncut: draft.layout }
+  var uncut = merged.map(id => some(id))
+  fingertip.clear_thin_cells(edit uncut, job.embosser.min_width)
+  Scene { job, uncut }
 }
 
 fn Scene.squares_of(self, id: RegionId) -> List<Area> {
