@@ -6,47 +6,48 @@ import ./grid { Area, Cell }
 import ./job { Job }
 import ./picture { RegionId }
 import ./squares { Tally }
+import ./tiles { Tile, Tiling }
 import ./widen { Held }
 
 pub type Crowding {
   job: read Job,
   region: RegionId,
-  // For each tile, by its top left cell, counts the top left corners of the squares that fit.
-  corners: Map<Cell, Tally>,
+  // How far a region may move.
+  reach: Int,
+  tiling: Tiling,
+  // For each tile, counts the top left corners of the squares that fit within reach of it.
+  corners: Map<Tile, Tally>,
   // The held cell that was found last, which often does for the next cells too.
   last_found: Cell,
 }
 
 pub fn Crowding.new(job: Job, region: RegionId) -> Crowding {
-  Crowding { job, region, corners: Map(), last_found: Cell { x: 0, y: 0 } }
+  reach = job.embosser.min_width + job.embosser.gap
+  tiling = Tiling(job.picture.drawing.area(), reach)
+  Crowding { job, region, reach, tiling, corners: Map(), last_found: Cell { x: 0, y: 0 } }
 }
 
-// How far a region may move, which also serves as the side of a tile.
-fn Crowding.reach(self) -> Int { @job.embosser.min_width + @job.embosser.gap }
-
-fn Crowding.tile_of(self, cell: Cell) -> Cell { cell.tile(@reach()) }
-
 // Whether the cell's tile has been looked at, so that `distance_to_room` is quick.
-pub fn Crowding.knows_of(self, cell: Cell) -> Bool { @corners.has(@tile_of(cell)) }
+pub fn Crowding.knows_of(self, cell: Cell) -> Bool { @corners.has(@tiling.tile_of(cell)) }
 
 // How far from the cell to look for a square: on it, a minimum width away, or a gap beyond that.
 pub fn Crowding.distance_to_room(edit self, held: Held, cell: Cell) -> Int? {
-  (tile, width) = (@tile_of(cell), Int(@job.embosser.min_width))
+  (tile, width) = (@tiling.tile_of(cell), Int(@job.embosser.min_width))
   if not @corners.has(tile) {
-    @corners.retain((other, _) => other.y == tile.y)  // Cells come in reading order.
+    @corners.retain((other, _) => other.row == tile.row)  // Cells come in reading order.
     @corners[tile] = @count_corners(held, tile)
   }
 
-  [0, width, @reach()].first_where(distance => {
+  [0, width, @reach].first_where(distance => {
     near = cell.around(distance)
     @corners[tile].total(Area { ..near, left: near.left - width + 1, top: near.top - width + 1 })
       > 0
   })
 }
 
-fn Crowding.count_corners(self, held: Held, tile: Cell) -> Tally {
+fn Crowding.count_corners(self, held: Held, tile: Tile) -> Tally {
   (width, gap) = (@job.embosser.min_width, @job.embosser.gap)
-  window = tile.square(@reach()).grown(@reach() + width - 1).overlap(held.area())
+  window = @tiling.area_of(tile, margin: @reach + width - 1)
   clashes = @job.clashes(held, @region, window)
   free = Tally(window, cell => {
     is_taken = held.at(cell) is some(holder) and holder != @region

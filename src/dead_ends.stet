@@ -6,16 +6,18 @@ import ./embosser { Length }
 import ./grid { Area, Cell }
 import ./picture { RegionId }
 import ./squares { Costs }
+import ./tiles { Tile, Tiling }
 
 pub type DeadEnds {
   picture: Area,
   width: Length,
+  tiling: Tiling,
   // For a region and a tile, whether a square could cover each cell, in reading order.
-  has_room: Map<(RegionId, Cell), List<Bool>>,
+  has_room: Map<(RegionId, Tile), List<Bool>>,
 }
 
 pub fn DeadEnds.new(picture: Area, width: Length) -> DeadEnds {
-  DeadEnds { picture, width, has_room: Map() }
+  DeadEnds { picture, width, tiling: Tiling(picture, width), has_room: Map() }
 }
 
 // The cheapest square on `target`. `costs` gives the region's costs in a window.
@@ -25,16 +27,16 @@ pub fn DeadEnds.search(
   target: Cell,
   costs: fn(Area) -> Costs,
 ) -> Area? {
-  corner = target.tile(@width)
-  tile = corner.square(@width).overlap(@picture)
-  position = (target.y - tile.top) * tile.width() + target.x - tile.left
-  if @has_room.get((region, corner)) is some(known) and not known[position] { return none }
+  tile = @tiling.tile_of(target)
+  cells = @tiling.area_of(tile)
+  position = (target.y - cells.top) * cells.width() + target.x - cells.left
+  if @has_room.get((region, tile)) is some(known) and not known[position] { return none }
 
   window = target.around(@width - 1).overlap(@picture)
   square = costs(window).cheapest(window, @width, target)
   if square is none {
-    @has_room[(region, corner)] =
-      costs(tile.grown(@width - 1).overlap(@picture)).can_cover(tile, @width)
+    @has_room[(region, tile)] =
+      costs(@tiling.area_of(tile, margin: @width - 1)).can_cover(cells, @width)
   }
 
   square

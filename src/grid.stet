@@ -22,9 +22,6 @@ pub fn Cell.square(self, width: Int) -> Area {
 // The cells that are at most `distance` steps away, where a step may be diagonal.
 pub fn Cell.around(self, distance: Int) -> Area { @square(1).grown(distance) }
 
-// The top left cell of the tile that has this one, if the grid is tiled with squares of this side.
-pub fn Cell.tile(self, side: Int) -> Cell { Cell { x: @x - @x % side, y: @y - @y % side } }
-
 // The length of a walk along rows and columns.
 pub fn Cell.walk_to(self, other: Cell) -> Int { (@x - other.x).abs() + (@y - other.y).abs() }
 

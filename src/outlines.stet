@@ -6,36 +6,35 @@ import ./grid { Cell, Grid }
 import ./job { Job }
 import ./picture { Picture, RegionId }
 import ./squares { Tally }
+import ./tiles { Tile, Tiling }
 
 pub type Outlines {
   job: read Job,
   is_in_patch: Grid<Bool>,
+  tiling: Tiling,
   // For an essential region and each tile near its edge, counts the cells that it was drawn on, as
   // far as a minimum width beyond the tile.
-  drawn: Map<(RegionId, Cell), Tally>,
+  drawn: Map<(RegionId, Tile), Tally>,
 }
 
 pub fn Outlines.new(job: Job) -> Outlines {
   (picture, drawing, min_width) = (job.picture, job.picture.drawing, job.embosser.min_width)
-  var drawn = Map<(RegionId, Cell), Tally>()
+
+  // Large tiles spend less of their work on their margins.
+  tiling = Tiling(drawing.area(), 4 * min_width)
+  var drawn = Map<(RegionId, Tile), Tally>()
   for cell in drawing.cells() {
     if not picture.region_at(cell).essential or not drawing.is_on_edge(cell) { continue }
     region = drawing.at(cell)
-    for corner in cell.around(min_width).overlap(drawing.area()).corners() {
-      tile = tile_of(corner, min_width)
+    for tile in tiling.over(cell.around(min_width)) {
       if drawn.has((region, tile)) { continue }
-      window = tile.square(tile_side(min_width)).grown(min_width).overlap(drawing.area())
+      window = tiling.area_of(tile, margin: min_width)
       drawn[(region, tile)] = Tally(window, at => if drawing.at(at) == region { 1 } else { 0 })
     }
   }
 
-  Outlines { job, is_in_patch: find_patches(picture, min_width), drawn }
+  Outlines { job, is_in_patch: find_patches(picture, min_width), tiling, drawn }
 }
-
-// A tile is wider than the cells around one cell, so those have no tile that their corners lack.
-fn tile_side(min_width: Length) -> Int { 4 * min_width }
-
-fn tile_of(cell: Cell, min_width: Length) -> Cell { cell.tile(tile_side(min_width)) }
 
 // A *patch* is a square of the minimum width that was all drawn as thin parts of ordinary regions.
 fn find_patches(picture: Picture, min_width: Length) -> Grid<Bool> {
@@ -59,6 +58,6 @@ pub fn Outlines.allows(self, region: RegionId, cell: Cell) -> Bool {
   if not @job.keeps_outlines or not picture.regions[region].essential { return true }
   if picture.drawing.at(cell) == region { return true }
   not @is_in_patch.at(cell)
-    and @drawn.get((region, tile_of(cell, min_width))) is some(drawn)
+    and @drawn.get((region, @tiling.tile_of(cell))) is some(drawn)
     and drawn.total(cell.around(min_width)) > 0
 }

@@ -2,10 +2,11 @@
 //
 // Hatching takes a square for every few cells, and each search looks at four fingertips' worth. So
 // the costs are worked out a tile at a time, and kept until the turn ends.
-import ./grid { Area, Cell, Grid }
+import ./grid { Area, Cell }
 import ./job { Job }
 import ./picture { Picture, RegionId }
 import ./squares { Costs, Measure }
+import ./tiles { Tiling }
 import ./widen { Held }
 
 // A way of choosing squares. The first two say what it costs to cover a cell of each region.
@@ -33,16 +34,17 @@ pub type Prices {
   job: read Job,
   way: read Way,
   costs: Costs,
-  // For each tile of the minimum width, the last turn in which its costs were worked out.
-  priced_in: Grid<Int>,
+  tiling: Tiling,
+  // For each tile, the last turn in which its costs were worked out.
+  priced_in: List<Int>,
   turn: Int,
 }
 
 pub fn Prices.new(job: Job, way: Way) -> Prices {
-  (drawing, width) = (job.picture.drawing, job.embosser.min_width)
-  (across, down) = (drawing.width.ceil_div(width), drawing.height.ceil_div(width))
-  priced_in = Grid.new(across, down, List.filled(across * down, 0))
-  Prices { job, way, costs: Costs.free(drawing.area()), priced_in, turn: 1 }
+  area = job.picture.drawing.area()
+  tiling = Tiling(area, job.embosser.min_width)
+  priced_in = List.filled(tiling.count(), 0)
+  Prices { job, way, costs: Costs.free(area), tiling, priced_in, turn: 1 }
 }
 
 // A turn is one region's, and no other may take a cell during it.
@@ -53,13 +55,10 @@ pub fn Prices.end_turn(edit self) { @turn += 1 }
 pub fn Prices.hold_square(edit self, edit held: Held, target: Cell, distance: Int) -> Bool {
   (region, width) = (@job.picture.drawing.at(target), @job.embosser.min_width)
   window = target.around(distance + width - 1).overlap(held.area())
-  for y in window.top / width..window.bottom.ceil_div(width) {
-    for x in window.left / width..window.right.ceil_div(width) {
-      if @priced_in.at(Cell { x, y }) == @turn { continue }
-      @priced_in.at(Cell { x, y }) = @turn
-      tile = Cell { x: x * width, y: y * width }.square(width).overlap(held.area())
-      @costs.paste(@work_out(held, region, tile))
-    }
+  for tile in @tiling.over(window) {
+    if @priced_in[@tiling.position(tile)] == @turn { continue }
+    @priced_in[@tiling.position(tile)] = @turn
+    @costs.paste(@work_out(held, region, @tiling.area_of(tile)))
   }
 
   square = @costs.cheapest(window, width, target, @way.measure()) else return false
