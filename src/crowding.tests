@@ -13,7 +13,7 @@ test "a tile gives each cell the distance that a search from it would" (seed: u3
     distances: List<Int> = [0, embosser.min_width, embosser.min_width + embosser.gap]
     expect crowding.distance_to_room(held, cell) == distances.first_where(distance => {
       window = cell.around(distance + embosser.min_width - 1).overlap(held.area())
-      costs = job.costs(held, region, window, at => {
+      costs = job.costs_with_gaps(held, region, window, at => {
         if held.at(at) is none or held.at(at) == region { 0 } else { none }
       })
 

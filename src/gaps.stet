@@ -46,7 +46,7 @@ fn restore(edit layout: Layout, job: Job) {
 
     // Two regions that come back may clash with each other, and then the first one stays.
     square = dead_ends.search(region, target, window => {
-      job.costs(layout, region, window, cell => {
+      job.costs_with_gaps(layout, region, window, cell => {
         if unneeded.at(cell) == region { 0 } else { none }
       })
     }) else continue

@@ -86,7 +86,7 @@ fn Holes.costs_of_growing(self, layout: Layout, opening: Opening, window: Area) 
   (own_detail_cost, other_detail_cost) = (-1, width * width)
 
   start = @starting_cells(layout, region, window)
-  @job.costs(layout, region, window, cell => {
+  @job.costs_with_gaps(layout, region, window, cell => {
     if layout.at(cell) == region { return 0 }
     if not @is_open(layout, region, cell) { return none }
     if start is some(owned)

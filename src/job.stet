@@ -49,9 +49,9 @@ pub fn Job.clashes(self, layout: Layout, region: RegionId, window: Area) -> Tall
   })
 }
 
-// The costs in the window, with no cover for a cell that's within a gap of what the region clashes
-// with in `layout`.
-pub fn Job.costs(
+// A table of `cost` for the window, in which a cell is blocked if it's within a gap of what the
+// region clashes with in `layout`.
+pub fn Job.costs_with_gaps(
   self,
   layout: Layout,
   region: RegionId,

@@ -1,4 +1,14 @@
 // Choosing where to lay a square of the minimum width.
+//
+// A region only ever grows by a whole square, so that it stays wide. The step that grows it says
+// what each cell would cost, in a table of `Costs`, and `Costs.cheapest` finds the square. Three
+// steps do that, and each has its own idea of a cost:
+// - Widening goes by whose cell it would take. `HoldingCosts` keeps its table between searches.
+// - Restoring, in gaps.stet, allows only the region's own drawn cells, and they cost nothing.
+// - Filling goes by which detail was drawn on the cell, in `Holes.costs_of_growing`.
+//
+// All three make their tables with `Job.costs_with_gaps`, which adds no cost of its own. It only
+// blocks the cells that have to stay clear for a gap.
 import ./embosser { Length }
 import ./fingertip
 import ./grid { Area, Cell, Grid }

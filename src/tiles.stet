@@ -3,7 +3,7 @@
 // With a wide fingertip, a fresh search from each cell would take minutes, though neighboring cells
 // ask nearly the same question. So four modules work out their answers for a whole tile at once,
 // and remember them. They're separate because each answer goes stale at a different time.
-// - prices.stet has what each cell costs an essential region, until that region's turn ends.
+// - holding_costs.stet has what each cell costs an essential region, until that region's turn ends.
 // - crowding.stet has where that region has room for a square, for the row of tiles that it's in.
 // - outlines.stet has where each essential region was drawn, which never changes.
 // - dead_ends.stet has where a region has no room for a square, for as long as room only shrinks.

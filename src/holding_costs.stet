@@ -1,4 +1,4 @@
-// What it costs an essential region to cover each cell, as the essential parts take their turns.
+// What it costs an essential region to hold each cell, as the essential parts take their turns.
 //
 // Hatching takes a square for every few cells, and each search looks at four fingertips' worth. So
 // the costs are worked out a tile at a time, and kept until the turn ends.
@@ -30,34 +30,35 @@ fn Way.cost(self, picture: Picture, cell: Cell) -> Int {
   }
 }
 
-pub type Prices {
+// One table of costs for the whole picture, whose tiles are brought up to date as they're searched.
+pub type HoldingCosts {
   job: read Job,
   way: read Way,
   costs: Costs,
   tiling: Tiling,
   // For each tile, the last turn in which its costs were worked out.
-  priced_in: List<Int>,
+  worked_out_in: List<Int>,
   turn: Int,
 }
 
-pub fn Prices.new(job: Job, way: Way) -> Prices {
+pub fn HoldingCosts.new(job: Job, way: Way) -> HoldingCosts {
   area = job.picture.drawing.area()
   tiling = Tiling(area, job.embosser.min_width)
-  priced_in = List.filled(tiling.count(), 0)
-  Prices { job, way, costs: Costs.free(area), tiling, priced_in, turn: 1 }
+  worked_out_in = List.filled(tiling.count(), 0)
+  HoldingCosts { job, way, costs: Costs.free(area), tiling, worked_out_in, turn: 1 }
 }
 
 // A turn is one region's, and no other may take a cell during it.
-pub fn Prices.end_turn(edit self) { @turn += 1 }
+pub fn HoldingCosts.end_turn(edit self) { @turn += 1 }
 
 // Holds the cheapest square for the region that's drawn at `target`, at most `distance` steps from
 // it. Returns false if there's none.
-pub fn Prices.hold_square(edit self, edit held: Held, target: Cell, distance: Int) -> Bool {
+pub fn HoldingCosts.hold_square(edit self, edit held: Held, target: Cell, distance: Int) -> Bool {
   (region, width) = (@job.picture.drawing.at(target), @job.embosser.min_width)
   window = target.around(distance + width - 1).overlap(held.area())
   for tile in @tiling.over(window) {
-    if @priced_in[@tiling.position(tile)] == @turn { continue }
-    @priced_in[@tiling.position(tile)] = @turn
+    if @worked_out_in[@tiling.position(tile)] == @turn { continue }
+    @worked_out_in[@tiling.position(tile)] = @turn
     @costs.paste(@work_out(held, region, @tiling.area_of(tile)))
   }
 
@@ -67,8 +68,8 @@ pub fn Prices.hold_square(edit self, edit held: Held, target: Cell, distance: In
   true
 }
 
-fn Prices.work_out(self, held: Held, region: RegionId, tile: Area) -> Costs {
-  @job.costs(held, region, tile, cell => {
+fn HoldingCosts.work_out(self, held: Held, region: RegionId, tile: Area) -> Costs {
+  @job.costs_with_gaps(held, region, tile, cell => {
     if held.at(cell) is some(holder) {
       return if holder == region { 0 } else { none }
     }
