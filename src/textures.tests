@@ -1,4 +1,5 @@
 import colors
+import random
 import ./embosser { EmbosserFile }
 import ./picture { Importance, Name, Region }
 import ./sketches { painting, plain_embosser, random_sketch, sketch, with_smooth }

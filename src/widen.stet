@@ -5,9 +5,9 @@
 import ./crowding { Crowding }
 import ./fingertip
 import ./grid { Cell, Grid }
+import ./holding_costs { HoldingCosts, Way }
 import ./job { Job }
 import ./picture { Picture, Region, RegionId }
-import ./holding_costs { HoldingCosts, Way }
 
 // No square of this essential region fits on the cell or near it.
 pub data NoRoom { region: RegionId, cell: Cell }
