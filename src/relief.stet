@@ -23,43 +23,16 @@ pub type Relief {
   claim every texture in @textures {
     if texture is some(id) { id < @embosser.textures.size }
   }
-  claim rules.alike_are_apart(@layout, @embosser, @textures)
-  claim rules.smooth_are_apart(@picture, @layout)
   // Every essential region owns a cell.
   claim every id, region in @picture.regions {
     if region.essential { @layout.has(id) }
   }
-  claim rules.essentials_are_kept(@picture, @layout, @embosser)
-  // An essential region doesn't spread far from where it was drawn.
   claim Comparison {
     picture: @picture,
     layout: @layout,
     embosser: @embosser,
     textures: @textures,
-  }.essentials_stay_close()
-  // A region keeps what's wide enough, unless an essential region or a gap needs it.
-  claim Comparison {
-    picture: @picture,
-    layout: @layout,
-    embosser: @embosser,
-    textures: @textures,
-  }.wide_parts_are_kept()
-  // A gap never removes a region for one that matters less.
-  claim Comparison {
-    picture: @picture,
-    layout: @layout,
-    embosser: @embosser,
-    textures: @textures,
-  }.removals_are_fair()
-  // An essential smooth region is never lost in a gap.
-  claim Comparison {
-    picture: @picture,
-    layout: @layout,
-    embosser: @embosser,
-    textures: @textures,
-  }.none_is_lost_in_a_gap()
-  claim rules.nothing_is_thin(@layout, @embosser)
-  claim rules.something_is_textured(@picture, @layout)
+  }.meets_every_rule()
 
 pub type Refusal =
   | smaller_than_fingertip
@@ -103,18 +76,15 @@ pub fn convert(picture: Picture, embosser: Embosser) -> Relief {
     with_gaps(Job { ..job, textures: chosen }, gapless) catch e { fail Refusal.no_room_for_gap(e) }
   }
 
-  if not rules.check_gaps(laid_out, embosser, chosen) { panic("a gap is missing") }
-  if not rules.check_essentials(picture, laid_out, embosser) {
-    panic("an essential region was lost")
-  }
-
   comparison = Comparison { picture, layout: laid_out, embosser, textures: chosen }
+  if not comparison.check_gaps() { panic("a gap is missing") }
+  if not comparison.check_essentials() { panic("an essential region was lost") }
   if not comparison.check_spreading() { panic("an essential region spread too far") }
   if not comparison.check_wide_parts() { panic("a region lost cells for no reason") }
   if not comparison.check_removals() { panic("a region was removed for a lesser one") }
-  if not rules.check_widths(laid_out, embosser) { panic("a thin part was left") }
-  if not rules.something_is_textured(picture, laid_out) { fail Refusal.nothing_textured }
-  if rules.find_smooth_contact(picture, laid_out) is some(contact) {
+  if not comparison.check_widths() { panic("a thin part was left") }
+  if not comparison.something_is_textured() { fail Refusal.nothing_textured }
+  if comparison.find_smooth_contact() is some(contact) {
     fail Refusal.smooth_regions_touch(contact)
   }
 
@@ -127,7 +97,7 @@ pub fn convert(picture: Picture, embosser: Embosser) -> Relief {
   prove every id, region in picture.regions {
     if region.essential { laid_out.has(id) }
   } by {
-    rules.essential_owns_a_cell(picture, laid_out, embosser, id)
+    comparison.essential_owns_a_cell(id)
   }
 
   Relief { picture, embosser, layout: laid_out, textures: chosen }

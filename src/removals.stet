@@ -2,14 +2,14 @@
 part of rules
 
 // By importance, then by drawn cells, and then by which is listed first.
-fn matters_more(picture: Picture, a: RegionId?, b: RegionId?) -> Bool {
+fn Comparison.matters_more(self, a: RegionId?, b: RegionId?) -> Bool {
   (some(first), some(second)) = (a, b) else return false
-  (some(p), some(q)) = (picture.regions.get(first), picture.regions.get(second)) else return false
-  (p.importance, picture.sizes[first], second) > (q.importance, picture.sizes[second], first)
+  (some(p), some(q)) = (@picture.regions.get(first), @picture.regions.get(second)) else return false
+  (p.importance, @picture.sizes[first], second) > (q.importance, @picture.sizes[second], first)
 }
 
-// If a region owns no cell, each square that it was drawn on is needed by an essential
-// region or one that matters more.
+// If a region owns no cell, each square that it was drawn on is needed by an essential region or
+// one that matters more.
 pub spec fn Comparison.removals_are_fair(self) -> Bool {
   width = @embosser.min_width
   every top in 0..@layout.height - width + 1, left in 0..@layout.width - width + 1 {

@@ -12,59 +12,53 @@ fn Picture.layout(self, rows: Str) -> Layout {
   Grid.new(@drawing.width, @drawing.height, owners)
 }
 
+// Runs a check on a layout of a sketch. Unless `textures` is given, no two regions feel alike.
+fn passes(
+  check: fn(Comparison) -> Bool,
+  drawn: Str,
+  rows: Str,
+  embosser: Embosser,
+  take textures: List<TextureId?>? = none,
+) -> Bool {
+  picture = sketch(drawn)
+  layout = picture.layout(rows)
+  chosen = textures else List.filled_by(picture.regions.size, id => some(TextureId(id)))
+  check(Comparison { picture, layout, embosser, textures: chosen })
+}
+
 test "textures that feel alike need the whole gap, at corners too" {
-  picture = sketch("bbbg bbbb")
   embosser =
     Embosser.new(EmbosserFile { min_width: 2, textures: ["p", "q", "r"], confused: [["p", "q"]] })
-  expect check_gaps(picture.layout("bbgg bbgg"), embosser, [0, 2])
+  expect passes(Comparison.check_gaps, "bbbg bbbb", "bbgg bbgg", embosser, [0, 2])
 
   alike: List<TextureId?> = each([0, 0], [0, 1], [1, 0])
-  expect check_gaps(picture.layout("b..g b..g"), embosser, alike)
-  expect not check_gaps(
-    picture.layout(each("bbgg bbgg", "b.gg b.gg", "b... ..g.")),
-    embosser,
-    alike,
-  )
+  expect passes(Comparison.check_gaps, "bbbg bbbb", "b..g b..g", embosser, alike)
+  too_close = each("bbgg bbgg", "b.gg b.gg", "b... ..g.")
+  expect not passes(Comparison.check_gaps, "bbbg bbbb", too_close, embosser, alike)
 }
 
 test "a smooth region needs no gap, and is no excuse for one" {
-  (picture, embosser) = (sketch("bbg"), plain_embosser(1))
   textures: List<TextureId?> = each([some(0), none], [none, some(0)])
-  expect check_gaps(picture.layout("bbg"), embosser, textures)
-  layout = picture.layout("b.g")
-  expect not Comparison { picture, layout, embosser, textures }.check_wide_parts()
+  expect passes(Comparison.check_gaps, "bbg", "bbg", plain_embosser(1), textures)
+  expect not passes(Comparison.check_wide_parts, "bbg", "b.g", plain_embosser(1), textures)
 }
 
 test "a stray cell is thin, and so is a line along the edge" {
-  picture = sketch("bbbg bbbb bbbb")
-  expect check_widths(picture.layout("bbgg bbgg ..gg"), plain_embosser(2))
-  expect not check_widths(
-    picture.layout(each("bbgg bbgg .ggg", "bbbg bbbg bbbg")),
-    plain_embosser(2),
-  )
+  (drawn, thin) = ("bbbg bbbb bbbb", each("bbgg bbgg .ggg", "bbbg bbbg bbbg"))
+  expect passes(Comparison.check_widths, drawn, "bbgg bbgg ..gg", plain_embosser(2))
+  expect not passes(Comparison.check_widths, drawn, thin, plain_embosser(2))
 }
 
 test "an essential region may move a little, but not vanish or yield to an ordinary one" {
-  picture = sketch("RGbbbb")
-  expect check_essentials(
-    picture,
-    picture.layout(each("RGbbbb", "RR.Gbb", ".RGbbb")),
-    plain_embosser(1),
-  )
-  expect not check_essentials(
-    picture,
-    picture.layout(each("RRbbbb", "RR..Gb", "RbGbbb")),
-    plain_embosser(1),
-  )
+  (kept, lost) = (each("RGbbbb", "RR.Gbb", ".RGbbb"), each("RRbbbb", "RR..Gb", "RbGbbb"))
+  expect passes(Comparison.check_essentials, "RGbbbb", kept, plain_embosser(1))
+  expect not passes(Comparison.check_essentials, "RGbbbb", lost, plain_embosser(1))
 }
 
 // Checks a layout in which all the regions feel alike, or none do.
 fn keeps_wide_parts(drawn: Str, rows: Str, embosser: Embosser, are_alike: Bool = false) -> Bool {
-  picture = sketch(drawn)
-  layout = picture.layout(rows)
-  textures =
-    List.filled_by(picture.regions.size, id => some(TextureId(if are_alike { 0 } else { id })))
-  Comparison { picture, layout, embosser, textures }.check_wide_parts()
+  alike = List<TextureId?>.filled(sketch(drawn).regions.size, 0)
+  passes(Comparison.check_wide_parts, drawn, rows, embosser, if are_alike { alike } else { none })
 }
 
 test "a wide region may not be erased, or lose a cell to a neighbor that feels different" {

@@ -4,8 +4,8 @@ part of rules
 // Whether the region that owns (x, y) was drawn at (u, v), and may have come from there. It
 // may come from farther if it was pushed off that cell.
 fn Comparison.is_source(self, x: Size, y: Size, u: Int, v: Int) -> Bool {
-  (here, width) = (owner(@layout, x, y), @embosser.min_width)
-  reach = if owner(@layout, u, v) == here { Int(width) } else { 2 * width + @embosser.gap }
+  (here, width) = (@owner(x, y), @embosser.min_width)
+  reach = if @owner(u, v) == here { Int(width) } else { 2 * width + @embosser.gap }
   @drawn(u, v) == here and x - reach <= u <= x + reach and y - reach <= v <= y + reach
 }
 
@@ -16,7 +16,7 @@ pub spec fn Comparison.essentials_stay_close(self) -> Bool {
 }
 
 spec fn Comparison.is_close(self, x: Size, y: Size) -> Bool {
-  if is_essential(@picture, owner(@layout, x, y)) { @has_source(x, y) }
+  if @is_essential(@owner(x, y)) { @has_source(x, y) }
 }
 
 spec fn Comparison.has_source(self, x: Size, y: Size) -> Bool {
@@ -32,7 +32,7 @@ pub fn Comparison.check_spreading(self) -> Bool {
     for x in 0..@layout.width {
       invariant every u in 0..x { @is_close(u, y) }
 
-      if not is_essential(@picture, owner(@layout, x, y)) { continue }
+      if not @is_essential(@owner(x, y)) { continue }
       if @is_source(x, y, x, y) or @is_source(x, y, source.x, source.y) { continue }
       source = @find_source(x, y, @embosser.min_width)
         else @find_source(x, y, 2 * @embosser.min_width + @embosser.gap)

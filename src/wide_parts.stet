@@ -2,20 +2,6 @@
 // width, and is named by its top left corner.
 part of rules
 
-// A layout, beside all that it was made from.
-pub data Comparison {
-  picture: read Picture,
-  layout: read Layout,
-  embosser: read Embosser,
-  textures: [TextureId?],
-}
-
-// The region that's drawn at a place, or none if it's outside the picture.
-fn Comparison.drawn(self, x: Int, y: Int) -> RegionId? {
-  drawing = @picture.drawing
-  if 0 <= x < drawing.width and 0 <= y < drawing.height { drawing.at(Cell { x, y }) } else { none }
-}
-
 // Whether a place is at most `margin` steps from the square.
 fn Comparison.is_by(self, left: Size, top: Size, margin: Size, x: Int, y: Int) -> Bool {
   reach = @embosser.min_width + margin
@@ -38,32 +24,29 @@ fn Comparison.gives(self, excuse: Excuse, left: Size, top: Size, x: Int, y: Int)
     // Another essential region owns a cell of it, or one that feels alike owns a cell within a gap
     // of it. An essential region leaves no gap for an ordinary one.
     :is_needed => {
-      other = owner(@layout, x, y)
-      if other != own and is_essential(@picture, other) {
-        @is_by(left, top, 0, x, y)
-          or (is_within_gap and are_confusable(@embosser, @textures, own, other))
+      other = @owner(x, y)
+      if other != own and @is_essential(other) {
+        @is_by(left, top, 0, x, y) or (is_within_gap and @are_confusable(own, other))
       } else {
-        is_within_gap
-          and are_confusable(@embosser, @textures, own, other)
-          and not is_essential(@picture, own)
+        is_within_gap and @are_confusable(own, other) and not @is_essential(own)
       }
     }
 
     // Another region was drawn within a gap of it, or another essential one within reach.
     :is_on_outskirts => {
       other = @drawn(x, y)
-      is_in_reach = is_essential(@picture, other) and @is_by(left, top, @reach(), x, y)
+      is_in_reach = @is_essential(other) and @is_by(left, top, @reach(), x, y)
       other is not none and other != own and (is_within_gap or is_in_reach)
     }
 
     // An essential region owns a cell of it, or one that feels alike and matters more owns a cell
     // within a gap of it.
     :is_outranked => {
-      other = owner(@layout, x, y)
-      (is_essential(@picture, other) and @is_by(left, top, 0, x, y))
+      other = @owner(x, y)
+      (@is_essential(other) and @is_by(left, top, 0, x, y))
         or (is_within_gap
-          and are_confusable(@embosser, @textures, own, other)
-          and (is_essential(@picture, other) or matters_more(@picture, other, own)))
+          and @are_confusable(own, other)
+          and (@is_essential(other) or @matters_more(other, own)))
     }
   }
 }
@@ -91,9 +74,7 @@ spec fn Comparison.is_one_region(self, left: Size, top: Size) -> Bool {
 
 // Whether these columns are still as they were drawn, for a square's height.
 spec fn Comparison.is_unchanged(self, left: Size, right: Size, top: Size) -> Bool {
-  every y in top..top + @embosser.min_width, x in left..right {
-    owner(@layout, x, y) == @drawn(x, y)
-  }
+  every y in top..top + @embosser.min_width, x in left..right { @owner(x, y) == @drawn(x, y) }
 }
 
 spec fn Comparison.has(self, excuse: Excuse, left: Size, top: Size) -> Bool {
@@ -123,7 +104,7 @@ fn Comparison.check_row_of_squares(self, top: Size) -> Bool {
     invariant unchanged_from <= x and @is_unchanged(unchanged_from, x, top)
     invariant unchanged_from == 0 or not @is_unchanged(unchanged_from - 1, unchanged_from, top)
 
-    if any y in top..top + width { owner(@layout, x, y) != @drawn(x, y) } { unchanged_from = x + 1 }
+    if any y in top..top + width { @owner(x, y) != @drawn(x, y) } { unchanged_from = x + 1 }
 
     left = Size.of(x + 1 - width) else continue
     if unchanged_from <= left { continue }
