@@ -19,8 +19,18 @@ pub spec fn Comparison.removals_are_fair(self) -> Bool {
 
 spec fn Comparison.is_fair(self, left: Size, top: Size) -> Bool {
   if @is_one_region(left, top) {
-    @layout.has(@drawn(left, top)) or @has(:is_outranked, left, top)
+    @layout.has(@drawn(left, top)) or @has(Comparison.is_outranked, left, top)
   }
+}
+
+// An essential region owns a cell of the square, or one that feels alike and matters more owns a
+// cell within a gap of it.
+fn Comparison.is_outranked(self, left: Size, top: Size, x: Int, y: Int) -> Bool {
+  (own, other) = (@drawn(left, top), @owner(x, y))
+  (@is_essential(other) and @is_by(left, top, 0, x, y))
+    or (@is_by(left, top, @embosser.gap, x, y)
+      and @are_confusable(own, other)
+      and (@is_essential(other) or @matters_more(other, own)))
 }
 
 pub fn Comparison.check_removals(self) -> Bool {
@@ -34,7 +44,7 @@ pub fn Comparison.check_removals(self) -> Bool {
 
       own = @drawn(left, top) else panic("a layout has its drawing's size")
       if sizes[own] > 0 { continue }
-      outranked_by = @find(:is_outranked, left, top, outranked_by) else return false
+      outranked_by = @find(Comparison.is_outranked, left, top, outranked_by) else return false
     }
   }
 

@@ -1,7 +1,15 @@
 // The rules that a layout has to meet. Each has a part of its own, with the rule as a method of
 // `Comparison`, and a check of it. A check looks only near each cell, and is proved to agree with
 // its rule, which speaks of the whole picture. Nothing here calls the code that makes a layout.
-part essentials, lost_in_gaps, removals, separation, smoothness, spreading, wide_parts, widths
+part essentials
+part excuses
+part lost_in_gaps
+part removals
+part separation
+part smoothness
+part spreading
+part wide_parts
+part widths
 
 import ./embosser { Embosser, TextureId }
 import ./grid { Area, Cell }
