@@ -34,6 +34,7 @@ pub type Relief {
     textures: @textures,
   }.meets_every_rule()
 
+// If several of these apply, the first is given.
 pub type Refusal =
   | smaller_than_fingertip
   | not_drawn(RegionId)
@@ -50,6 +51,21 @@ pub fn convert(picture: Picture, embosser: Embosser) -> Relief {
     identical(result.picture, picture) and identical(result.embosser, embosser)
   }
 
+  screen(picture, embosser)
+  (layout, textures) = propose(picture, embosser)
+  comparison = Comparison { picture, layout, embosser, textures }
+  enforce_rules(comparison)
+  prove every id, region in picture.regions {
+    if region.essential { layout.has(id) }
+  } by {
+    comparison.essential_owns_a_cell(id)
+  }
+
+  Relief { picture, embosser, layout, textures }
+}
+
+// Refuses a picture that no layout could keep.
+fn screen(picture: Picture, embosser: Embosser) {
   if min(picture.drawing.width, picture.drawing.height) < embosser.min_width {
     fail Refusal.smaller_than_fingertip
   }
@@ -57,54 +73,63 @@ pub fn convert(picture: Picture, embosser: Embosser) -> Relief {
   for id, region in picture.regions {
     if region.essential and picture.sizes[id] == 0 { fail Refusal.not_drawn(id) }
   }
+}
 
-  // Textures depend on who the neighbors are, and gaps depend on the textures. So a layout with no
-  // gaps comes first, and is made again if the textures call for any.
+// Textures depend on who the neighbors are, and gaps depend on the textures. So a layout with no
+// gaps comes first, and is made again if the textures call for any.
+fn propose(picture: Picture, embosser: Embosser) -> (Layout, List<TextureId?>) {
   job = Job { picture, embosser }
   gapless = drafting.lay_out(job) catch e { fail Refusal.no_room(e) }
-  var chosen = textures.assign(picture, embosser, gapless)
-  laid_out = with_gaps(Job { ..job, textures: chosen }, gapless) catch no_room {
-    // Where essential regions spread freely, more of them meet, so textures that are chosen from
-    // that layout may need no gap where there's no room for one.
-    spread = drafting.lay_out(Job { ..job, keeps_outlines: false }) catch e {
-      fail Refusal.no_room(e)
+  first = textures.assign(picture, embosser, gapless)
+  layout = with_gaps(Job { ..job, textures: first }, gapless) catch no_room {
+    second = second_choice(job)
+    if second == first { fail Refusal.no_room_for_gap(no_room) }
+    retried = with_gaps(Job { ..job, textures: second }, gapless) catch e {
+      fail Refusal.no_room_for_gap(e)
     }
 
-    second = textures.assign(picture, embosser, spread)
-    if second == chosen { fail Refusal.no_room_for_gap(no_room) }
-    chosen = second
-    with_gaps(Job { ..job, textures: chosen }, gapless) catch e { fail Refusal.no_room_for_gap(e) }
+    return (retried, second)
   }
 
-  comparison = Comparison { picture, layout: laid_out, embosser, textures: chosen }
+  (layout, first)
+}
+
+fn with_gaps(job: Job, gapless: Layout) -> Layout {
+  if job.needs_gaps(gapless) { drafting.lay_out(job) } else { gapless }
+}
+
+// Where essential regions spread freely, more of them meet, so textures that are chosen from that
+// layout may need no gap where there's no room for one.
+fn second_choice(job: Job) -> List<TextureId?> {
+  spread = drafting.lay_out(Job { ..job, keeps_outlines: false }) catch e {
+    fail Refusal.no_room(e)
+  }
+
+  textures.assign(job.picture, job.embosser, spread)
+}
+
+fn enforce_rules(comparison: Comparison) {
+  claim if succeeds { comparison.meets_every_rule() }
+
+  // Drafting is meant to keep these rules for any picture, so only a bug can break one.
   if not comparison.check_gaps() { panic("a gap is missing") }
   if not comparison.check_essentials() { panic("an essential region was lost") }
   if not comparison.check_spreading() { panic("an essential region spread too far") }
   if not comparison.check_wide_parts() { panic("a region lost cells for no reason") }
   if not comparison.check_removals() { panic("a region was removed for a lesser one") }
   if not comparison.check_widths() { panic("a thin part was left") }
+
+  // It makes no effort to keep these, which the curator can mend by marking fewer regions smooth.
   if not comparison.something_is_textured() { fail Refusal.nothing_textured }
   if comparison.find_smooth_contact() is some(contact) {
     fail Refusal.smooth_regions_touch(contact)
   }
 
   if comparison.find_lost_in_a_gap() is some(id) {
-    cell = laid_out.cells().first_where(cell => laid_out.at(cell) == id)
+    cell = comparison.layout.cells().first_where(cell => comparison.layout.at(cell) == id)
       else panic("it's essential, so it was kept")
     fail Refusal.lost_in_a_gap(id, cell)
   }
-
-  prove every id, region in picture.regions {
-    if region.essential { laid_out.has(id) }
-  } by {
-    comparison.essential_owns_a_cell(id)
-  }
-
-  Relief { picture, embosser, layout: laid_out, textures: chosen }
-}
-
-fn with_gaps(job: Job, gapless: Layout) -> Layout {
-  if job.needs_gaps(gapless) { drafting.lay_out(job) } else { gapless }
 }
 
 pub fn Refusal.explain(self, picture: Picture, embosser: Embosser) -> Text {
