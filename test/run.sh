@@ -32,9 +32,16 @@ test ! -e other
 # The README's example.
 examples=$(dirname "$0")/../examples
 expect_exit 0 "$examples/harbor.json" --embosser "$examples/embosser.json" --out harbor
-grep -qxF '3. mast (M)' harbor/key.txt
-grep -qxF '* gull (g): white, importance 2' harbor/losses.txt
-grep -qxF 'Picture 244 by 142 mm, on a sheet 297 by 420 mm. Key on 1 sheet.' stdout
+{ cat stdout; grep -A 3 -xF '3. mast (M)' harbor/key.txt; grep -A 1 '^\* gull' harbor/losses.txt; } > shown
+diff - shown << 'END'
+Picture 244 by 142 mm, on a sheet 297 by 420 mm. Key on 1 sheet.
+3. mast (M)
+   Texture 3, lines. Its color is dark brown. Essential. Thin parts are wider than in the original.
+   From number 2, go left to the top center: row 5, column 10.
+   On the sheet: 123 mm from the left, 185 mm from the top.
+* gull (g): white, importance 2
+  - 3 cells at the top left, rows 2 to 3, columns 3 to 5. A whole piece that was too narrow to feel. Now sky (s).
+END
 test -s harbor/picture.png
 test -s harbor/key-1.png
 
