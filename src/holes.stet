@@ -81,8 +81,8 @@ fn Holes.costs_of_growing(self, layout: Layout, opening: Opening, window: Area) 
   (drawing, width, region) = (@job.picture.drawing, @job.embosser.min_width, opening.region)
   detail = drawing.at(opening.cell)
 
-  // Each cell of the own detail makes a square cheaper. One cell of another outweighs all of those,
-  // since a square has only `width * width` cells.
+  // Each cell of the opening's detail makes a square cheaper. One cell of another outweighs all of
+  // those, since a square has only `width * width` cells.
   (own_detail_cost, other_detail_cost) = (-1, width * width)
 
   start = @starting_cells(layout, region, window)

@@ -1,8 +1,8 @@
 // The rule that a region keeps what's wide enough, and its check.
 part of rules
 
-// Every square that's drawn as one region is owned by that region, or has both of these
-// excuses. The second stops a neighbor from taking over a region and then counting as the reason.
+// Every square that's drawn as one region is owned by that region, or is both needed and on the
+// outskirts. The second stops a neighbor from taking over a region and then counting as the reason.
 pub spec fn Comparison.wide_parts_are_kept(self) -> Bool {
   width = @embosser.min_width
   every top in 0..@layout.height - width + 1, left in 0..@layout.width - width + 1 {

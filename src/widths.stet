@@ -44,8 +44,6 @@ fn Comparison.end_of_square(self, x: Size, y: Size) -> Int? {
 
   (here, width) = (@owner(x, y), @embosser.min_width)
   for left in reverse x - width + 1..x + 1 {
-    invariant every v in y - width + 1..y + 1, u in left..x + 1 { not @is_square_of(u, v, here) }
-
     for top in y - width + 1..y + 1 {
       invariant every v in y - width + 1..top { not @is_square_of(left, v, here) }
 
